@@ -1,0 +1,39 @@
+import ./pigment { Pigment, blend }
+
+fn jar_of(grains: Size, depth: Percent, purity: Percent) -> Blend {
+  blend([Pigment { grains, depth, purity }])
+}
+
+test "a sky may be off by as much as its painter's eye, and no more" {
+  order = Order.flight_sky
+  expect order.accepts(jar_of(90, each(46, 50, 54), 64))
+  expect not order.accepts(jar_of(90, each(45, 55), 100))
+}
+
+test "a robe can be too pale, but never too deep" {
+  expect Order.noah_robe.accepts(jar_of(30, each(58, 100), 58))
+  expect not Order.noah_robe.accepts(jar_of(30, 57, 100))
+}
+
+test "the dimmest eye still refuses a jar that's one grain too gray" {
+  jar = blend([
+    Pigment { grains: 49, depth: 45, purity: 35 },
+    Pigment { grains: 1, depth: 45, purity: 34 },
+  ])
+  expect Fault.all.filter(fault => Order.shepherd_sky.finds(fault, jar)) == [:too_gray]
+}
+
+test "a jar has to weigh what was ordered" {
+  expect not Order.shepherd_sky.accepts(jar_of(each(0, 49, 51), 45, 90))
+}
+
+test "a sharp eye pays for a difference that a dim one misses" {
+  expect Order.shepherd_sky.payment(jar_of(50, 45, 35 + 14)) == 40
+  expect Order.shepherd_sky.payment(jar_of(50, 45, 35 + 15)) == 42
+  expect Order.annunciation_sky.payment(jar_of(80, 46, 80 + 14)) == 340 + 7 * 17
+}
+
+test "extra depth earns a tip on a robe, but not on a sky" {
+  expect Order.flight_robe.payment(jar_of(45, 74 + 8, 76 + 4)) == 260 + 3 * 13
+  expect Order.flight_sky.payment(jar_of(90, 54, 64)) == 220
+}
