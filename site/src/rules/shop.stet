@@ -1,0 +1,178 @@
+// The whole game, and every move that can be made in it.
+import json { Json }
+import random
+import ./batch { Account, Batch }
+import ./orders { Order, meets }
+import ./pigment { Blend }
+import ./shelf { Jar, Scoop }
+import ./stones { Outside, Stone }
+import ./tools { Tool }
+
+pub const opening_purse = 60
+pub const days_at_market = 2
+pub const feast_day = 100
+pub const reward_per_day = 10
+const orders_at_once = 3
+
+pub data Sale is Json { key order: Order, jar: Blend, paid: Size }
+
+pub table Refusal | reason: Str {
+  too_poor        | "There isn't enough in your purse."
+  bench_in_use    | "Finish the stone on your bench first."
+  not_on_offer    | "That isn't on offer now."
+  nothing_to_wash | "There's no dough to wash."
+  shelf_full      | "The shelf is full."
+  falls_short     | "That jar doesn't meet the order."
+}
+
+pub type Shop {
+  seed: Int,
+  stalls_seen: Size = 0,
+  jars_filled: Size = 0,
+  pub readonly day: Size = 1,
+  pub readonly purse: Size = opening_purse,
+  pub readonly tools: List<Tool> = [],
+  pub readonly batch: Batch? = none,
+  pub readonly accounts: List<Account> = [],
+  pub readonly jars: List<Jar> = [],
+  pub readonly sales: List<Sale> = [],
+  pub readonly grains_bought: Size = 0,
+  pub readonly grains_to_apothecary: Size = 0,
+}
+  // Every grain that was bought is pigment, waste or still on the bench.
+  claim @grains_bought
+    == @accounts.sum(account => account.pigment)
+      + @accounts.sum(account => account.waste)
+      + if @batch is some(batch) { batch.pigment + batch.waste + batch.left } else { 0 }
+  // Every grain of pigment is on the shelf, in the chapel or at the apothecary's.
+  claim @accounts.sum(account => account.pigment) + (@batch?.pigment else 0)
+    == @jars.sum(jar => jar.pigment.grains)
+      + @sales.sum(sale => sale.jar.grains)
+      + @grains_to_apothecary
+  // No painter has ever taken a jar that fell short, or paid for the same order twice.
+  claim every sale in @sales { meets(sale.jar, sale.order) }
+  // allow(slow-guard): there are only fourteen orders.
+  claim every later in 0..@sales.size {
+    every earlier in 0..later { @sales[earlier].order != @sales[later].order }
+  }
+
+pub Shop is Json
+
+pub fn Shop.new(seed: Int) -> Shop { Shop { seed } }
+
+fn Shop.stones(self) -> List<Stone> {
+  var rng = random.stream(@seed, @stalls_seen)
+  tools.stall_sources(@tools).map(source => stones.quarry(edit rng, source))
+}
+
+// A stone's heart doesn't leave this file until the stone is paid for.
+pub fn Shop.stall(self) -> List<Outside> { @stones().map(stone => stone.outside) }
+
+pub fn Shop.wait_for_stones(edit self) {
+  @stalls_seen += 1
+  @day += days_at_market
+}
+
+pub fn Shop.buy_stone(edit self, chosen: Outside) {
+  claim if fails { identical(self, old self) } else { @purse == old @purse - chosen.price() }
+
+  if @batch is not none { fail Refusal.bench_in_use }
+  stone = @stones().first_where(stone => stone.outside == chosen) else fail Refusal.not_on_offer
+  if @purse < chosen.price() { fail Refusal.too_poor }
+  @purse -= chosen.price()
+  @grains_bought += chosen.grains
+  @batch = Batch(stone, tools.best_sieve(@tools))
+  @wait_for_stones()
+}
+
+pub fn Shop.grind(edit self) {
+  if edit @batch is some(batch) { batch.grind() }
+}
+
+pub fn Shop.knead(edit self) {
+  if edit @batch is some(batch) { batch.knead() }
+}
+
+pub fn Shop.is_shelf_full(self) -> Bool { @jars.size >= shelf.most_jars }
+
+pub fn Shop.wash(edit self) {
+  if @is_shelf_full() { fail Refusal.shelf_full }
+  edit batch = @batch else fail Refusal.nothing_to_wash
+  (washing, pigment) = batch.wash() else fail Refusal.nothing_to_wash
+  @jars_filled += 1
+  @jars.push(Jar { number: @jars_filled, washing, pigment })
+  @day += 1
+}
+
+pub fn Shop.clear_bench(edit self) {
+  if @batch.take() is some(batch) { @accounts.push(batch.finish()) }
+}
+
+pub fn Shop.sale_of(self, order: Order) -> Sale? { @sales.first_where(sale => sale.order == order) }
+
+pub fn Shop.open_orders(self) -> List<Order> {
+  claim every order in result { not @sales.any(sale => sale.order == order) }
+
+  var waiting = Order.all.filter(order => not @sales.any(sale => sale.order == order))
+  waiting.truncate(orders_at_once)
+  waiting
+}
+
+pub fn Shop.is_finished(self) -> Bool { @sales.size == Order.all.size }
+
+pub fn Shop.days_to_spare(self) -> Size { max(0, feast_day - @day) }
+
+// What the prior would pay if the chapel were finished today.
+pub fn Shop.reward(self) -> Size { @days_to_spare() * reward_per_day }
+
+pub fn Shop.sell(edit self, order: Order, scoops: [Scoop]) {
+  spec offered = shelf.mix(old @jars, scoops)
+  claim succeeds == (old @open_orders().has(order) and meets(offered, order))
+  claim if fails { identical(self, old self) }
+  claim if succeeds {
+    @sales == old @sales + [Sale { order, jar: offered, paid: order.payment(offered) }]
+  }
+
+  claim if succeeds {
+    @purse == old @purse + order.payment(offered) + if @is_finished() { @reward() } else { 0 }
+  }
+
+  if not @open_orders().has(order) { fail Refusal.not_on_offer }
+  jar = shelf.mix(@jars, scoops)
+  if not order.accepts(jar) { fail Refusal.falls_short }
+  paid = order.payment(jar)
+  @jars = shelf.remains(@jars, scoops)
+  @sales.push(Sale { order, jar, paid })
+  @purse += paid
+  if @is_finished() { @purse += @reward() }
+}
+
+// The apothecary takes any jar, at a soldo and a half for a grain of perfect blue.
+pub fn apothecary_price(jar: Jar) -> Size {
+  jar.pigment.grains * jar.pigment.depth * jar.pigment.purity * 3 / 20_000
+}
+
+pub fn Shop.sell_off(edit self, number: Int) {
+  position = @jars.find_where(jar => jar.number == number) else fail Refusal.not_on_offer
+  jar = @jars.remove(position)
+  @grains_to_apothecary += jar.pigment.grains
+  @purse += apothecary_price(jar)
+}
+
+pub fn Shop.is_offered(self, tool: Tool) -> Bool {
+  if tools.needed_for(tool) is some(earlier) and not @tools.has(earlier) { return false }
+  not @tools.has(tool)
+}
+
+pub fn Shop.can_buy(self, tool: Tool) -> Bool { @is_offered(tool) and @purse >= tool.price }
+
+pub fn Shop.buy_tool(edit self, tool: Tool) {
+  claim succeeds == old @can_buy(tool)
+  claim if fails { identical(self, old self) } else { @purse == old @purse - tool.price }
+
+  if not @is_offered(tool) { fail Refusal.not_on_offer }
+  if @purse < tool.price { fail Refusal.too_poor }
+  @purse -= tool.price
+  @tools.push(tool)
+  if edit @batch is some(batch) { batch.use_sieve(tools.best_sieve(@tools)) }
+}

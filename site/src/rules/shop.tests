@@ -1,0 +1,73 @@
+import ./pigment { Pigment }
+
+fn jar_of(number: Int, grains: Size, depth: pigment.Percent, purity: pigment.Percent) -> Jar {
+  Jar { number, washing: :first, pigment: Pigment { grains, depth, purity } }
+}
+
+fn Shop.wash_out(edit self, position: Int) {
+  @buy_stone(@stall()[position])
+  for _ in 0..5 { @grind() }
+  @knead()
+  for _ in 0..5 { @wash() }
+  @clear_bench()
+}
+
+test "scoops take no more than a jar holds, and an emptied jar leaves the shelf" {
+  jars = [jar_of(1, 20, 60, 50), jar_of(2, 40, 30, 20)]
+  scoops = [Scoop { jar: 2, grains: 10 }, Scoop { jar: 1, grains: 99 }, Scoop { jar: 7, grains: 5 }]
+  expect shelf.mix(jars, scoops) == Blend { grains: 30, total_depth: 1500, total_purity: 1200 }
+  expect shelf.remains(jars, scoops) == [jar_of(2, 30, 30, 20)]
+}
+
+test "a stone can be bought only once, and only for an empty bench" {
+  var shop = Shop(1)
+  chosen = shop.stall()[0]
+  shop.buy_stone(chosen)
+  expect shop.buy_stone(shop.stall()[3]) fails Refusal.bench_in_use
+  shop.clear_bench()
+  expect shop.buy_stone(chosen) fails Refusal.not_on_offer
+  expect shop.accounts.map(account => account.waste) == [chosen.grains]
+}
+
+test "a full shelf stops the washing until a jar is sold off" {
+  var shop = Shop(1)
+  shop.wash_out(3)
+  shop.wash_out(3)
+  expect shop.wash_out(3) fails Refusal.shelf_full
+  shop.sell_off(5)
+  expect shop.sell_off(5) fails Refusal.not_on_offer
+  shop.wash()
+  expect shop.jars.map(jar => jar.number) == [1, 2, 3, 4, 6, 7, 8, 9, 10, 11]
+}
+
+test "an empty purse can always earn again" (seed: u32, owned: List<Tool>) {
+  var shop = Shop { seed, purse: 0, tools: owned }
+  expect shop.buy_stone(shop.stall()[0]) fails Refusal.too_poor
+  shop.wash_out(3)
+  shop.sell_off(1)
+  expect shop.purse > 0
+}
+
+test "sieves are bought in turn, and a new one serves for the powder in the mortar" {
+  var shop = Shop { seed: 1, purse: 229 }
+  shop.buy_stone(shop.stall()[3])
+  expect shop.buy_tool(:linen) fails Refusal.not_on_offer
+  shop.buy_tool(:horsehair)
+  expect shop.buy_tool(:horsehair) fails Refusal.not_on_offer
+  expect shop.buy_tool(:linen) fails Refusal.too_poor
+  expect shop.batch?.powder.sieve == :horsehair
+}
+
+test "the prior pays for each day before the feast, and takes nothing for being late" {
+  expect Shop { seed: 1, day: feast_day - 3 }.reward() == 30
+  expect Shop { seed: 1, day: each(feast_day, 1_000_000) }.reward() == 0
+}
+
+test "a saved shop reads back, unless its grains don't add up" {
+  var shop = Shop(1)
+  shop.wash_out(0)
+  saved = json.encode(shop)
+  expect json.try_decode<Shop>(saved) == shop
+  forged = saved.replace(`"grains_to_apothecary":0`, `"grains_to_apothecary":1`)
+  expect json.try_decode<Shop>(forged) is none
+}
