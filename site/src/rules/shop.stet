@@ -10,7 +10,7 @@ import ./tools { Tool }
 
 pub const opening_purse = 60
 pub const days_at_market = 2
-pub const feast_day = 100
+pub const feast_day = 80
 pub const reward_per_day = 10
 const orders_at_once = 3
 
