@@ -1,0 +1,16 @@
+import json
+import test_tabs { BrowserTab, open_tab }
+import ./art/color { color_of }
+import ./rules/pigment { Shade }
+import ./rules/shop { Shop }
+
+// Opens the page with this game saved.
+pub fn open_game(saved: Shop) -> BrowserTab {
+  tab = open_tab("/")
+  tab.store(:local, "shop", json.encode(saved))
+  tab.reload()
+  tab
+}
+
+// Markup writes a color with its alpha channel.
+pub fn fill_of(shade: Shade) -> Text { "{color_of(shade)}ff" }
