@@ -1,8 +1,19 @@
 // The game in progress, which is saved in the browser after every move.
 import storage
-import ./rules/shop { Shop }
+import widgets/toasts
+import ./rules/shop { Refusal, Shop }
+import ./rules/stones { Outside }
 
 var first_seed = Random.below(1_000_000_000)
 live saved = storage.slot("shop", Shop(@first_seed))
 
 pub live now = @saved.value
+
+// A move that would be refused has its button disabled, but another tab may have moved first.
+fn explain(refusal: Refusal) { toasts.show(refusal.reason) }
+
+pub fn buy_stone(chosen: Outside) {
+  @saved.change(it => it.buy_stone(chosen)) catch refusal { explain(refusal) }
+}
+
+pub fn wait_for_stones() { @saved.change(it => it.wait_for_stones()) }

@@ -1,5 +1,5 @@
 import json
-import test_tabs { BrowserTab, open_tab }
+import test_tabs { BrowserTab, css, open_tab }
 import ./art/color { color_of }
 import ./rules/pigment { Shade }
 import ./rules/shop { Shop }
@@ -14,3 +14,5 @@ pub fn open_game(saved: Shop) -> BrowserTab {
 
 // Markup writes a color with its alpha channel.
 pub fn fill_of(shade: Shade) -> Text { "{color_of(shade)}ff" }
+
+pub fn purse_and_day(tab: BrowserTab) -> List<Text> { tab.texts(css(".masthead dd")) }

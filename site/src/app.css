@@ -1,0 +1,36 @@
+.masthead, .layout { padding-inline: max(1rem, 50% - 40rem) }
+
+.masthead {
+  display: flex;
+  flex-wrap: wrap;
+  align-items: center;
+  justify-content: space-between;
+  gap: 0 1rem;
+  padding-block: 0.45rem;
+  border-bottom: 3px solid var(--gold);
+  background: linear-gradient(100deg, #0e1c78, #1c36ad 60%, #0e1c78);
+  color: #fdf6e0;
+}
+
+h1 { font-size: clamp(1.2rem, 4vw, 1.9rem); font-style: italic; font-weight: 500; color: #f5d77e }
+dl { display: flex; gap: clamp(0.75rem, 3vw, 2.25rem); margin: 0; text-align: end }
+dt { font-size: 0.78rem; color: #c9d3fa }
+dd { font-size: clamp(1rem, 3vw, 1.25rem); font-weight: 600; line-height: 1.15 }
+.purse { animation: arrive 0.5s }
+
+.layout {
+  display: grid;
+  grid-template-columns: minmax(0, 1fr) 21rem;
+  align-items: start;
+  gap: 1.25rem;
+  padding-block: 0.75rem 1.5rem;
+}
+
+.stage { padding: 1rem 1.25rem; border: 1px solid var(--border); border-radius: var(--radius); background: var(--paper) }
+.stage :global(header) { margin-bottom: 0.9rem }
+.stage :global(header p) { color: var(--muted-foreground) }
+
+@media (max-width: 66rem) {
+  .layout { grid-template-columns: minmax(0, 1fr) }
+  .stage { padding-inline: 0.85rem }
+}

@@ -1,0 +1,18 @@
+.offers { display: grid; grid-template-columns: repeat(4, 1fr); gap: 1rem; margin-bottom: 1.25rem }
+.offer { display: flex; flex-direction: column; text-align: center; animation: arrive 0.4s }
+.offer p { font-size: 0.92rem }
+.offer p:last-of-type { margin-bottom: 0.6rem }
+.offer button { margin-top: auto; width: 100% }
+
+.cloth {
+  margin-bottom: 0.6rem;
+  padding: 1.25rem 0.5rem 0.75rem;
+  border-radius: var(--radius);
+  background: radial-gradient(circle at 45% 35%, #96473a, #57221d);
+}
+
+.cloth :global(.rock) { scale: var(--size) }
+
+@media (max-width: 44rem) {
+  .offers { grid-template-columns: 1fr 1fr }
+}
