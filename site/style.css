@@ -21,6 +21,23 @@ ul, ol { margin: 0; padding: 0; list-style: none }
 li { margin: 0 }
 .wall, .rock { display: block; width: 100%; height: auto }
 
+/* The rooms share this layout: a scene and a chart side by side, with readings under them. */
+.halves { display: grid; grid-template-columns: repeat(auto-fit, minmax(min(18rem, 100%), 1fr)); gap: 0.75rem 1.25rem; margin-bottom: 0.75rem }
+.scene { display: block; width: 100%; border-radius: var(--radius); cursor: pointer; touch-action: manipulation; user-select: none }
+.readings { display: flex; justify-content: space-between; gap: 0.5rem; margin: 0.4rem 0 0 }
+.readings dt, figcaption { font-size: 0.88rem; color: var(--muted-foreground) }
+.readings dd { font-size: 1.2rem; font-weight: 600; line-height: 1.2 }
+.halves figcaption { margin-top: 0.4rem; padding-inline: 6% 4% }
+.advice { flex: 1 1 14rem; font-style: italic }
+.with-emblem { display: grid; grid-template-columns: 4.25rem 1fr; align-items: center; gap: 0.75rem }
+
+/* An order has the same color on its card as on the chart. */
+.ribbon-0 { --ribbon: #ffd045 }
+.ribbon-1 { --ribbon: #ff8a66 }
+.ribbon-2 { --ribbon: #8fdc74 }
+.ribbon-3 { --ribbon: #ffa9dd }
+.ribbon-4 { --ribbon: #fff6d8 }
+
 /* Strokes that all the drawings share. */
 .line, .fold { fill: none; stroke-linecap: round; stroke-linejoin: round }
 .fold { stroke: rgb(15 12 40 / 0.3); stroke-width: 1.1 }

@@ -17,3 +17,5 @@ pub fn buy_stone(chosen: Outside) {
 }
 
 pub fn wait_for_stones() { @saved.change(it => it.wait_for_stones()) }
+pub fn grind() { @saved.change(it => it.grind()) }
+pub fn knead() { @saved.change(it => it.knead()) }

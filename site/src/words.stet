@@ -1,4 +1,6 @@
-// How the page writes its quantities.
+// How the page writes its quantities and labels.
+import ./rules/batch { Washing }
+import ./rules/orders { Order }
 
 pub fn soldi(amount: Int) -> Text {
   if amount == 1 { "1 soldo" } else { "{amount.with_commas()} soldi" }
@@ -6,6 +8,17 @@ pub fn soldi(amount: Int) -> Text {
 
 pub fn grains(weight: Int) -> Text {
   if weight == 1 { "1 grain" } else { "{weight.with_commas()} grains" }
+}
+
+// The letter that ties an order's card to its frame on the chart.
+pub fn letter(order: Order) -> Text { "{Char(u8('A') + u8(Int(order)))}" }
+
+pub table ordinal(washing: Washing) -> Str {
+  :first  => "1st"
+  :second => "2nd"
+  :third  => "3rd"
+  :fourth => "4th"
+  :fifth  => "5th"
 }
 
 expect [soldi(0), soldi(1), soldi(2500)] == ["0 soldi", "1 soldo", "2,500 soldi"]
