@@ -1,6 +1,8 @@
+import widgets/dialog
 import widgets/toasts
 import ./art/wall { Wall }
 import ./game
+import ./rooms/jars { Shelf }
 import ./rooms/workshop { Workshop }
 import ./rules/shop { feast_day }
 import ./words
@@ -22,9 +24,10 @@ view Page() {
   <div class="light">
     <Masthead/>
     <div class="layout">
-      <main><div class="stage"><Workshop/></div></main>
+      <main><div class="stage"><Workshop/></div><Shelf/></main>
       <aside><Wall sales={game.now.sales}/></aside>
     </div>
+    <dialog.ConfirmDialog/>
     <toasts.ToastList/>
   </div>
 }

@@ -19,3 +19,12 @@ pub fn buy_stone(chosen: Outside) {
 pub fn wait_for_stones() { @saved.change(it => it.wait_for_stones()) }
 pub fn grind() { @saved.change(it => it.grind()) }
 pub fn knead() { @saved.change(it => it.knead()) }
+pub fn clear_bench() { @saved.change(it => it.clear_bench()) }
+
+pub fn wash() {
+  @saved.change(it => it.wash()) catch refusal { explain(refusal) }
+}
+
+pub fn sell_off(number: Int) {
+  @saved.change(it => it.sell_off(number)) catch refusal { explain(refusal) }
+}

@@ -43,9 +43,9 @@ pub view Stall() {
     }
   </ul>
   <footer class="row">
+    <button on.click={game.wait_for_stones()}>"Wait for other stones"</button>
     <span class="muted">
       "A trip to market takes {days_at_market} days, whether you buy or not."
     </span>
-    <button class="end" on.click={game.wait_for_stones()}>"Wait for other stones"</button>
   </footer>
 }
