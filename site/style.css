@@ -19,7 +19,9 @@ h2 { font-size: 1.45rem }
 h3 { font-size: 1.02rem }
 ul, ol { margin: 0; padding: 0; list-style: none }
 li { margin: 0 }
-.wall, .rock { display: block; width: 100%; height: auto }
+.wall, .rock, .portrait { display: block; width: 100%; height: auto }
+.wall { border-radius: var(--radius) }
+.portrait { border-radius: 50% }
 
 /* The rooms share this layout: a scene and a chart side by side, with readings under them. */
 .halves { display: grid; grid-template-columns: repeat(auto-fit, minmax(min(18rem, 100%), 1fr)); gap: 0.75rem 1.25rem; margin-bottom: 0.75rem }

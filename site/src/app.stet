@@ -2,6 +2,7 @@ import widgets/dialog
 import widgets/toasts
 import ./art/wall { Wall }
 import ./game
+import ./rooms/cards { Cards }
 import ./rooms/jars { Shelf }
 import ./rooms/workshop { Workshop }
 import ./rules/shop { feast_day }
@@ -25,7 +26,7 @@ view Page() {
     <Masthead/>
     <div class="layout">
       <main><div class="stage"><Workshop/></div><Shelf/></main>
-      <aside><Wall sales={game.now.sales}/></aside>
+      <aside><Wall sales={game.now.sales}/><Cards/></aside>
     </div>
     <dialog.ConfirmDialog/>
     <toasts.ToastList/>

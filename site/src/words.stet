@@ -13,6 +13,22 @@ pub fn grains(weight: Int) -> Text {
 // The letter that ties an order's card to its frame on the chart.
 pub fn letter(order: Order) -> Text { "{Char(u8('A') + u8(Int(order)))}" }
 
+pub fn order_title(order: Order) -> Text {
+  part = if order.part == :sky { "Sky" } else { "Robe" }
+  "{part} for {order.picture.title}"
+}
+
+pub fn depth_wanted(order: Order) -> Text {
+  match order.part {
+    :sky => "{order.least_depth()}–{order.most_depth()}"
+    :robe => "{order.least_depth()}+"
+  }
+}
+
+pub fn order_terms(order: Order) -> Text {
+  "{grains(order.grains)}, depth {depth_wanted(order)}, purity {order.purity}+"
+}
+
 pub table ordinal(washing: Washing) -> Str {
   :first  => "1st"
   :second => "2nd"

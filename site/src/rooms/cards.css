@@ -1,0 +1,35 @@
+h2 { display: flex; align-items: baseline; justify-content: space-between; margin-block: 0.6rem 0.4rem; font-size: 1.15rem }
+small { font-size: 0.9rem; font-weight: normal; color: #65573f }
+ul { display: grid; grid-template-columns: repeat(auto-fill, minmax(min(19rem, 100%), 1fr)); gap: 0.5rem }
+li { animation: arrive 0.5s }
+
+.order {
+  position: relative;
+  display: grid;
+  grid-template-columns: 3.1rem 1fr;
+  align-items: center;
+  gap: 0.6rem;
+  width: 100%;
+  padding: 0.5rem 0.6rem;
+  border: 1px solid var(--border);
+  border-radius: var(--radius);
+  background: var(--paper);
+  text-align: start;
+}
+
+.letter {
+  position: absolute;
+  inset: 0.6rem auto auto 0.4rem;
+  width: 1.4rem;
+  border-radius: 50%;
+  background: var(--ribbon);
+  box-shadow: 0 0 0 1px rgb(0 0 0 / 0.35);
+  font-size: 0.85rem;
+  font-weight: bold;
+  line-height: 1.4rem;
+  text-align: center;
+}
+
+.terms { display: grid; font-size: 0.92rem; line-height: 1.3 }
+.eye { display: grid; grid-template-columns: 1fr 6.6rem; align-items: center; gap: 0.5rem; font-size: 0.85rem }
+.eye :global(.eyesight) { width: 100%; height: 0.6rem; border-radius: 2px }
