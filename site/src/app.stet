@@ -1,7 +1,10 @@
 import widgets/dialog
+import widgets/tabs
 import widgets/toasts
 import ./art/wall { Wall }
 import ./game
+import ./place { Room }
+import ./rooms/blending { Blending }
 import ./rooms/cards { Cards }
 import ./rooms/jars { Shelf }
 import ./rooms/workshop { Workshop }
@@ -20,12 +23,39 @@ view Masthead() {
   </header>
 }
 
+view Rooms() {
+  <main>
+    <div id="rooms-top">
+      <tabs.Tabs
+        id="rooms"
+        aria-label="Rooms"
+        items={Room.all}
+        selected={place.room}
+        on.select={place.enter(value)}
+      >
+        view label(room) { {room.title} }
+      </tabs.Tabs>
+    </div>
+    <tabs.Panel id="rooms" class="stage">
+      match place.room {
+        :workshop => <Workshop/>
+        :blending => if place.order is some(order) {
+          <Blending key={order} order={order}/>
+        } else {
+          <p>"Every order has been filled."</p>
+        }
+      }
+    </tabs.Panel>
+    if place.room == :workshop { <Shelf/> }
+  </main>
+}
+
 view Page() {
   // Blues are judged by eye, so they're always shown on the same light ground.
   <div class="light">
     <Masthead/>
     <div class="layout">
-      <main><div class="stage"><Workshop/></div><Shelf/></main>
+      <Rooms/>
       <aside><Wall sales={game.now.sales}/><Cards/></aside>
     </div>
     <dialog.ConfirmDialog/>

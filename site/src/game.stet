@@ -1,6 +1,8 @@
 // The game in progress, which is saved in the browser after every move.
 import storage
 import widgets/toasts
+import ./rules/orders { Order }
+import ./rules/shelf { Scoop }
 import ./rules/shop { Refusal, Shop }
 import ./rules/stones { Outside }
 
@@ -27,4 +29,8 @@ pub fn wash() {
 
 pub fn sell_off(number: Int) {
   @saved.change(it => it.sell_off(number)) catch refusal { explain(refusal) }
+}
+
+pub fn sell(order: Order, scoops: [Scoop]) {
+  @saved.change(it => it.sell(order, scoops)) catch refusal { explain(refusal) }
 }

@@ -10,6 +10,11 @@ pub fn grains(weight: Int) -> Text {
   if weight == 1 { "1 grain" } else { "{weight.with_commas()} grains" }
 }
 
+pub fn tenths(reading: Int?) -> Text {
+  count = reading else return "–"
+  "{count / 10}.{count % 10}"
+}
+
 // The letter that ties an order's card to its frame on the chart.
 pub fn letter(order: Order) -> Text { "{Char(u8('A') + u8(Int(order)))}" }
 

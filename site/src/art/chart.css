@@ -8,3 +8,5 @@
 .dot text { fill: white }
 .dot .on-pale { fill: #10142e }
 .faint { opacity: 0.55 }
+.thread { stroke: white; stroke-width: 1.5; stroke-dasharray: 3 3 }
+.marker { stroke: #ffd045; stroke-width: 3; filter: drop-shadow(0 0 1.5px black) }

@@ -61,3 +61,15 @@ pub view Dot(shade: Shade, label: Str, is_faint: Bool = false) {
     <text class.on-pale={shade.depth < 520}>{label}</text>
   </g>
 }
+
+// Joins an ingredient to the blend that it's in.
+pub view Thread(from: Shade, to: Shade) {
+  <line class="thread" x1={x_of(from)} y1={y_of(from)} x2={x_of(to)} y2={y_of(to)}/>
+}
+
+pub view Marker(shade: Shade) {
+  <g class="marker" transform="translate({x_of(shade)} {y_of(shade)})">
+    <circle r="7" fill="{color_of(shade)}"/>
+    <path d="M-15 0h7M8 0h7M0-15v7M0 8v7"/>
+  </g>
+}

@@ -17,6 +17,9 @@ li { animation: arrive 0.5s }
   text-align: start;
 }
 
+.order:hover { border-color: var(--primary) }
+.order[aria-current="true"] { border-color: var(--primary); box-shadow: 0 0 0 1px var(--primary) }
+
 .letter {
   position: absolute;
   inset: 0.6rem auto auto 0.4rem;

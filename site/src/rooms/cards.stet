@@ -1,13 +1,18 @@
 // The open orders, which stay in view beside every room.
 import ../art/portrait { Eyesight, Portrait }
 import ../game
+import ../place
 import ../rules/orders { Order }
 import ../words
 
 view Card(order: Order) {
   painter = order.picture.painter
 
-  <div class="order ribbon-{Int(order) % 5}">
+  <button
+    class="plain order ribbon-{Int(order) % 5}"
+    aria-current={place.room == :blending and place.order == order}
+    on.click={place.blend_for(order)}
+  >
     <Portrait painter={painter}/>
     <span class="letter">{words.letter(order)}</span>
     <span class="terms">
@@ -16,7 +21,7 @@ view Card(order: Order) {
       <span class="muted">"{painter.title} pays {words.soldi(order.fee)}"</span>
       <span class="eye muted"><Eyesight eye={painter.eye}/>"sees steps of {painter.eye}"</span>
     </span>
-  </div>
+  </button>
 }
 
 pub view Cards() {

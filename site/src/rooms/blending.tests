@@ -1,0 +1,82 @@
+import test_tabs { BrowserTab, css, open_tab }
+import ../helpers { fill_of, open_game, purse_and_day, stocked }
+import ../rules/pigment { Shade }
+
+with test_tabs
+
+fn pour(tab: BrowserTab, jar: Int, grains: Int) { tab.type("Grains from jar {jar}", "{grains}") }
+
+fn judgment(tab: BrowserTab) -> List<Text> { tab.texts(css(".readings dd, .advice")) }
+
+test "a blend is weighed out, sold, and painted on the wall" {
+  tab = open_game(stocked())
+  tab.click("Blending")
+  pour(tab, 3, 29)
+  expect judgment(tab) == ["29", "54.0 ✓", "47.0 ✓", "It's 21 grains short."]
+  expect tab.is_disabled("Sell for 40 soldi")
+
+  // The depth is (29 × 54 + 21 × 45) / 50 = 50.22, and the purity (29 × 47 + 21 × 33) / 50 = 41.12.
+  pour(tab, 4, 21)
+  expect judgment(tab) == ["50 ✓", "50.2 ✓", "41.1 ✓", "Fra Bartolo will take it."]
+  expect tab.attribute(css(".marker"), "transform") == "translate(180.72 147.25)"
+  blue = fill_of(Shade { depth: 502, purity: 411 })
+  expect tab.attribute(css(".preview .sky"), "fill") == blue
+  expect tab.count(css(".wall .painted")) == 0
+
+  tab.click("Sell for 40 soldi")
+  expect purse_and_day(tab) == ["78 soldi", "Day 8"]
+  expect tab.attribute(css(".wall .painted"), "fill") == blue
+  expect tab.texts(css(".taken")) == ["0 of 43", "0 of 36", "0 of 14"]
+  expect tab.texts(css(".letter")) == ["B", "C", "D"]
+}
+
+test "the painter says what's wrong, and tips for what he can see" {
+  tab = open_game(stocked())
+  tab.click(css(".order", showing: "Robe for The Good Shepherd"))
+  pour(tab, 4, 21)
+  pour(tab, 5, 5)
+  expect tab.texts(css(".taken b")) == ["0", "0", "0", "20", "5"]
+  expect judgment(tab) == ["25 ✓", "42.8", "29.8", "It's too pale. It's too gray."]
+  expect tab.is_disabled("Sell for 40 soldi")
+
+  pour(tab, 1, 25)
+  expect judgment(tab)
+    == ["25 ✓", "67.0 ✓", "72.0 ✓", "Fra Bartolo can see that it's 2 steps better."]
+  tab.click("Sell for 44 soldi")
+  expect purse_and_day(tab)[0] == "82 soldi"
+}
+
+test "a blend that's left half made takes nothing from the jars" {
+  tab = open_game(stocked())
+  tab.click("Blending")
+  pour(tab, 1, 43)
+  expect judgment(tab) == ["43", "67.0", "72.0 ✓", "It's 7 grains short. It's too deep."]
+  tab.click(css(".order", showing: "Noah"))
+  expect judgment(tab) == ["0", "–", "–", "It's 60 grains short."]
+  expect tab.texts(css(".taken"))[0] == "0 of 43"
+}
+
+test "a jar that another tab sells off leaves the blend" {
+  tab = open_game(stocked())
+  tab.click("Blending")
+  pour(tab, 3, 29)
+  pour(tab, 4, 21)
+  other = open_tab("/")
+  other.click("Jar 4: 21 grains, depth 45, purity 33")
+  other.click("Sell for 4 soldi")
+  expect judgment(tab) == ["29", "54.0 ✓", "47.0 ✓", "It's 21 grains short."]
+}
+
+test "with a bare shelf, the room says where to begin" {
+  tab = open_tab("/")
+  tab.click("Blending")
+  expect tab.has_text(css(".hint"), "Buy a stone in the workshop")
+}
+
+// The depth is (36 × 61 + 4 × 67 + 10 × 54) / 50 = 60.08.
+test "a sky that's a hair too deep doesn't read as if it were in range" {
+  tab = open_game(stocked())
+  tab.click("Blending")
+  for (jar, grains) in [(2, 36), (1, 4), (3, 10)] { pour(tab, jar, grains) }
+  expect judgment(tab) == ["50 ✓", "over 60", "58.3 ✓", "It's too deep."]
+}

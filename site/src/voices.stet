@@ -1,0 +1,19 @@
+// What the painters say.
+import ./rules/orders { Order }
+
+pub table request(order: Order) -> Str {
+  :shepherd_sky      => "Any honest blue will do, my child. At my age they all look like heaven."
+  :shepherd_robe     => "A little better than the sky, they tell me. I'll take your word for it."
+  :noah_sky          => "It's the morning after the flood, so I want it pale. Grind it long!"
+  :noah_robe         => "It's my first figure on a real wall. Nothing muddy, I beg you."
+  :jonah_sky         => "He has been three days in the dark. Give him a clear, light noon."
+  :jonah_robe        => "Wet wool, and dark with it. I doubt you'll get that from a pedlar."
+  :flight_sky        => "Desert air has no gray in it. I'll know if you've stretched it with ash."
+  :flight_robe       => "She must be the one cool thing in all that sand."
+  :kings_sky         => "An hour after sunset, and dark enough to hang a star on."
+  :annunciation_sky  => "March, at nine in the morning. Light, and perfectly clean."
+  :kings_robe        => "He's a king. It should look as though it cost what it cost."
+  :vault_sky         => "A whole ceiling! Bring me every decent jar that you have."
+  :annunciation_robe => "First washings only, I think. I can see the second from across the nave."
+  :madonna_robe      => "I have waited forty years to paint this. Bring me the best blue."
+}
