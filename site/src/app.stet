@@ -7,6 +7,7 @@ import ./place { Room }
 import ./rooms/blending { Blending }
 import ./rooms/cards { Cards }
 import ./rooms/jars { Shelf }
+import ./rooms/unveiling { Unveiling }
 import ./rooms/workshop { Workshop }
 import ./rules/shop { feast_day }
 import ./words
@@ -58,6 +59,7 @@ view Page() {
       <Rooms/>
       <aside><Wall sales={game.now.sales}/><Cards/></aside>
     </div>
+    if game.unveiled is some(sale) { <Unveiling sale={sale} on.close={game.end_unveiling()}/> }
     <dialog.ConfirmDialog/>
     <toasts.ToastList/>
   </div>

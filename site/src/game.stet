@@ -3,13 +3,16 @@ import storage
 import widgets/toasts
 import ./rules/orders { Order }
 import ./rules/shelf { Scoop }
-import ./rules/shop { Refusal, Shop }
+import ./rules/shop { Refusal, Sale, Shop }
 import ./rules/stones { Outside }
 
 var first_seed = Random.below(1_000_000_000)
 live saved = storage.slot("shop", Shop(@first_seed))
 
 pub live now = @saved.value
+
+// The sale that was just made, for as long as its picture is being shown.
+pub var unveiled: Sale? = none
 
 // A move that would be refused has its button disabled, but another tab may have moved first.
 fn explain(refusal: Refusal) { toasts.show(refusal.reason) }
@@ -32,5 +35,8 @@ pub fn sell_off(number: Int) {
 }
 
 pub fn sell(order: Order, scoops: [Scoop]) {
-  @saved.change(it => it.sell(order, scoops)) catch refusal { explain(refusal) }
+  @saved.change(it => it.sell(order, scoops)) catch refusal { return explain(refusal) }
+  @unveiled = @now.sale_of(order)
 }
+
+pub fn end_unveiling() { @unveiled = none }

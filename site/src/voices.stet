@@ -1,5 +1,5 @@
 // What the painters say.
-import ./rules/orders { Order }
+import ./rules/orders { Order, Painter }
 
 pub table request(order: Order) -> Str {
   :shepherd_sky      => "Any honest blue will do, my child. At my age they all look like heaven."
@@ -16,4 +16,17 @@ pub table request(order: Order) -> Str {
   :vault_sky         => "A whole ceiling! Bring me every decent jar that you have."
   :annunciation_robe => "First washings only, I think. I can see the second from across the nave."
   :madonna_robe      => "I have waited forty years to paint this. Bring me the best blue."
+}
+
+pub table thanks(painter: Painter, is_impressed: Bool) -> Str {
+  :bartolo  | false => "Is it blue? It's blue. Bless you."
+  :bartolo  | true  => "Why, even I can see that this one is special!"
+  :nanni    | false => "It's just as I pictured it. I must go and fetch my mother."
+  :nanni    | true  => "Oh! They'll think that I'm better than I am."
+  :taddeo   | false => "It's what I asked for. That's rarer than you'd think."
+  :taddeo   | true  => "Hm. Better than the contract. Don't tell the Florentines where you live."
+  :lucia    | false => "You've cut it fine, but it's an honest color."
+  :lucia    | true  => "It goes on like water. I shall have to repaint the rest to deserve it."
+  :caterina | false => "I looked for a fault for an hour, and there is none."
+  :caterina | true  => "I had thought that this color was only in my head."
 }

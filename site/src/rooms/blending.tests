@@ -24,6 +24,7 @@ test "a blend is weighed out, sold, and painted on the wall" {
   expect tab.count(css(".wall .painted")) == 0
 
   tab.click("Sell for 40 soldi")
+  tab.click("Take the money")
   expect purse_and_day(tab) == ["78 soldi", "Day 8"]
   expect tab.attribute(css(".wall .painted"), "fill") == blue
   expect tab.texts(css(".taken")) == ["0 of 43", "0 of 36", "0 of 14"]

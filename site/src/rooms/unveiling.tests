@@ -1,0 +1,20 @@
+import test_tabs { css }
+import ../helpers { fill_of, open_game, purse_and_day, stocked }
+import ../rules/pigment { shade }
+
+test "a sale is unveiled, and is paid for once however the dialog is left" with test_tabs {
+  tab = open_game(stocked())
+  tab.click(css(".order", showing: "Robe"))
+  tab.type("Grains from jar 1", "25")
+  tab.click("Sell for 44 soldi")
+  expect tab.is_visible("Fra Bartolo pays 40 soldi, and a tip of 4.")
+  expect tab.attribute(css("dialog .robe"), "fill") == fill_of(shade(67, 72))
+
+  match each(0..3) {
+    0 => tab.click("Take the money")
+    1 => tab.press("escape")
+    else => tab.reload()
+  }
+
+  expect tab.count(css("dialog")) == 0 and purse_and_day(tab)[0] == "82 soldi"
+}
