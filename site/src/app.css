@@ -30,6 +30,8 @@ dd { font-size: clamp(1rem, 3vw, 1.25rem); font-weight: 600; line-height: 1.15 }
 .stage :global(header) { margin-bottom: 0.9rem }
 .stage :global(header p) { color: var(--muted-foreground) }
 
+.affordable::after { content: ""; display: inline-block; width: 0.5rem; height: 0.5rem; margin-inline-start: 0.3rem; border-radius: 50%; background: #c9641f }
+
 @media (max-width: 66rem) {
   .layout { grid-template-columns: minmax(0, 1fr) }
   .stage { padding-inline: 0.85rem }

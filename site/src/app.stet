@@ -7,9 +7,11 @@ import ./place { Room }
 import ./rooms/blending { Blending }
 import ./rooms/cards { Cards }
 import ./rooms/jars { Shelf }
+import ./rooms/outfitter { Outfitter }
 import ./rooms/unveiling { Unveiling }
 import ./rooms/workshop { Workshop }
 import ./rules/shop { feast_day }
+import ./rules/tools { Tool }
 import ./words
 
 view Masthead() {
@@ -25,6 +27,8 @@ view Masthead() {
 }
 
 view Rooms() {
+  live can_afford_tool = Tool.all.any(tool => game.now.can_buy(tool))
+
   <main>
     <div id="rooms-top">
       <tabs.Tabs
@@ -34,7 +38,9 @@ view Rooms() {
         selected={place.room}
         on.select={place.enter(value)}
       >
-        view label(room) { {room.title} }
+        view label(room) {
+          <span class.affordable={room == :outfitter and @can_afford_tool}>{room.title}</span>
+        }
       </tabs.Tabs>
     </div>
     <tabs.Panel id="rooms" class="stage">
@@ -45,6 +51,7 @@ view Rooms() {
         } else {
           <p>"Every order has been filled."</p>
         }
+        :outfitter => <Outfitter/>
       }
     </tabs.Panel>
     if place.room == :workshop { <Shelf/> }

@@ -5,6 +5,7 @@ import ./rules/orders { Order }
 import ./rules/shelf { Scoop }
 import ./rules/shop { Refusal, Sale, Shop }
 import ./rules/stones { Outside }
+import ./rules/tools { Tool }
 
 var first_seed = Random.below(1_000_000_000)
 live saved = storage.slot("shop", Shop(@first_seed))
@@ -40,3 +41,7 @@ pub fn sell(order: Order, scoops: [Scoop]) {
 }
 
 pub fn end_unveiling() { @unveiled = none }
+
+pub fn buy_tool(tool: Tool) {
+  @saved.change(it => it.buy_tool(tool)) catch refusal { explain(refusal) }
+}

@@ -5,6 +5,7 @@ import ./rules/orders { Order }
 pub table Room | title: Str {
   workshop     | "Workshop"
   blending     | "Blending"
+  outfitter    | "Outfitter"
 }
 
 pub var room = Room.workshop
