@@ -7,6 +7,7 @@ import ./place { Room }
 import ./rooms/blending { Blending }
 import ./rooms/cards { Cards }
 import ./rooms/jars { Shelf }
+import ./rooms/ledger { Ledger }
 import ./rooms/outfitter { Outfitter }
 import ./rooms/unveiling { Unveiling }
 import ./rooms/workshop { Workshop }
@@ -52,6 +53,7 @@ view Rooms() {
           <p>"Every order has been filled."</p>
         }
         :outfitter => <Outfitter/>
+        :ledger => <Ledger/>
       }
     </tabs.Panel>
     if place.room == :workshop { <Shelf/> }

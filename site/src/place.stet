@@ -6,6 +6,7 @@ pub table Room | title: Str {
   workshop     | "Workshop"
   blending     | "Blending"
   outfitter    | "Outfitter"
+  ledger       | "Ledger"
 }
 
 pub var room = Room.workshop

@@ -176,3 +176,30 @@ pub fn Shop.buy_tool(edit self, tool: Tool) {
   @tools.push(tool)
   if edit @batch is some(batch) { batch.use_sieve(tools.best_sieve(@tools)) }
 }
+
+pub table Fate | title: Str {
+  chapel       | "In the chapel"
+  shelf        | "On the shelf"
+  apothecary   | "At the apothecary's"
+  bench        | "On the bench"
+  waste        | "Waste"
+}
+
+pub fn Shop.weight_of(self, fate: Fate) -> Int {
+  match fate {
+    :chapel => @sales.sum(sale => sale.jar.grains)
+    :shelf => shelf.grains_in(@jars)
+    :apothecary => @grains_to_apothecary
+    :bench => @batch?.left else 0
+    :waste => @accounts.sum(account => account.waste) + (@batch?.waste else 0)
+  }
+}
+
+pub proof fn the_ledger_balances(books: Shop) {
+  claim books.grains_bought
+    == books.weight_of(:chapel)
+      + books.weight_of(:shelf)
+      + books.weight_of(:apothecary)
+      + books.weight_of(:bench)
+      + books.weight_of(:waste)
+}

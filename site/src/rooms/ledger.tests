@@ -1,0 +1,30 @@
+import test_tabs { css, open_tab }
+import ../helpers { open_game, stocked }
+import ../rules/shelf { Scoop }
+
+with test_tabs
+
+test "the ledger follows each grain to where it is now" {
+  var books = stocked()
+  books.sell(:shepherd_robe, [Scoop { jar: 1, grains: 25 }])
+  books.sell_off(5)
+  books.buy_tool(:horsehair)
+  books.buy_stone(books.stall()[3])
+  books.grind()
+  books.knead()
+  work = books.batch else panic("a stone was just bought")
+  (second, sifted) = (work.powder.stone.outside.grains, work.powder.siftings())
+
+  tab = open_game(books)
+  tab.click("Ledger")
+  expect tab.is_visible("You have bought {323 + second} grains of stone.")
+  expect tab.texts(css(".readings dd"))
+    == ["25", "104", "14", "{second - sifted}", "{180 + sifted}"]
+  expect tab.texts(css("tbody td")) == ["1", "Pedlar's stone", "22", "323", "143", "180"]
+}
+
+test "a new ledger says what it's for" {
+  tab = open_tab("/")
+  tab.click("Ledger")
+  expect tab.is_visible("Each stone is entered here once you've finished with it.")
+}
