@@ -25,7 +25,7 @@ pub view Basin(work: Batch, ...svg) {
   // The dough shows the blue that it has yet to give, and the lye the one that it gave last.
   dough =
     work.next_washing().map(next => work.powder.yield_of(next).shade()) else pigment.shade(40, 0)
-  <svg viewBox="0 0 400 290" role="img" aria-label="The basin" ...>
+  <svg viewBox="0 0 400 290" role="presentation" ...>
     <Bench/>
     <ellipse cx="204" cy="204" rx="118" ry="18" fill="#1d1008" opacity="0.4"/>
     <path d="M46 106Q70 210 200 212Q330 210 354 106Z" fill="#e4d8bd"/>

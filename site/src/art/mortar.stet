@@ -32,7 +32,7 @@ pub view Bench() {
 
 pub view Mortar(powder: Powder, ...svg) {
   blue = color_of(pigment.shade(powder.depth(), 92))
-  <svg viewBox="0 0 400 290" role="img" aria-label="The mortar" ...>
+  <svg viewBox="0 0 400 290" role="presentation" ...>
     <Bench/>
     <ellipse cx="206" cy="256" rx="112" ry="20" fill="#1d1008" opacity="0.4"/>
     <path d="M136 228Q130 250 118 254Q200 280 282 254Q270 250 264 228Z" fill="#77551f"/>
