@@ -26,6 +26,10 @@ dd { font-size: clamp(1rem, 3vw, 1.25rem); font-weight: 600; line-height: 1.15 }
   padding-block: 0.75rem 1.5rem;
 }
 
+.layout:not(:has(aside)) { grid-template-columns: minmax(0, 58rem); justify-content: center }
+aside { display: flex; flex-direction: column }
+.glimpse { width: 100%; padding: 0 }
+
 .stage { padding: 1rem 1.25rem; border: 1px solid var(--border); border-radius: var(--radius); background: var(--paper) }
 .stage :global(header) { margin-bottom: 0.9rem }
 .stage :global(header p) { color: var(--muted-foreground) }
@@ -34,5 +38,6 @@ dd { font-size: clamp(1rem, 3vw, 1.25rem); font-weight: 600; line-height: 1.15 }
 
 @media (max-width: 66rem) {
   .layout { grid-template-columns: minmax(0, 1fr) }
+  .glimpse { order: 1; margin-top: 1rem }
   .stage { padding-inline: 0.85rem }
 }

@@ -3,9 +3,10 @@ import widgets/tabs
 import widgets/toasts
 import ./art/wall { Wall }
 import ./game
-import ./place { Room }
+import ./place
 import ./rooms/blending { Blending }
 import ./rooms/cards { Cards }
+import ./rooms/chapel { Chapel }
 import ./rooms/jars { Shelf }
 import ./rooms/ledger { Ledger }
 import ./rooms/outfitter { Outfitter }
@@ -35,7 +36,7 @@ view Rooms() {
       <tabs.Tabs
         id="rooms"
         aria-label="Rooms"
-        items={Room.all}
+        items={place.rooms}
         selected={place.room}
         on.select={place.enter(value)}
       >
@@ -47,13 +48,10 @@ view Rooms() {
     <tabs.Panel id="rooms" class="stage">
       match place.room {
         :workshop => <Workshop/>
-        :blending => if place.order is some(order) {
-          <Blending key={order} order={order}/>
-        } else {
-          <p>"Every order has been filled."</p>
-        }
+        :blending => if place.order is some(order) { <Blending key={order} order={order}/> }
         :outfitter => <Outfitter/>
         :ledger => <Ledger/>
+        :chapel => <Chapel/>
       }
     </tabs.Panel>
     if place.room == :workshop { <Shelf/> }
@@ -66,7 +64,20 @@ view Page() {
     <Masthead/>
     <div class="layout">
       <Rooms/>
-      <aside><Wall sales={game.now.sales}/><Cards/></aside>
+      if not game.now.is_finished() {
+        <aside>
+          if place.room != :chapel {
+            <button
+              class="plain glimpse"
+              aria-label="Visit the chapel"
+              on.click={place.enter(:chapel)}
+            >
+              <Wall sales={game.now.sales}/>
+            </button>
+          }
+          <Cards/>
+        </aside>
+      }
     </div>
     if game.unveiled is some(sale) { <Unveiling sale={sale} on.close={game.end_unveiling()}/> }
     <dialog.ConfirmDialog/>

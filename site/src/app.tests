@@ -1,6 +1,8 @@
-import test_tabs { css }
+import json
+import test_tabs { BrowserTab, css }
 import ./helpers { fill_of, open_game }
-import ./rules/player { played }
+import ./rules/player { Move, played }
+import ./rules/shop { Shop }
 
 with test_tabs
 
@@ -12,4 +14,50 @@ test "the wall has each blue that was sold, in its own place, and no other" {
     place = css(".wall [data-picture={sale.order.picture.name}] .{sale.order.part.name}")
     expect tab.attribute(place, "fill") == sale.jar.shade().map(fill_of)
   }
+}
+
+fn click_through(tab: BrowserTab, move: Move) {
+  if move is not (:sell(_, _) | :buy_tool(_)) { tab.click("Workshop") }
+  match move {
+    :buy_stone(position) => tab.click(css(".offer:nth-child({position + 1}) button"))
+    :grind => tab.click("Turn the pestle")
+    :knead => tab.click("Stop and knead")
+    :wash => tab.click("Wash the dough")
+    :clear_bench => tab.click("Throw out the rest")
+    :sell(order, scoops) => {
+      tab.click(css(".order", showing: words.order_title(order)))
+      for scoop in scoops { tab.type("Grains from jar {scoop.jar}", "{scoop.grains}") }
+      tab.click(css(".counter button"))
+      tab.click("Take the money")
+    }
+    :sell_off(number) => {
+      tab.click(css("[aria-label^='Jar {number}:']"))
+      tab.click(css("dialog .primary"))
+    }
+    :buy_tool(tool) => {
+      tab.click("Outfitter")
+      tab.click(css("[aria-label$='{tool.title}']"))
+    }
+  }
+}
+
+test "a whole game can be played from the first stone to the last robe" {
+  set_time_limit(120s)
+
+  var expected = Shop(2)
+  tab = open_game(expected)
+  while not expected.is_finished() {
+    move = player.next_move(expected)
+    player.make(edit expected, move)
+    click_through(tab, move)
+  }
+
+  expect tab.stored(:local, "shop") == json.encode(expected)
+  expect tab.texts(css("[role=tab]")) == ["Chapel", "Ledger"]
+  expect tab.texts(css(".day, .stage header > *")) == [
+    "Day 56",
+    "The chapel is finished",
+    "You retire with 2,390 soldi, as a master of the guild.",
+    "It was done with 24 days to spare, for which the prior paid 240 soldi.",
+  ]
 }

@@ -7,7 +7,9 @@ import ./rules/shop { Refusal, Sale, Shop }
 import ./rules/stones { Outside }
 import ./rules/tools { Tool }
 
-var first_seed = Random.below(1_000_000_000)
+fn new_seed() -> Int { Random.below(1_000_000_000) }
+
+var first_seed = new_seed()
 live saved = storage.slot("shop", Shop(@first_seed))
 
 pub live now = @saved.value
@@ -45,3 +47,5 @@ pub fn end_unveiling() { @unveiled = none }
 pub fn buy_tool(tool: Tool) {
   @saved.change(it => it.buy_tool(tool)) catch refusal { explain(refusal) }
 }
+
+pub fn start_over() { @saved.set(Shop(new_seed())) }

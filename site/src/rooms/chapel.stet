@@ -1,0 +1,76 @@
+// The chapel at full size, the blues that are in it, and the end of the game.
+import extra/zoomable { Zoomable }
+import widgets/dialog
+import ../art/color { color_of }
+import ../art/wall { Wall }
+import ../game
+import ../place
+import ../rules/shop { Sale, Shop, feast_day, reward_per_day }
+import ../words
+
+table reputation(fortune: Size) -> Str {
+  0..=1999    => "an honest tradesman"
+  2000..=2499 => "a master of the guild"
+  2500..=2999 => "the envy of Florence"
+  else        => "the seller of the best blue in Italy"
+}
+
+fn prior_says(books: Shop) -> Text {
+  spare = books.days_to_spare().with_noun("day", "days")
+  reward = words.soldi(books.reward())
+  match (books.is_finished(), books.days_to_spare() > 0) {
+    (false, true) => "The prior hopes to see it done before the feast on day {feast_day}, and will pay {words.soldi(reward_per_day)} for each day to spare. Today that would be {reward}."
+    (false, false) =>
+      "It's too late for the prior's reward, but the painters still need their blue."
+    (true, true) => "It was done with {spare} to spare, for which the prior paid {reward}."
+    (true, false) =>
+      "It came too late for the prior's reward, but he says that it was worth the wait."
+  }
+}
+
+action start_over() {
+  skip if running
+
+  is_sure = await dialog.confirm(
+    "Start a new game?",
+    detail: "This chapel will be plastered over, and your purse, tools and jars will be gone.",
+    accept: "Start again",
+    is_destructive: true,
+  )
+  if not is_sure { return }
+  game.start_over()
+  place.enter(:workshop)
+}
+
+view Sample(sale: Sale) {
+  shade = sale.jar.shade() else return
+
+  <li class="sample">
+    <span class="swatch" style.background-color="{color_of(shade)}"></span>
+    <div>
+      <b>{words.order_title(sale.order)}</b>
+      <p class="muted">
+        "depth {words.tenths(shade.depth)}, purity {words.tenths(shade.purity)}, {words.soldi(sale.paid)}"
+      </p>
+    </div>
+  </li>
+}
+
+pub view Chapel() {
+  <header>
+    if game.now.is_finished() {
+      <h2>"The chapel is finished"</h2>
+      <div class="fortune">
+        "You retire with {words.soldi(game.now.purse)}, as {reputation(game.now.purse)}."
+      </div>
+    } else {
+      <h2>"The chapel"</h2>
+    }
+    <p>{prior_says(game.now)}</p>
+  </header>
+  <Zoomable label="The chapel wall"><Wall sales={game.now.sales}/></Zoomable>
+  <ul>
+    for sale in game.now.sales { <Sample sale={sale}/> }
+  </ul>
+  <button on.click={start_over()}>"New game"</button>
+}
