@@ -4,6 +4,7 @@ import ../art/flask { Flask }
 import ../art/portrait { Portrait }
 import ../art/wall { Fresco }
 import ../game
+import ../rules/obstacles { obstacle }
 import ../rules/orders { Fault, Order }
 import ../rules/pigment { Blend }
 import ../rules/recipe { Recipe }
@@ -108,6 +109,23 @@ view Readings(order: Order, jar: Blend) {
   </dl>
 }
 
+table remedy(fault: Fault) -> Str {
+  :wrong_weight => "You haven't enough pigment for this. Buy a stone in the workshop, grind it and wash it."
+  :too_pale     => "Your jars are too pale for this. Find a deeper stone, and stop grinding as soon as it pales."
+  :too_deep     => "Your jars are too deep for this. Keep grinding your next stone, well after it pales."
+  :too_gray     => "Your jars are too gray for this. You need more early washings, or a finer sieve."
+}
+
+view Hint(order: Order, jars: [Jar]) {
+  if obstacle(order, jars) is some(fault) {
+    <p class="hint stuck">{remedy(fault)}</p>
+  } else {
+    <p class="hint">
+      "Slide in grains to bring the gold ring inside the frame. Once the weight is made up, more of one jar pushes out another. If the ring can't get there, wash another stone."
+    </p>
+  }
+}
+
 fn tipping(order: Order) -> Text {
   quality = if order.part == :sky { "purity" } else { "purity or of depth" }
   "{order.picture.painter.title} tips {words.soldi(order.tip_per_step())} for each extra {order.eye()} points of {quality}, and can't see less."
@@ -136,13 +154,7 @@ pub view Blending(order: Order) {
           />
         }
       </ul>
-      <p class="hint">
-        if @jars.is_empty() {
-          "You have nothing to blend yet. Buy a stone in the workshop, grind it and wash it."
-        } else {
-          "Slide in grains until the gold ring is inside the frame. Once the weight is made up, more of one jar pushes out another."
-        }
-      </p>
+      <Hint order={order} jars={@jars}/>
     </div>
     <figure>
       <BlendChart order={order} jars={@jars} scoops={@scoops}/>

@@ -81,3 +81,11 @@ test "a sky that's a hair too deep doesn't read as if it were in range" {
   for (jar, grains) in [(2, 36), (1, 4), (3, 10)] { pour(tab, jar, grains) }
   expect judgment(tab) == ["50 ✓", "over 60", "58.3 ✓", "It's too deep."]
 }
+
+test "the room says when no blend of these jars could do" {
+  tab = open_game(stocked())
+  tab.click("Blending")
+  expect tab.count(css(".stuck")) == 0
+  tab.click(css(".order", showing: "Noah"))
+  expect tab.has_text(css(".stuck"), "Your jars are too deep for this.")
+}
