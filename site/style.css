@@ -14,6 +14,7 @@
 }
 
 body, .light { min-height: 100dvh; background: var(--plaster) }
+.light { --background: var(--paper); --secondary: #eadfc5 }
 h1, h2, h3, p, dd, figure { margin: 0 }
 h2 { font-size: 1.45rem }
 h3 { font-size: 1.02rem }

@@ -1,6 +1,6 @@
 import json
-import test_tabs { BrowserTab, css }
-import ./helpers { fill_of, open_game }
+import test_tabs { BrowserTab, css, open_tab }
+import ./helpers { fill_of, kneaded, open_game, purse_and_day }
 import ./rules/player { Move, played }
 import ./rules/shop { Shop }
 
@@ -60,4 +60,31 @@ test "a whole game can be played from the first stone to the last robe" {
     "You retire with 2,390 soldi, as a master of the guild.",
     "It was done with 24 days to spare, for which the prior paid 240 soldi.",
   ]
+}
+
+test "two tabs take turns at the same dough, and neither repeats a washing" {
+  first = open_game(kneaded())
+  second = open_tab("/")
+  for tab in [first, second, first] { tab.click("Wash the dough") }
+  expect second.texts(css(".shelf b")) == ["43 grains", "36 grains", "29 grains"]
+  expect purse_and_day(second) == ["38 soldi", "Day 6"]
+}
+
+test "every room fits a phone" {
+  set_time_limit(120s)
+
+  tab = open_game(played(2, sales: 9))
+  tab.resize(360, 740)
+  for room in ["Workshop", "Blending", "Outfitter", "Ledger", "Chapel"] {
+    tab.click(room)
+    expect not tab.overflows_horizontally(css("html"))
+  }
+}
+
+test "clicking at random never breaks the page" {
+  set_time_limit(120s)
+
+  tab = open_game(played(3, sales: each(0, 6)))
+  tab.run_random_steps(60)
+  expect tab.is_visible("The Best Blue")
 }

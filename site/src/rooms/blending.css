@@ -9,3 +9,9 @@
 .judgment { flex: 1 1 16rem }
 .readings { display: grid; grid-template-columns: repeat(3, 1fr); margin-bottom: 0.4rem }
 .met dd { color: #2f6b2a }
+
+/* On a phone, the readings stay in view while the sliders move. */
+@media (max-width: 44rem) {
+  .counter { position: sticky; bottom: 0; padding-block: 0.25rem 0.5rem; background: var(--paper) }
+  .preview { display: none }
+}

@@ -7,7 +7,7 @@ li { animation: arrive 0.5s }
   position: relative;
   display: grid;
   grid-template-columns: 3.1rem 1fr;
-  align-items: center;
+  align-items: end;
   gap: 0.6rem;
   width: 100%;
   padding: 0.5rem 0.6rem;
@@ -22,7 +22,7 @@ li { animation: arrive 0.5s }
 
 .letter {
   position: absolute;
-  inset: 0.6rem auto auto 0.4rem;
+  inset: 0.3rem auto auto 0.3rem;
   width: 1.4rem;
   border-radius: 50%;
   background: var(--ribbon);

@@ -33,8 +33,8 @@ fn entries(books: Shop) -> List<Entry> {
 
 view Stones() {
   live columns = [
-    data_table.column("number", "No."),
-    data_table.column("stone", "Stone", cell_class: "card-top"),
+    data_table.column("number", "No.", width: 72),
+    data_table.column("stone", "Stone", width: 240, cell_class: "card-top"),
     data_table.column("price", "Soldi paid"),
     data_table.column("grains", "Grains"),
     data_table.column("pigment", "Pigment"),

@@ -1,3 +1,4 @@
+.welcome { margin-bottom: 0.75rem; padding-bottom: 0.75rem; border-bottom: 1px solid var(--border); font-size: 1.12rem; font-style: italic; color: #1c36ad }
 .offers { display: grid; grid-template-columns: repeat(4, 1fr); gap: 1rem; margin-bottom: 1.25rem }
 .offer { display: flex; flex-direction: column; text-align: center; animation: arrive 0.4s }
 .offer p { font-size: 0.92rem }

@@ -31,10 +31,15 @@ view Offer(stone: Outside, position: Int) {
 }
 
 pub view Stall() {
+  if game.now.grains_bought == 0 {
+    <p class="welcome">
+      "You are the town's color seller, and the chapel is bare. Turn rough lapis into the blues that its painters order, and the prior will reward you if it's done before the feast."
+    </p>
+  }
   <header>
     <h2>"Choose a stone"</h2>
     <p>
-      "The chapel's painters need blue, and you are the town's color seller. Fewer white veins promise more pigment, but you won't know a stone's heart until you've paid."
+      "Fewer white veins promise more pigment, but you won't know a stone's heart until you've paid."
     </p>
   </header>
   <ul class="offers">

@@ -2,6 +2,7 @@
 h2 { text-align: center }
 .picture { display: block; align-self: center; width: 100%; margin-inline: auto }
 .picture[data-picture="madonna"] { max-width: 19rem }
+button { align-self: center; margin-inline: auto }
 .thanks { font-style: italic }
 .fresh-sky :global(.sky), .fresh-robe :global(.robe) { animation: paint 1.8s 0.2s backwards }
 
