@@ -32,6 +32,11 @@ view Rooms() {
   live can_afford_tool = Tool.all.any(tool => game.now.can_buy(tool))
 
   <main>
+    if game.was_save_unreadable {
+      <p class="alert warning" role="alert">
+        "Your saved game couldn't be read, so this is a new one."
+      </p>
+    }
     <div id="rooms-top">
       <tabs.Tabs
         id="rooms"

@@ -13,6 +13,7 @@ var first_seed = new_seed()
 live saved = storage.slot("shop", Shop(@first_seed))
 
 pub live now = @saved.value
+pub live was_save_unreadable = @saved.is_unreadable
 
 // The sale that was just made, for as long as its picture is being shown.
 pub var unveiled: Sale? = none
