@@ -2,13 +2,9 @@
 .ingredient input { width: 100%; min-width: 0 }
 .grade { display: grid; font-size: 0.85rem; line-height: 1.1; color: var(--muted-foreground) }
 .taken { font-size: 0.92rem; text-align: end; white-space: nowrap }
-.hint { margin-top: 0.5rem; font-size: 0.88rem; color: var(--muted-foreground) }
-.stuck { padding: 0.5rem 0.75rem; border-radius: var(--radius); background: #f7e7bd; font-size: 1rem; color: inherit }
 .counter { display: flex; flex-wrap: wrap; align-items: center; justify-content: center; gap: 0.5rem 1.5rem; padding-top: 0.75rem; border-top: 1px solid var(--border) }
 .preview { width: 11rem; height: 8.25rem }
 .judgment { flex: 1 1 16rem }
-.readings { display: grid; grid-template-columns: repeat(3, 1fr); margin-bottom: 0.4rem }
-.met dd { color: #2f6b2a }
 
 /* On a phone, the readings stay in view while the sliders move. */
 @media (max-width: 44rem) {

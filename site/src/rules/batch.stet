@@ -5,11 +5,11 @@ import ./pigment { Percent, Pigment }
 import ./stones { Stone }
 
 // `catches` is the share of a stone's gray rock that the sieve keeps out of the dough.
-pub table Sieve | title: Str        | catches: Percent {
-  fingers       | "No sieve"        | 0
-  horsehair     | "Horsehair sieve" | 25
-  linen         | "Linen sieve"     | 50
-  silk          | "Silk sieve"      | 75
+pub table Sieve | catches: Percent {
+  fingers       | 0
+  horsehair     | 25
+  linen         | 50
+  silk          | 75
 }
 
 pub Sieve is Json
@@ -33,8 +33,6 @@ pub table Washing | title: Str    | share: Percent | depth: Percent | purity: Pe
 }
 
 pub Washing is Json
-
-pub const most_washings = 5
 
 // A stone that has been ground, and the sieve that it goes through.
 pub data Powder is Json { stone: Stone, turns: Turns, sieve: Sieve }

@@ -53,6 +53,6 @@ test "no stone gives more pigment than it has blue" (
   var batch = Batch(stone_of(grains, heart), sieve)
   for _ in 0..turns { batch.grind() }
   batch.knead()
-  for _ in 0..most_washings { _ = batch.wash() }
+  for _ in Washing.all { _ = batch.wash() }
   expect batch.pigment * 100 <= Int(grains) * heart.richness
 }
