@@ -19,6 +19,8 @@ test "a blend is weighed out, sold, and painted on the wall" {
   pour(tab, 4, 21)
   expect judgment(tab) == ["50 ✓", "50.2 ✓", "41.1 ✓", "Fra Bartolo will take it."]
   expect tab.attribute(css(".marker"), "transform") == "translate(180.72 147.25)"
+  expect tab.count(css(".thread")) == 2
+  expect tab.has_text(css("figcaption"), "tips 2 soldi for each extra 15 points of purity,")
   blue = fill_of(Shade { depth: 502, purity: 411 })
   expect tab.attribute(css(".preview .sky"), "fill") == blue
   expect tab.count(css(".wall .painted")) == 0
@@ -37,6 +39,7 @@ test "the painter says what's wrong, and tips for what he can see" {
   pour(tab, 4, 21)
   pour(tab, 5, 5)
   expect tab.texts(css(".taken b")) == ["0", "0", "0", "20", "5"]
+  expect tab.value("Grains from jar 4") == "20"
   expect judgment(tab) == ["25 ✓", "42.8", "29.8", "It's too pale. It's too gray."]
   expect tab.is_disabled("Sell for 40 soldi")
 

@@ -1,4 +1,5 @@
 import test_tabs { css }
+import ../rules/player { played }
 import ../helpers { open_game, purse_and_day, stocked }
 import ../rules/shelf { Scoop }
 
@@ -30,4 +31,15 @@ test "a new game has to be confirmed" {
   expect purse_and_day(tab) == ["38 soldi", "Day 8"]
   for step in ["New game", "Start again"] { tab.click(step) }
   expect purse_and_day(tab) == ["60 soldi", "Day 1"] and tab.is_visible("Choose a stone")
+}
+
+test "each sample is the color of its own sale" {
+  books = played(1, sales: 4)
+  tab = open_game(books)
+  tab.click("Chapel")
+  for i, sale in books.sales {
+    blue = color_of(sale.jar.shade() else panic("no jar is sold empty"))
+    style = tab.attribute(css(".sample:nth-child({i + 1}) .swatch"), "style")
+    expect style == "background-color: rgb({blue.red()}, {blue.green()}, {blue.blue()});"
+  }
 }

@@ -21,6 +21,7 @@ test "the ledger follows each grain to where it is now" {
   expect tab.texts(css(".readings dd"))
     == ["25", "104", "14", "{second - sifted}", "{180 + sifted}"]
   expect tab.texts(css("tbody td")) == ["1", "Pedlar's stone", "22", "323", "143", "180"]
+  expect tab.attribute(css(".bar span:nth-child(2)"), "style")?.contains("flex-grow: 104;") == true
 }
 
 test "a new ledger says what it's for" {

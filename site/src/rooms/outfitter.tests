@@ -32,3 +32,16 @@ test "a letter to Venice brings its stone to the stall" {
   expect tab.texts(css(".offer h3"))
     == ["Venetian stone", "Venetian stone", "Pedlar's stone", "Mason's offcut"]
 }
+
+test "each ware says what it does" {
+  tab = open_game(Shop(1))
+  tab.click("Outfitter")
+  promises = [
+    "25% of",
+    "50% of",
+    "75% of",
+    "58% blue, with a depth near 77",
+    "74% blue, with a depth near 90",
+  ]
+  for i, promise in promises { expect tab.texts(css(".ware p"))[i].contains(promise) }
+}

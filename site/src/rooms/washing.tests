@@ -13,6 +13,9 @@ test "a washing gives the jar that was promised, and takes a day" {
   expect tab.texts(css(".shelf li"))
     == ["1 43 grains depth 67 purity 72", "2 36 grains depth 61 purity 60"]
   expect tab.attribute(css(".shelf li:last-child .contents"), "fill") == fill_of(shade(61, 60))
+  expect tab.count(css(".settled")) == 2
+  expect tab.attribute(css(".cloud"), "fill") == fill_of(shade(61, 60))
+  expect tab.texts(css(".dot.faint")) == ["1st", "2nd"]
   expect tab.texts(css(".readings dd")) == ["323 grains", "244", "79", "0"]
   expect purse_and_day(tab) == ["38 soldi", "Day 5"]
   tab.click("Throw out the rest")
