@@ -147,9 +147,10 @@ pub fn Shop.sell(edit self, order: Order, scoops: [Scoop]) {
   if @is_finished() { @purse += @reward() }
 }
 
-// The apothecary takes any jar, at a soldo and a half for a grain of perfect blue.
+// The apothecary takes any jar, at a soldo and a half for a grain of perfect blue. He always pays
+// something, so that even the worst offcut helps an empty purse.
 pub fn apothecary_price(jar: Jar) -> Size {
-  jar.pigment.grains * jar.pigment.depth * jar.pigment.purity * 3 / 20_000
+  max(1, jar.pigment.grains * jar.pigment.depth * jar.pigment.purity * 3 / 20_000)
 }
 
 pub fn Shop.sell_off(edit self, number: Int) {

@@ -71,3 +71,10 @@ test "a saved shop reads back, unless its grains don't add up" {
   forged = saved.replace(`"grains_to_apothecary":0`, `"grains_to_apothecary":1`)
   expect json.try_decode<Shop>(forged) is none
 }
+
+test "a jar from a wretched offcut is still worth a soldo" {
+  var shop = Shop { seed: 68, purse: 0 }
+  shop.wash_out(3)
+  shop.sell_off(1)
+  expect shop.purse == 1
+}
