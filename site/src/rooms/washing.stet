@@ -48,7 +48,7 @@ pub view WashingOut(work: Batch) {
     <p role="status" class="advice">{advice(work, game.now.is_shelf_full())}</p>
     <button
       autofocus={work.next_washing() is none}
-      disabled={work.washings == 0}
+      disabled={work.washings == 0 and work.next_washing() is not none}
       on.click={game.clear_bench()}
     >
       "Throw out the rest"

@@ -1,6 +1,7 @@
 import test_tabs { css }
 import ../helpers { fill_of, kneaded, open_game, purse_and_day, stocked }
 import ../rules/pigment { shade }
+import ../rules/shop { Shop }
 
 with test_tabs
 
@@ -48,4 +49,12 @@ test "a full shelf stops the washing until a jar goes to the apothecary" {
   tab.click("Jar 1: 43 grains, depth 67, purity 72")
   tab.click("Sell for 31 soldi")
   expect purse_and_day(tab)[0] == "69 soldi" and not tab.is_disabled("Wash the dough")
+}
+
+test "a dough without a grain to give fills no jar, and can be thrown out" {
+  tab = open_game(Shop(68))
+  for step in ["Take it free, stone 4", "Turn the pestle", "Stop and knead"] { tab.click(step) }
+  expect tab.is_visible("The dough has no blue left to give.") and tab.is_disabled("Wash the dough")
+  tab.click("Throw out the rest")
+  expect tab.is_visible("Choose a stone")
 }

@@ -120,8 +120,10 @@ pub fn Batch.knead(edit self) {
   @waste += @powder.siftings()
 }
 
+// The dough is spent after five washings, or sooner if the next wouldn't give a whole grain.
 pub fn Batch.next_washing(self) -> Washing? {
-  if @is_kneaded { Washing.all.get(@washings) } else { none }
+  washing = try Washing.all.get(@washings)
+  if @is_kneaded and @powder.yield_of(washing).grains > 0 { washing } else { none }
 }
 
 pub fn Batch.wash(edit self) -> (Washing, Pigment)? {

@@ -8,7 +8,7 @@ fn Shop.wash_out(edit self, position: Int) {
   @buy_stone(@stall()[position])
   for _ in 0..5 { @grind() }
   @knead()
-  for _ in 0..5 { @wash() }
+  while @batch?.next_washing() is not none { @wash() }
   @clear_bench()
 }
 
