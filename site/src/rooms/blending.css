@@ -6,8 +6,9 @@
 .preview { width: 11rem; height: 8.25rem }
 .judgment { flex: 1 1 16rem }
 
-/* On a phone, the readings stay in view while the sliders move. */
-@media (max-width: 44rem) {
-  .counter { position: sticky; bottom: 0; padding-block: 0.25rem 0.5rem; background: var(--paper) }
+/* The readings stay in view while the sliders move, however many jars there are. */
+.counter { position: sticky; bottom: 0; padding-bottom: 0.5rem; background: var(--paper) }
+
+@media (max-width: 44rem), (max-height: 36rem) {
   .preview { display: none }
 }

@@ -58,6 +58,7 @@ pub view Blending(order: Order) {
   </header>
   <div class="halves">
     <div>
+      <Hint order={order} jars={@jars}/>
       <ul>
         for jar in @jars {
           <JarSlider
@@ -68,7 +69,6 @@ pub view Blending(order: Order) {
           />
         }
       </ul>
-      <Hint order={order} jars={@jars}/>
     </div>
     <figure>
       <BlendChart order={order} jars={@jars} scoops={@scoops}/>
