@@ -8,6 +8,12 @@ pub const most_jars = 10
 // Jars are numbered as they're filled, and a number is never used again.
 pub data Jar is Json { key number: Int, washing: Washing, pigment: Pigment }
 
+pub spec fn are_numbered_apart(jars: [Jar]) -> Bool {
+  every later in 0..jars.size {
+    every earlier in 0..later { jars[earlier].number != jars[later].number }
+  }
+}
+
 pub data Scoop { jar: Int, grains: Size }
 
 // How much of this jar the scoops take, which is never more than it holds.
@@ -30,6 +36,12 @@ pub fn mix(jars: [Jar], scoops: [Scoop]) -> Blend {
 pub fn remains(jars: [Jar], scoops: [Scoop]) -> List<Jar> {
   claim result.sum(jar => jar.pigment.grains) + jars.sum(jar => jar.taken_by(scoops))
     == jars.sum(jar => jar.pigment.grains)
+  claim result.size <= jars.size
+  claim every kept in result {
+    kept.pigment.grains > 0 and jars.any(jar => jar.number == kept.number)
+  }
+
+  claim if are_numbered_apart(jars) { are_numbered_apart(result) }
 
   var kept = List<Jar>()
   for jar in jars {

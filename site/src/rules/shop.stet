@@ -55,6 +55,12 @@ pub type Shop {
   claim every later in 0..@sales.size {
     every earlier in 0..later { @sales[earlier].order != @sales[later].order }
   }
+  claim @jars.size <= shelf.most_jars
+  claim every jar in @jars { jar.pigment.grains > 0 }
+  // A scoop names just one jar, and the next jar's number isn't in use.
+  // allow(slow-guard): a save with more than ten jars has been refused by now.
+  claim shelf.are_numbered_apart(@jars)
+  claim every jar in @jars { 1 <= jar.number <= @jars_filled }
 
 pub Shop is Json
 

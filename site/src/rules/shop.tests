@@ -12,6 +12,13 @@ fn Shop.wash_out(edit self, position: Int) {
   @clear_bench()
 }
 
+fn with_full_shelf() -> Shop {
+  var shop = Shop(1)
+  shop.wash_out(3)
+  shop.wash_out(3)
+  shop
+}
+
 test "scoops take no more than a jar holds, and an emptied jar leaves the shelf" {
   jars = [jar_of(1, 20, 60, 50), jar_of(2, 40, 30, 20)]
   scoops = [Scoop { jar: 2, grains: 10 }, Scoop { jar: 1, grains: 99 }, Scoop { jar: 7, grains: 5 }]
@@ -30,9 +37,7 @@ test "a stone can be bought only once, and only for an empty bench" {
 }
 
 test "a full shelf stops the washing until a jar is sold off" {
-  var shop = Shop(1)
-  shop.wash_out(3)
-  shop.wash_out(3)
+  var shop = with_full_shelf()
   expect shop.wash_out(3) fails Refusal.shelf_full
   shop.sell_off(5)
   expect shop.sell_off(5) fails Refusal.not_on_offer
@@ -70,6 +75,38 @@ test "a saved shop reads back, unless its grains don't add up" {
   expect json.try_decode<Shop>(saved) == shop
   forged = saved.replace(`"grains_to_apothecary":0`, `"grains_to_apothecary":1`)
   expect json.try_decode<Shop>(forged) is none
+}
+
+// A save of ten jars, with this shelf and count of jars filled put in by hand.
+fn reads_back(jars: List<Jar>, jars_filled: Int) -> Bool {
+  shop = with_full_shelf()
+  forged = json.encode(shop)
+    .replace(json.encode(shop.jars), json.encode(jars))
+    .replace(`"jars_filled":10`, `"jars_filled":` + "{jars_filled}")
+  json.try_decode<Shop>(forged) is not none
+}
+
+test "a save is refused if two jars have one number, or the next jar would repeat one" {
+  var jars = copy with_full_shelf().jars
+  expect reads_back(jars, 10) and not reads_back(jars, 9)
+  jars[each(1, 9)].number = 1
+  expect not reads_back(jars, 10)
+}
+
+test "a save is refused if it has an eleventh jar, though its grains add up" {
+  var jars = copy with_full_shelf().jars
+  expect reads_back(jars, 11)
+  jars[0].pigment.grains -= 1
+  jars.push(jar_of(11, 1, 50, 50))
+  expect not reads_back(jars, 11)
+}
+
+test "a save is refused if it has an empty jar, though its grains add up" {
+  var jars = copy with_full_shelf().jars
+  left = each(0, 1)
+  jars[1].pigment.grains += jars[0].pigment.grains - left
+  jars[0].pigment.grains = left
+  expect reads_back(jars, 10) == (left == 1)
 }
 
 test "a jar from a wretched offcut is still worth a soldo" {
