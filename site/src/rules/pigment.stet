@@ -29,10 +29,13 @@ pub fn blend(parts: [Pigment]) -> Blend {
   mixed
 }
 
+// A part with no grains doesn't count as an ingredient.
 spec fn lies_within(mixed: Blend, parts: [Pigment]) -> Bool {
   every limit: Percent {
-    (parts.any(part => part.purity > limit) or mixed.total_purity <= limit * mixed.grains)
-      and (parts.any(part => part.purity < limit) or mixed.total_purity >= limit * mixed.grains)
+    (parts.any(part => part.grains > 0 and part.purity > limit)
+        or mixed.total_purity <= limit * mixed.grains)
+      and (parts.any(part => part.grains > 0 and part.purity < limit)
+        or mixed.total_purity >= limit * mixed.grains)
   }
 }
 

@@ -4,15 +4,43 @@ import ./shelf { Jar, Scoop }
 
 // What the player asked of each jar, with the latest first.
 pub type Recipe { wishes: List<Scoop> }
+  claim @wishes.all_distinct(wish => wish.jar)
 
 pub fn Recipe.new() -> Recipe { Recipe { wishes: [] } }
+
+// The first scoop is all of this wish that its jar and the order's weight allow.
+spec fn begins_with(scoops: [Scoop], wish: Scoop, jars: [Jar], weight: Size) -> Bool {
+  source = jars.first_where(jar => jar.number == wish.jar) else return true
+  scoops.size > 0
+    and scoops[0].jar == wish.jar
+    and scoops[0].grains == min(wish.grains, min(source.pigment.grains, weight))
+}
 
 pub fn Recipe.scoops(self, jars: [Jar], weight: Size) -> List<Scoop> {
   claim result.sum(scoop => scoop.grains) <= weight
 
+  // No jar is named twice, or for more than it holds, so a sale takes each scoop in full.
+  claim result.all_distinct(scoop => scoop.jar)
+  claim every scoop in result {
+    jars.any(jar => jar.number == scoop.jar and scoop.grains <= jar.pigment.grains)
+  }
+
+  // Nothing is taken that the player didn't ask for.
+  claim every scoop in result {
+    @wishes.any(wish => wish.jar == scoop.jar and scoop.grains <= wish.grains)
+  }
+
+  claim if @wishes.first() is some(latest) { begins_with(result, latest, jars, weight) }
+
   var granted = List<Scoop>()
   var room = weight
-  for wish in @wishes {
+  for at, wish in @wishes {
+    invariant if at == 0 {
+      granted.is_empty() and room == weight
+    } else {
+      begins_with(granted, @wishes[0], jars, weight)
+    }
+
     jar = jars.first_where(jar => jar.number == wish.jar) else continue
     grains = min(room, min(wish.grains, jar.pigment.grains))
     granted.push(Scoop { ..wish, grains })
@@ -24,6 +52,8 @@ pub fn Recipe.scoops(self, jars: [Jar], weight: Size) -> List<Scoop> {
 
 // What a jar has pushed out comes back if it's eased off again, until another jar is touched.
 pub fn Recipe.ask(edit self, wish: Scoop, jars: [Jar], weight: Size) {
+  claim @wishes.first() == wish
+
   if @wishes.first()?.jar != wish.jar { @wishes = @scoops(jars, weight) }
   @wishes.retain(other => other.jar != wish.jar)
   @wishes.insert(0, wish)

@@ -1,7 +1,7 @@
 // The jars on the shelf, and the scoops that are taken from them for a blend.
 import json { Json }
 import ./batch { Washing }
-import ./pigment { Blend, Pigment, blend }
+import ./pigment { Blend, Percent, Pigment, blend }
 
 pub const most_jars = 10
 
@@ -18,6 +18,16 @@ pub data Scoop { jar: Int, grains: Size }
 
 // How much of this jar the scoops take, which is never more than it holds.
 pub fn Jar.taken_by(self, scoops: [Scoop]) -> Size {
+  claim result <= @pigment.grains
+  claim if scoops.all(scoop => scoop.jar != @number) { result == 0 }
+
+  // If several scoops name this jar, the first of them counts.
+  claim every at, named in scoops {
+    if named.jar == @number and scoops[..at].all(earlier => earlier.jar != @number) {
+      result == min(named.grains, @pigment.grains)
+    }
+  }
+
   scoop = scoops.first_where(scoop => scoop.jar == @number) else return 0
   min(scoop.grains, @pigment.grains)
 }
@@ -29,13 +39,46 @@ pub fn mix(jars: [Jar], scoops: [Scoop]) -> Blend {
   claim result.total_depth == jars.sum(jar => jar.taken_by(scoops) * jar.pigment.depth)
   claim result.total_purity == jars.sum(jar => jar.taken_by(scoops) * jar.pigment.purity)
 
+  // A jar that gives nothing to a blend can't make it any purer or grayer.
+  claim every limit: Percent {
+    if jars.all(jar => jar.taken_by(scoops) == 0 or jar.pigment.purity <= limit) {
+      result.total_purity <= limit * result.grains
+    }
+  }
+
+  claim every limit: Percent {
+    if jars.all(jar => jar.taken_by(scoops) == 0 or jar.pigment.purity >= limit) {
+      result.total_purity >= limit * result.grains
+    }
+  }
+
   blend(jars.map(jar => Pigment { ..jar.pigment, grains: jar.taken_by(scoops) }))
+}
+
+// Each jar has lost just what the scoops took from it, and is otherwise as it was. Those that were
+// emptied are gone, and the rest are in the same order.
+pub spec fn are_left_of(left: [Jar], jars: [Jar], scoops: [Scoop]) -> Bool {
+  unemptied = jars.filter(jar => jar.taken_by(scoops) < jar.pigment.grains)
+  left.size == unemptied.size and every at, jar in unemptied {
+    left[at].number == jar.number
+      and left[at].washing == jar.washing
+      and left[at].pigment.grains == jar.pigment.grains - jar.taken_by(scoops)
+      and left[at].pigment.depth == jar.pigment.depth
+      and left[at].pigment.purity == jar.pigment.purity
+  }
 }
 
 // The jars once the scoops are out of them. An empty one leaves the shelf.
 pub fn remains(jars: [Jar], scoops: [Scoop]) -> List<Jar> {
+  claim are_left_of(result, jars, scoops)
   claim result.sum(jar => jar.pigment.grains) + jars.sum(jar => jar.taken_by(scoops))
     == jars.sum(jar => jar.pigment.grains)
+  claim result.sum(jar => jar.pigment.grains * jar.pigment.purity)
+      + jars.sum(jar => jar.taken_by(scoops) * jar.pigment.purity)
+    == jars.sum(jar => jar.pigment.grains * jar.pigment.purity)
+  claim result.sum(jar => jar.pigment.grains * jar.pigment.depth)
+      + jars.sum(jar => jar.taken_by(scoops) * jar.pigment.depth)
+    == jars.sum(jar => jar.pigment.grains * jar.pigment.depth)
   claim result.size <= jars.size
   claim every kept in result {
     kept.pigment.grains > 0 and jars.any(jar => jar.number == kept.number)

@@ -135,12 +135,25 @@ pub fn Shop.sell(edit self, order: Order, scoops: [Scoop]) {
   spec offered = shelf.mix(old @jars, scoops)
   claim succeeds == (old @open_orders().has(order) and meets(offered, order))
   claim if fails { identical(self, old self) }
+  claim if succeeds { shelf.are_left_of(@jars, old @jars, scoops) }
+  claim identical(self, Shop { ..old self, jars: @jars, sales: @sales, purse: @purse })
   claim if succeeds {
     @sales == old @sales + [Sale { order, jar: offered, paid: order.payment(offered) }]
   }
 
   claim if succeeds {
     @purse == old @purse + order.payment(offered) + if @is_finished() { @reward() } else { 0 }
+  }
+
+  // The painter gets the very blue that left the shelf, so blending can't make up any quality.
+  claim if succeeds {
+    (old @jars).sum(jar => jar.pigment.grains * jar.pigment.purity)
+      == @jars.sum(jar => jar.pigment.grains * jar.pigment.purity) + offered.total_purity
+  }
+
+  claim if succeeds {
+    (old @jars).sum(jar => jar.pigment.grains * jar.pigment.depth)
+      == @jars.sum(jar => jar.pigment.grains * jar.pigment.depth) + offered.total_depth
   }
 
   if not @open_orders().has(order) { fail Refusal.not_on_offer }
@@ -156,10 +169,29 @@ pub fn Shop.sell(edit self, order: Order, scoops: [Scoop]) {
 // The apothecary takes any jar, at a soldo and a half for a grain of perfect blue. He always pays
 // something, so that even the worst offcut helps an empty purse.
 pub fn apothecary_price(jar: Jar) -> Size {
+  claim result >= 1
+
   max(1, jar.pigment.grains * jar.pigment.depth * jar.pigment.purity * 3 / 20_000)
 }
 
 pub fn Shop.sell_off(edit self, number: Int) {
+  claim succeeds == (old @jars).any(jar => jar.number == number)
+  claim every jar in @jars { jar.number != number }
+  claim every at, sold in old @jars {
+    if sold.number == number {
+      @jars == (old @jars).without(at)
+        and @purse == old @purse + apothecary_price(sold)
+        and @grains_to_apothecary == old @grains_to_apothecary + sold.pigment.grains
+    }
+  }
+
+  claim identical(self, Shop {
+    ..old self,
+    jars: @jars,
+    purse: @purse,
+    grains_to_apothecary: @grains_to_apothecary,
+  })
+
   position = @jars.find_where(jar => jar.number == number) else fail Refusal.not_on_offer
   jar = @jars.remove(position)
   @grains_to_apothecary += jar.pigment.grains

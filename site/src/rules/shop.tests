@@ -26,6 +26,13 @@ test "scoops take no more than a jar holds, and an emptied jar leaves the shelf"
   expect shelf.remains(jars, scoops) == [jar_of(2, 30, 30, 20)]
 }
 
+test "a jar that's named twice gives only its first scoop" {
+  jars = [jar_of(1, 20, 60, 50)]
+  scoops = [Scoop { jar: 1, grains: 15 }, Scoop { jar: 1, grains: 18 }]
+  expect shelf.mix(jars, scoops) == Blend { grains: 15, total_depth: 900, total_purity: 750 }
+  expect shelf.remains(jars, scoops) == [jar_of(1, 5, 60, 50)]
+}
+
 test "a stone can be bought only once, and only for an empty bench" {
   var shop = Shop(1)
   chosen = shop.stall()[0]
