@@ -72,6 +72,24 @@ pub proof fn grinding_frees_and_pales(coarse: Powder, turns: Turns) {
   require coarse.turns <= turns
   claim Powder { ..coarse, turns }.freed() >= coarse.freed()
   claim Powder { ..coarse, turns }.depth() <= coarse.depth()
+
+  // The same goes for each jar that the powder would give.
+  claim every washing: Washing {
+    Powder { ..coarse, turns }.yield_of(washing).grains >= coarse.yield_of(washing).grains
+      and Powder { ..coarse, turns }.yield_of(washing).depth <= coarse.yield_of(washing).depth
+  }
+}
+
+// Grinding does make a difference. The color holds at first, and in the end all the blue is free,
+// but paler.
+pub proof fn grinding_pales_in_the_end(powder: Powder) {
+  spec heart = powder.stone.heart
+  claim if powder.turns == 0 { powder.freed() == 0 }
+  claim if powder.turns <= heart.hardness { powder.depth() == heart.depth }
+  claim if powder.turns > heart.hardness and heart.depth > 0 { powder.depth() < heart.depth }
+  claim if powder.turns == most_turns {
+    powder.freed() == powder.stone.outside.grains * heart.richness / 100
+  }
 }
 
 // `left` is what's still in the mortar or the dough.
@@ -87,6 +105,13 @@ pub type Batch {
   // These two keep the sieve and the washings from taking more than is there.
   claim if @is_kneaded { @waste == @powder.siftings() } else { @waste == 0 and @washings == 0 }
   claim @pigment * 100 <= @powder.freed() * share_drawn(@washings)
+  // It stays the same stone, and once it's kneaded, every washing is of the same powder.
+  claim every method { @powder.stone == old @powder.stone }
+  claim every method {
+    if old @is_kneaded {
+      @is_kneaded and @powder == old @powder and @washings >= old @washings
+    }
+  }
 
 spec fn share_drawn(washings: Int) -> Int {
   Washing.all.sum(washing => if Int(washing) < washings { washing.share } else { 0 })
@@ -100,16 +125,37 @@ pub fn Batch.new(stone: Stone, sieve: Sieve) -> Batch {
 
 // A new sieve comes too late for powder that's already in the dough.
 pub fn Batch.use_sieve(edit self, sieve: Sieve) {
+  claim @powder.sieve == if @is_kneaded { old @powder.sieve } else { sieve }
+  claim identical(self, Batch {
+    ..old self,
+    powder: Powder { ..old @powder, sieve: @powder.sieve },
+  })
+
   if not @is_kneaded { @powder.sieve = sieve }
 }
 
 pub fn Batch.can_grind(self) -> Bool { not @is_kneaded and @powder.turns < most_turns }
+
+// A stone in the mortar gets one more turn, up to the limit, and nothing else changes.
+pub spec fn is_ground_from(now: Batch, was: Batch) -> Bool {
+  turns = if was.is_kneaded { was.powder.turns } else { min(was.powder.turns + 1, most_turns) }
+  now.powder.turns == turns
+    and (now.powder.stone, now.powder.sieve) == (was.powder.stone, was.powder.sieve)
+    and (now.is_kneaded, now.washings) == (was.is_kneaded, was.washings)
+    and (now.left, now.pigment, now.waste) == (was.left, was.pigment, was.waste)
+}
 
 pub fn Batch.grind(edit self) {
   if @can_grind() { @powder.turns += 1 }
 }
 
 pub fn Batch.can_knead(self) -> Bool { not @is_kneaded and @powder.turns > 0 }
+
+// Any powder that has had a turn can be kneaded. The type's claims say what the sieve takes out.
+pub spec fn is_kneaded_from(now: Batch, was: Batch) -> Bool {
+  now.is_kneaded == (was.is_kneaded or was.powder.turns > 0)
+    and (now.powder, now.washings, now.pigment) == (was.powder, was.washings, was.pigment)
+}
 
 pub fn Batch.knead(edit self) {
   claim never panics
@@ -122,8 +168,23 @@ pub fn Batch.knead(edit self) {
 
 // The dough is spent after five washings, or sooner if the next wouldn't give a whole grain.
 pub fn Batch.next_washing(self) -> Washing? {
+  claim every next: Washing {
+    (result == next)
+      == (@is_kneaded and Int(next) == @washings and @powder.yield_of(next).grains > 0)
+  }
+
   washing = try Washing.all.get(@washings)
   if @is_kneaded and @powder.yield_of(washing).grains > 0 { washing } else { none }
+}
+
+// This washing was the next one, and its yield has gone from the dough to the pigment.
+pub spec fn is_washed_from(now: Batch, was: Batch, washing: Washing) -> Bool {
+  drawn = was.powder.yield_of(washing).grains
+  Int(washing) == was.washings
+    and now.washings == was.washings + 1
+    and now.pigment == was.pigment + drawn
+    and now.left == was.left - drawn
+    and (now.powder, now.is_kneaded, now.waste) == (was.powder, was.is_kneaded, was.waste)
 }
 
 pub fn Batch.wash(edit self) -> (Washing, Pigment)? {

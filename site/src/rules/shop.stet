@@ -1,7 +1,7 @@
 // The whole game, and every move that can be made in it.
 import json { Json }
 import random
-import ./batch { Account, Batch }
+import ./batch { Account, Batch, Washing, is_ground_from, is_kneaded_from, is_washed_from }
 import ./orders { Order, meets }
 import ./pigment { Blend }
 import ./shelf { Jar, Scoop }
@@ -92,16 +92,65 @@ pub fn Shop.buy_stone(edit self, chosen: Outside) {
 }
 
 pub fn Shop.grind(edit self) {
+  claim identical(self, Shop { ..old self, batch: @batch })
+  claim if old @batch is some(was) {
+    @batch is some(now) and is_ground_from(now, was)
+  } else {
+    @batch is none
+  }
+
+  // A turn of the pestle never costs pigment, and never deepens the color.
+  claim if old @batch is some(was) and @batch is some(now) {
+    now.powder.freed() >= was.powder.freed() and now.powder.depth() <= was.powder.depth()
+  }
+
   if edit @batch is some(batch) { batch.grind() }
 }
 
 pub fn Shop.knead(edit self) {
+  claim identical(self, Shop { ..old self, batch: @batch })
+  claim if old @batch is some(was) {
+    @batch is some(now) and is_kneaded_from(now, was)
+  } else {
+    @batch is none
+  }
+
   if edit @batch is some(batch) { batch.knead() }
 }
 
 pub fn Shop.is_shelf_full(self) -> Bool { @jars.size >= shelf.most_jars }
 
 pub fn Shop.wash(edit self) {
+  claim succeeds == (old @jars.size < shelf.most_jars and (old @batch)?.next_washing() is not none)
+  claim identical(self, Shop {
+    ..old self,
+    batch: @batch,
+    jars: @jars,
+    jars_filled: @jars_filled,
+    day: @day,
+  })
+
+  // One jar joins the others, and holds the yield of this dough's next washing.
+  claim if succeeds {
+    @jars.size == old @jars.size + 1 and @jars[..old @jars.size] == old @jars
+  }
+
+  claim if succeeds {
+    old @batch is some(was)
+      and @batch is some(now)
+      and @jars.last() is some(filled)
+      and is_washed_from(now, was, filled.washing)
+      and filled.pigment == was.powder.yield_of(filled.washing)
+      and filled.number == old @jars_filled + 1 == @jars_filled
+  }
+
+  // It's grayer than every jar that this dough has given before.
+  claim if succeeds and old @batch is some(was) and @jars.last() is some(filled) {
+    every earlier: Washing {
+      if Int(earlier) < was.washings { filled.pigment.purity < was.powder.yield_of(earlier).purity }
+    }
+  }
+
   if @is_shelf_full() { fail Refusal.shelf_full }
   edit batch = @batch else fail Refusal.nothing_to_wash
   (washing, pigment) = batch.wash() else fail Refusal.nothing_to_wash
