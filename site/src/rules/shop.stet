@@ -61,6 +61,16 @@ pub type Shop {
   // allow(slow-guard): a save with more than ten jars has been refused by now.
   claim shelf.are_numbered_apart(@jars)
   claim every jar in @jars { 1 <= jar.number <= @jars_filled }
+  // Only a purchase puts a stone on the bench, and it stays there until its account is written.
+  claim every method except [buy_stone, clear_bench] {
+    @batch?.powder.stone == (old @batch)?.powder.stone
+  }
+  claim every method except [buy_stone] { @grains_bought == old @grains_bought }
+  // The accounts and the blues in the chapel stand. The two exceptions only add to them.
+  claim every method except [clear_bench] { @accounts == old @accounts }
+  claim every method except [sell] { @sales == old @sales }
+  claim every method except [wash, sell, sell_off] { @jars == old @jars }
+  claim every method except [wash] { @jars_filled == old @jars_filled }
 
 pub Shop is Json
 
@@ -81,6 +91,16 @@ pub fn Shop.wait_for_stones(edit self) {
 
 pub fn Shop.buy_stone(edit self, chosen: Outside) {
   claim if fails { identical(self, old self) } else { @purse == old @purse - chosen.price() }
+  claim succeeds
+    == (old @batch is none and old @stall().has(chosen) and old @purse >= chosen.price())
+
+  // The bench gets the chosen stone, whole and with the heart that it had at the stall.
+  claim if succeeds {
+    @batch is some(bought)
+      and bought.powder.stone.outside == chosen
+      and (old @stones()).has(bought.powder.stone)
+      and (bought.powder.turns, bought.is_kneaded, bought.left) == (0, false, chosen.grains)
+  }
 
   if @batch is not none { fail Refusal.bench_in_use }
   stone = @stones().first_where(stone => stone.outside == chosen) else fail Refusal.not_on_offer
@@ -160,6 +180,18 @@ pub fn Shop.wash(edit self) {
 }
 
 pub fn Shop.clear_bench(edit self) {
+  claim identical(self, Shop { ..old self, batch: none, accounts: @accounts })
+  claim if old @batch is none { @accounts == old @accounts }
+
+  // The new account is of the stone that was on the bench. All that wasn't washed out is waste.
+  claim if old @batch is some(was) {
+    @accounts.last() is some(entered)
+      and @accounts == old @accounts + [entered]
+      and entered.stone == was.powder.stone
+      and entered.pigment == was.pigment
+      and entered.waste == was.powder.stone.outside.grains - was.pigment
+  }
+
   if @batch.take() is some(batch) { @accounts.push(batch.finish()) }
 }
 
@@ -290,4 +322,9 @@ pub proof fn the_ledger_balances(books: Shop) {
       + books.weight_of(:apothecary)
       + books.weight_of(:bench)
       + books.weight_of(:waste)
+
+  // What was bought is the weight of the stones in the accounts, and of the one on the bench.
+  claim books.grains_bought
+    == books.accounts.sum(account => account.stone.outside.grains)
+      + (books.batch?.powder.stone.outside.grains else 0)
 }
