@@ -61,6 +61,15 @@ pub type Shop {
   // allow(slow-guard): a save with more than ten jars has been refused by now.
   claim shelf.are_numbered_apart(@jars)
   claim every jar in @jars { 1 <= jar.number <= @jars_filled }
+  // A move that's refused costs nothing, not even a day.
+  claim every method {
+    if fails { identical(self, old self) }
+  }
+  claim every method except [wait_for_stones, buy_stone, wash] { @day == old @day }
+  claim every method except [buy_stone, buy_tool, sell, sell_off] { @purse == old @purse }
+  // The stones are drawn afresh only on a trip to market.
+  claim every method { @seed == old @seed }
+  claim every method except [wait_for_stones, buy_stone] { @stalls_seen == old @stalls_seen }
   // Only a purchase puts a stone on the bench, and it stays there until its account is written.
   claim every method except [buy_stone, clear_bench] {
     @batch?.powder.stone == (old @batch)?.powder.stone
@@ -85,6 +94,8 @@ fn Shop.stones(self) -> List<Stone> {
 pub fn Shop.stall(self) -> List<Outside> { @stones().map(stone => stone.outside) }
 
 pub fn Shop.wait_for_stones(edit self) {
+  claim @day == old @day + days_at_market and @stalls_seen == old @stalls_seen + 1
+
   @stalls_seen += 1
   @day += days_at_market
 }
@@ -93,6 +104,9 @@ pub fn Shop.buy_stone(edit self, chosen: Outside) {
   claim if fails { identical(self, old self) } else { @purse == old @purse - chosen.price() }
   claim succeeds
     == (old @batch is none and old @stall().has(chosen) and old @purse >= chosen.price())
+  claim if succeeds {
+    @day == old @day + days_at_market and @stalls_seen == old @stalls_seen + 1
+  }
 
   // The bench gets the chosen stone, whole and with the heart that it had at the stall.
   claim if succeeds {
@@ -149,6 +163,8 @@ pub fn Shop.wash(edit self) {
     jars_filled: @jars_filled,
     day: @day,
   })
+
+  claim if succeeds { @day == old @day + 1 }
 
   // One jar joins the others, and holds the yield of this dough's next washing.
   claim if succeeds {

@@ -52,6 +52,29 @@ test "a full shelf stops the washing until a jar is sold off" {
   expect shop.jars.map(jar => jar.number) == [1, 2, 3, 4, 6, 7, 8, 9, 10, 11]
 }
 
+fn expect_no_washing(shop: Shop, why: Refusal) {
+  var tried = copy shop
+  expect tried.wash() fails why
+  expect tried == shop
+}
+
+test "a washing that's refused costs nothing, whatever the reason" {
+  var shop = Shop(1)
+  expect_no_washing(shop, :nothing_to_wash)
+  shop.buy_stone(shop.stall()[0])
+  shop.grind()
+  expect_no_washing(shop, :nothing_to_wash)
+  shop.knead()
+  for _ in 0..5 { shop.wash() }
+  expect_no_washing(shop, :nothing_to_wash)
+
+  var crowded = with_full_shelf()
+  crowded.buy_stone(crowded.stall()[0])
+  crowded.grind()
+  crowded.knead()
+  expect_no_washing(crowded, :shelf_full)
+}
+
 test "an empty purse can always earn again" (seed: u32, owned: List<Tool>) {
   var shop = Shop { seed, purse: 0, tools: owned }
   expect shop.buy_stone(shop.stall()[0]) fails Refusal.too_poor
