@@ -12,8 +12,13 @@ test "a sieve is paid for once, and sifts the next stone" {
   expect tab.is_disabled("Buy for 110 soldi, Letter to Venice")
   tab.click("Buy for 50 soldi, Horsehair sieve")
   expect purse_and_day(tab) == ["10 soldi", "Day 1"] and tab.count(css(".affordable")) == 0
-  expect tab.texts(css(".deal"))[..3]
-    == ["Yours", "Buy for 180 soldi", "420 soldi, after the Linen sieve"]
+  expect tab.texts(css(".deal")) == [
+    "Yours",
+    "Buy for 180 soldi",
+    "420 soldi, after the Linen sieve",
+    "Buy for 110 soldi",
+    "380 soldi, after the Letter to Venice",
+  ]
 
   tab.click("Workshop")
   tab.click("Take it free, stone 4")

@@ -67,6 +67,7 @@ pub type Shop {
   }
   claim every method except [wait_for_stones, buy_stone, wash] { @day == old @day }
   claim every method except [buy_stone, buy_tool, sell, sell_off] { @purse == old @purse }
+  claim every method except [buy_tool] { @tools == old @tools }
   // The stones are drawn afresh only on a trip to market.
   claim every method { @seed == old @seed }
   claim every method except [wait_for_stones, buy_stone] { @stalls_seen == old @stalls_seen }
@@ -91,7 +92,14 @@ fn Shop.stones(self) -> List<Stone> {
 }
 
 // A stone's heart doesn't leave this file until the stone is paid for.
-pub fn Shop.stall(self) -> List<Outside> { @stones().map(stone => stone.outside) }
+pub fn Shop.stall(self) -> List<Outside> {
+  claim result.any(stone => stone.price() == 0)
+  claim result.any(stone => stone.source == :venice)
+    == (@tools.has(:galley) or @tools.has(:caravan))
+  claim result.any(stone => stone.source == :badakhshan) == @tools.has(:caravan)
+
+  @stones().map(stone => stone.outside)
+}
 
 pub fn Shop.wait_for_stones(edit self) {
   claim @day == old @day + days_at_market and @stalls_seen == old @stalls_seen + 1
@@ -114,6 +122,7 @@ pub fn Shop.buy_stone(edit self, chosen: Outside) {
       and bought.powder.stone.outside == chosen
       and (old @stones()).has(bought.powder.stone)
       and (bought.powder.turns, bought.is_kneaded, bought.left) == (0, false, chosen.grains)
+      and bought.powder.sieve == tools.best_sieve(@tools)
   }
 
   if @batch is not none { fail Refusal.bench_in_use }
@@ -296,6 +305,8 @@ pub fn Shop.sell_off(edit self, number: Int) {
 }
 
 pub fn Shop.is_offered(self, tool: Tool) -> Bool {
+  claim result == (not @tools.has(tool) and tools.comes_in_turn(tool, @tools))
+
   if tools.needed_for(tool) is some(earlier) and not @tools.has(earlier) { return false }
   not @tools.has(tool)
 }
@@ -304,7 +315,16 @@ pub fn Shop.can_buy(self, tool: Tool) -> Bool { @is_offered(tool) and @purse >= 
 
 pub fn Shop.buy_tool(edit self, tool: Tool) {
   claim succeeds == old @can_buy(tool)
+  claim succeeds == (old @is_offered(tool) and old @purse >= tool.price)
   claim if fails { identical(self, old self) } else { @purse == old @purse - tool.price }
+  claim if succeeds { @tools == old @tools + [tool] }
+
+  // A new sieve serves for the powder in the mortar, and nothing else on the bench changes.
+  claim if succeeds and old @batch is some(was) and @batch is some(now) {
+    now.powder.sieve == (if was.is_kneaded { was.powder.sieve } else { tools.best_sieve(@tools) })
+      and (now.powder.turns, now.is_kneaded) == (was.powder.turns, was.is_kneaded)
+      and (now.washings, now.pigment) == (was.washings, was.pigment)
+  }
 
   if not @is_offered(tool) { fail Refusal.not_on_offer }
   if @purse < tool.price { fail Refusal.too_poor }

@@ -93,6 +93,16 @@ test "sieves are bought in turn, and a new one serves for the powder in the mort
   expect shop.batch?.powder.sieve == :horsehair
 }
 
+test "no purse can buy a share in a caravan before the letter to Venice" {
+  var shop = Shop { seed: 1, purse: 1000 }
+  expect Tool.all.filter(tool => shop.can_buy(tool)) == [:horsehair, :galley]
+  expect shop.buy_tool(:caravan) fails Refusal.not_on_offer
+  shop.buy_tool(:galley)
+  shop.buy_tool(:caravan)
+  expect shop.purse == 510
+  expect shop.stall().map(stone => stone.source) == [:badakhshan, :badakhshan, :venice, :offcut]
+}
+
 test "the prior pays for each day before the feast, and takes nothing for being late" {
   expect Shop { seed: 1, day: feast_day - 3 }.reward() == 30
   expect Shop { seed: 1, day: each(feast_day, 1_000_000) }.reward() == 0

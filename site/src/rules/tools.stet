@@ -20,7 +20,19 @@ pub table needed_for(tool: Tool) -> Tool? {
   :horsehair or :galley => none
 }
 
+// The order that tools are sold in. It's stated apart from the table above, which it checks.
+pub spec fn comes_in_turn(tool: Tool, owned: [Tool]) -> Bool {
+  (tool != :linen or owned.has(:horsehair))
+    and (tool != :silk or owned.has(:linen))
+    and (tool != :caravan or owned.has(:galley))
+}
+
 pub fn best_sieve(owned: [Tool]) -> Sieve {
+  // It's a sieve that has been paid for, and none that's owned is finer.
+  spec sieves = [(Tool.horsehair, Sieve.horsehair), (:linen, :linen), (:silk, :silk)]
+  claim result == :fingers or sieves.any(((tool, sieve)) => owned.has(tool) and sieve == result)
+  claim sieves.all(((tool, sieve)) => not owned.has(tool) or sieve.catches <= result.catches)
+
   if owned.has(:silk) { return :silk }
   if owned.has(:linen) { return :linen }
   if owned.has(:horsehair) { :horsehair } else { :fingers }
