@@ -1,3 +1,4 @@
+import random
 import ./pigment { Percent }
 
 // Noah's sky is 60 grains, of depth 25 to 45 and purity 45.
@@ -23,4 +24,52 @@ test "there's no obstacle when one more grain makes the order possible" {
   expect for_noah([(60, 60, 90), (30, 30, 90)]) is none
   expect for_noah([(60, 10, 90), (30, 40, 90)]) is none
   expect for_noah([(60, 35, 30), (30, 35, 60)]) is none
+}
+
+// The first fault that's in every blend of three jars, found by trying them all.
+fn by_trying_all(order: Order, a: Pigment, b: Pigment, c: Pigment) -> Fault? {
+  var shared = [Fault.wrong_weight, :too_pale, :too_deep, :too_gray].list()
+  for from_a in 0..=a.grains {
+    for from_b in 0..=b.grains {
+      from_c = order.grains - from_a - from_b
+      if not (0 <= from_c <= c.grains) { continue }
+      depth = from_a * a.depth + from_b * b.depth + from_c * c.depth
+      purity = from_a * a.purity + from_b * b.purity + from_c * c.purity
+      shared.retain(fault => match fault {
+        :wrong_weight => false
+        :too_pale => depth < order.least_depth() * order.grains
+        :too_deep => depth > order.most_depth() * order.grains
+        :too_gray => purity < order.purity * order.grains
+      })
+    }
+  }
+
+  shared.first()
+}
+
+// A jar that's close enough to the order for the answer to be in doubt.
+fn jar_near(edit rng: random.Rng, order: Order, number: Int) -> Jar {
+  spread = order.eye() * 3
+  held = Pigment {
+    grains: rng.between(1, order.grains),
+    depth: (order.depth + rng.between(-spread, spread)).clamp(0, 100),
+    purity: (order.purity + rng.between(-6, 6)).clamp(0, 100),
+  }
+
+  Jar { number, washing: :first, pigment: held }
+}
+
+test "for every order, the hint is just what trying all the blends would show" {
+  order = Order.all[each(0..Order.all.size)]
+  var rng = random.new(Int(order))
+  var answers = Set<Fault?>()
+  for _ in 0..150 {
+    jars = [1, 2, 3].map(number => jar_near(edit rng, order, number))
+    hint = obstacle(order, jars)
+    expect hint == by_trying_all(order, jars[0].pigment, jars[1].pigment, jars[2].pigment)
+    _ = answers.add(hint)
+  }
+
+  // Each hint came up, and so did none, except that a robe can't be too deep.
+  expect answers.size == if order.part == :sky { 5 } else { 4 }
 }
