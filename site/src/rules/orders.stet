@@ -62,6 +62,13 @@ claim every order: Order {
   order.grains > 0 and 0 < order.least_depth() < order.most_depth() <= 100
 }
 
+// Each order has its own place on the wall, so no blue is painted over another.
+claim every one: Order {
+  every other: Order {
+    one == other or (one.picture, one.part) != (other.picture, other.part)
+  }
+}
+
 pub type Fault = wrong_weight | too_pale | too_deep | too_gray
 
 pub fn Order.finds(self, fault: Fault, jar: Blend) -> Bool {
@@ -82,6 +89,17 @@ pub spec fn meets(jar: Blend, order: Order) -> Bool {
 
 pub fn Order.accepts(self, jar: Blend) -> Bool {
   claim result == meets(jar, self)
+
+  // This reads the tables directly, so a slip in the helpers above can't change it too.
+  spec off_by = jar.total_depth - @depth * @grains
+  spec leeway = @picture.painter.eye * @grains
+  spec has_depth = if @part == :sky {
+    -leeway <= off_by <= leeway
+  } else {
+    off_by >= 0 and jar.total_depth <= 100 * @grains
+  }
+
+  claim result == (jar.grains == @grains and has_depth and jar.total_purity >= @purity * @grains)
 
   not Fault.all.any(fault => @finds(fault, jar))
 }

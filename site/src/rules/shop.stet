@@ -225,12 +225,30 @@ pub fn Shop.sale_of(self, order: Order) -> Sale? { @sales.first_where(sale => sa
 pub fn Shop.open_orders(self) -> List<Order> {
   claim every order in result { not @sales.any(sale => sale.order == order) }
 
+  // They're the three earliest that are unfilled, or all of those if there are fewer.
+  spec unfilled = Order.all.filter(order => not @sales.any(sale => sale.order == order))
+  claim result == unfilled[..min(3, unfilled.size)]
+
+  // The player is never left with an unfinished chapel and no order to fill.
+  claim result.is_empty() == @is_finished()
+
   var waiting = Order.all.filter(order => not @sales.any(sale => sale.order == order))
   waiting.truncate(orders_at_once)
   waiting
 }
 
-pub fn Shop.is_finished(self) -> Bool { @sales.size == Order.all.size }
+pub fn Shop.is_finished(self) -> Bool {
+  claim result == Order.all.all(order => @sales.any(sale => sale.order == order))
+
+  proof pigeonhole(@sales, sale => sale.order, Order.all)
+  prove if Order.all.all(order => @sales.any(sale => sale.order == order)) {
+    @sales.size >= Order.all.size
+  } by {
+    pigeonhole(Order.all, order => order, @sales.map(sale => sale.order))
+  }
+
+  @sales.size == Order.all.size
+}
 
 pub fn Shop.days_to_spare(self) -> Size { max(0, feast_day - @day) }
 
