@@ -30,8 +30,8 @@ fn click_through(tab: BrowserTab, move: Move) {
       tab.click(css(".counter button"))
       tab.click("Take the money")
     }
-    :sell_off(number) => {
-      tab.click(css("[aria-label^='Jar {number}:']"))
+    :sell_off(jar) => {
+      tab.click(css("[aria-label^='Jar {jar.number}:']"))
       tab.click(css("dialog .primary"))
     }
     :buy_tool(tool) => {

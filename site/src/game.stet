@@ -2,7 +2,7 @@
 import storage
 import widgets/toasts
 import ./rules/orders { Order }
-import ./rules/shelf { Scoop }
+import ./rules/shelf { Jar, Scoop }
 import ./rules/shop { Refusal, Sale, Shop }
 import ./rules/stones { Outside }
 import ./rules/tools { Tool }
@@ -34,8 +34,8 @@ pub fn wash() {
   @saved.change(it => it.wash()) catch refusal { explain(refusal) }
 }
 
-pub fn sell_off(number: Int) {
-  @saved.change(it => it.sell_off(number)) catch refusal { explain(refusal) }
+pub fn sell_off(chosen: Jar) {
+  @saved.change(it => it.sell_off(chosen)) catch refusal { explain(refusal) }
 }
 
 pub fn sell(order: Order, scoops: [Scoop]) {

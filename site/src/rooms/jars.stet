@@ -15,7 +15,7 @@ action offer_to_apothecary(jar: Jar) {
     accept: "Sell for {words.soldi(apothecary_price(jar))}",
     decline: "Keep it",
   )
-  if is_agreed { game.sell_off(jar.number) }
+  if is_agreed { game.sell_off(jar) }
 }
 
 view ShelvedJar(jar: Jar) {

@@ -7,7 +7,7 @@ with test_tabs
 test "the ledger follows each grain to where it is now" {
   var books = stocked()
   books.sell(:shepherd_robe, [Scoop { jar: 1, grains: 25 }])
-  books.sell_off(5)
+  books.sell_off(books.jars[4])
   books.buy_tool(:horsehair)
   books.buy_stone(books.stall()[3])
   books.grind()

@@ -12,7 +12,7 @@ pub type Move =
   | wash
   | clear_bench
   | sell(Order, List<Scoop>)
-  | sell_off(Int)
+  | sell_off(Jar)
   | buy_tool(Tool)
 
 fn shortfall(order: Order, jars: [Jar], scoops: [Scoop]) -> Int {
@@ -88,7 +88,7 @@ pub fn next_move(shop: Shop) -> Move {
 
   if batch.washings == 3 { return :clear_bench }
   if not shop.is_shelf_full() { return :wash }
-  :sell_off(shop.jars.sorted_by(jar => jar.pigment.purity)[0].number)
+  :sell_off(shop.jars.sorted_by(jar => jar.pigment.purity)[0])
 }
 
 pub fn make(edit shop: Shop, move: Move) {
@@ -99,7 +99,7 @@ pub fn make(edit shop: Shop, move: Move) {
     :wash => shop.wash()
     :clear_bench => shop.clear_bench()
     :sell(order, scoops) => shop.sell(order, scoops)
-    :sell_off(number) => shop.sell_off(number)
+    :sell_off(jar) => shop.sell_off(jar)
     :buy_tool(tool) => shop.buy_tool(tool)
   }
 }

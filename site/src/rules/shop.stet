@@ -23,6 +23,7 @@ pub table Refusal | reason: Str {
   nothing_to_wash | "There's no dough to wash."
   shelf_full      | "The shelf is full."
   falls_short     | "That jar doesn't meet the order."
+  shop_closed     | "The chapel is finished, and the shop is closed."
 }
 
 pub type Shop {
@@ -298,15 +299,17 @@ pub fn apothecary_price(jar: Jar) -> Size {
   max(1, jar.pigment.grains * jar.pigment.depth * jar.pigment.purity * 3 / 20_000)
 }
 
-pub fn Shop.sell_off(edit self, number: Int) {
-  claim succeeds == (old @jars).any(jar => jar.number == number)
-  claim every jar in @jars { jar.number != number }
-  claim every at, sold in old @jars {
-    if sold.number == number {
-      @jars == (old @jars).without(at)
-        and @purse == old @purse + apothecary_price(sold)
-        and @grains_to_apothecary == old @grains_to_apothecary + sold.pigment.grains
-    }
+// It takes the jar as it was when its price was agreed, since another tab may have drawn on it.
+pub fn Shop.sell_off(edit self, chosen: Jar) {
+  claim succeeds == (not old @is_finished() and (old @jars).has(chosen))
+  claim every at, jar in old @jars {
+    if succeeds and jar == chosen { @jars == (old @jars).without(at) }
+  }
+
+  claim if succeeds {
+    @purse == old @purse + apothecary_price(chosen)
+      and @grains_to_apothecary == old @grains_to_apothecary + chosen.pigment.grains
+      and @jars.all(jar => jar.number != chosen.number)
   }
 
   claim identical(self, Shop {
@@ -316,7 +319,8 @@ pub fn Shop.sell_off(edit self, number: Int) {
     grains_to_apothecary: @grains_to_apothecary,
   })
 
-  position = @jars.find_where(jar => jar.number == number) else fail Refusal.not_on_offer
+  if @is_finished() { fail Refusal.shop_closed }
+  position = @jars.find(chosen) else fail Refusal.not_on_offer
   jar = @jars.remove(position)
   @grains_to_apothecary += jar.pigment.grains
   @purse += apothecary_price(jar)

@@ -46,8 +46,9 @@ test "a stone can be bought only once, and only for an empty bench" {
 test "a full shelf stops the washing until a jar is sold off" {
   var shop = with_full_shelf()
   expect shop.wash_out(3) fails Refusal.shelf_full
-  shop.sell_off(5)
-  expect shop.sell_off(5) fails Refusal.not_on_offer
+  fifth = shop.jars[4]
+  shop.sell_off(fifth)
+  expect shop.sell_off(fifth) fails Refusal.not_on_offer
   shop.wash()
   expect shop.jars.map(jar => jar.number) == [1, 2, 3, 4, 6, 7, 8, 9, 10, 11]
 }
@@ -79,7 +80,7 @@ test "an empty purse can always earn again" (seed: u32, owned: List<Tool>) {
   var shop = Shop { seed, purse: 0, tools: owned }
   expect shop.buy_stone(shop.stall()[0]) fails Refusal.too_poor
   shop.wash_out(3)
-  shop.sell_off(1)
+  shop.sell_off(shop.jars[0])
   expect shop.purse > 0
 }
 
@@ -152,6 +153,6 @@ test "a save is refused if it has an empty jar, though its grains add up" {
 test "a jar from a wretched offcut is still worth a soldo" {
   var shop = Shop { seed: 68, purse: 0 }
   shop.wash_out(3)
-  shop.sell_off(1)
+  shop.sell_off(shop.jars[0])
   expect shop.purse == 1
 }
