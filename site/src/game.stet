@@ -25,7 +25,10 @@ pub fn buy_stone(chosen: Outside) {
   @saved.change(it => it.buy_stone(chosen)) catch refusal { explain(refusal) }
 }
 
-pub fn wait_for_stones() { @saved.change(it => it.wait_for_stones()) }
+pub fn wait_for_stones() {
+  @saved.change(it => it.wait_for_stones()) catch refusal { explain(refusal) }
+}
+
 pub fn grind() { @saved.change(it => it.grind()) }
 pub fn knead() { @saved.change(it => it.knead()) }
 pub fn clear_bench() { @saved.change(it => it.clear_bench()) }

@@ -2,7 +2,7 @@
 import json
 import ./orders { Order }
 import ./shelf { Jar, Scoop }
-import ./shop { Shop, feast_day }
+import ./shop { Refusal, Shop, feast_day }
 import ./tools { Tool }
 
 pub type Move =
@@ -126,4 +126,13 @@ test "the save reads back after every move of a game" {
     make(edit shop, next_move(shop))
     expect json.try_decode<Shop>(json.encode(shop)) == shop
   }
+}
+
+test "a finished shop spends no more days or money" {
+  var shop = played(2)
+  expect shop.wait_for_stones() fails Refusal.shop_closed
+  expect shop.buy_stone(shop.stall()[0]) fails Refusal.shop_closed
+  expect shop.wash() fails Refusal.shop_closed
+  expect shop.sell_off(shop.jars[0]) fails Refusal.shop_closed
+  expect shop.buy_tool(:silk) fails Refusal.shop_closed
 }

@@ -69,6 +69,10 @@ pub type Shop {
   claim every method except [wait_for_stones, buy_stone, wash] { @day == old @day }
   claim every method except [buy_stone, buy_tool, sell, sell_off] { @purse == old @purse }
   claim every method except [buy_tool] { @tools == old @tools }
+  // Once the chapel is finished, the final fortune and day stand.
+  claim every method {
+    if old @is_finished() { @purse == old @purse and @day == old @day }
+  }
   // The stones are drawn afresh only on a trip to market.
   claim every method { @seed == old @seed }
   claim every method except [wait_for_stones, buy_stone] { @stalls_seen == old @stalls_seen }
@@ -103,8 +107,12 @@ pub fn Shop.stall(self) -> List<Outside> {
 }
 
 pub fn Shop.wait_for_stones(edit self) {
-  claim @day == old @day + days_at_market and @stalls_seen == old @stalls_seen + 1
+  claim fails == old @is_finished()
+  claim if succeeds {
+    @day == old @day + days_at_market and @stalls_seen == old @stalls_seen + 1
+  }
 
+  if @is_finished() { fail Refusal.shop_closed }
   @stalls_seen += 1
   @day += days_at_market
 }
@@ -112,7 +120,10 @@ pub fn Shop.wait_for_stones(edit self) {
 pub fn Shop.buy_stone(edit self, chosen: Outside) {
   claim if fails { identical(self, old self) } else { @purse == old @purse - chosen.price() }
   claim succeeds
-    == (old @batch is none and old @stall().has(chosen) and old @purse >= chosen.price())
+    == (not old @is_finished()
+      and old @batch is none
+      and old @stall().has(chosen)
+      and old @purse >= chosen.price())
   claim if succeeds {
     @day == old @day + days_at_market and @stalls_seen == old @stalls_seen + 1
   }
@@ -126,6 +137,7 @@ pub fn Shop.buy_stone(edit self, chosen: Outside) {
       and bought.powder.sieve == tools.best_sieve(@tools)
   }
 
+  if @is_finished() { fail Refusal.shop_closed }
   if @batch is not none { fail Refusal.bench_in_use }
   stone = @stones().first_where(stone => stone.outside == chosen) else fail Refusal.not_on_offer
   if @purse < chosen.price() { fail Refusal.too_poor }
@@ -165,7 +177,10 @@ pub fn Shop.knead(edit self) {
 pub fn Shop.is_shelf_full(self) -> Bool { @jars.size >= shelf.most_jars }
 
 pub fn Shop.wash(edit self) {
-  claim succeeds == (old @jars.size < shelf.most_jars and (old @batch)?.next_washing() is not none)
+  claim succeeds
+    == (not old @is_finished()
+      and old @jars.size < shelf.most_jars
+      and (old @batch)?.next_washing() is not none)
   claim identical(self, Shop {
     ..old self,
     batch: @batch,
@@ -197,6 +212,7 @@ pub fn Shop.wash(edit self) {
     }
   }
 
+  if @is_finished() { fail Refusal.shop_closed }
   if @is_shelf_full() { fail Refusal.shelf_full }
   edit batch = @batch else fail Refusal.nothing_to_wash
   (washing, pigment) = batch.wash() else fail Refusal.nothing_to_wash
@@ -333,11 +349,13 @@ pub fn Shop.is_offered(self, tool: Tool) -> Bool {
   not @tools.has(tool)
 }
 
-pub fn Shop.can_buy(self, tool: Tool) -> Bool { @is_offered(tool) and @purse >= tool.price }
+pub fn Shop.can_buy(self, tool: Tool) -> Bool {
+  not @is_finished() and @is_offered(tool) and @purse >= tool.price
+}
 
 pub fn Shop.buy_tool(edit self, tool: Tool) {
   claim succeeds == old @can_buy(tool)
-  claim succeeds == (old @is_offered(tool) and old @purse >= tool.price)
+  claim succeeds == (not old @is_finished() and old @is_offered(tool) and old @purse >= tool.price)
   claim if fails { identical(self, old self) } else { @purse == old @purse - tool.price }
   claim if succeeds { @tools == old @tools + [tool] }
 
@@ -348,6 +366,7 @@ pub fn Shop.buy_tool(edit self, tool: Tool) {
       and (now.washings, now.pigment) == (was.washings, was.pigment)
   }
 
+  if @is_finished() { fail Refusal.shop_closed }
   if not @is_offered(tool) { fail Refusal.not_on_offer }
   if @purse < tool.price { fail Refusal.too_poor }
   @purse -= tool.price
