@@ -1,6 +1,6 @@
 import json
 import test_tabs { BrowserTab, css, open_tab }
-import ./helpers { fill_of, kneaded, open_game, purse_and_day }
+import ./helpers { fill_of, kneaded, open_game, purse_and_day, stocked }
 import ./rules/player { Move, played }
 import ./rules/shop { Shop }
 
@@ -91,7 +91,8 @@ test "clicking at random never breaks the page" {
 
 test "a damaged save is owned up to, and a new game can be played" {
   tab = open_tab("/")
-  tab.store(:local, "shop", "lapis")
+  twin_jars = json.encode(stocked()).replace(`"number":2`, `"number":1`)
+  tab.store(:local, "shop", if each(true, false) { "lapis" } else { twin_jars })
   tab.reload()
   notice = "Your saved game couldn't be read, so this is a new one."
   expect tab.is_visible(notice)

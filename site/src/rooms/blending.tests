@@ -92,3 +92,15 @@ test "the room says when no blend of these jars could do" {
   tab.click(css(".order", showing: "Noah"))
   expect tab.has_text(css(".stuck"), "Your jars are too deep for this.")
 }
+
+// Jar 3 is just short of the robe's purity, and jar 4 is short of its depth too.
+test "the hint says which way the jars fall short" {
+  var books = stocked()
+  for _ in 0..2 { books.sell_off(books.jars[0]) }
+  is_pale = each(true, false)
+  if is_pale { books.sell_off(books.jars[0]) }
+  tab = open_game(books)
+  tab.click(css(".order", showing: "Robe for The Good Shepherd"))
+  fault = if is_pale { "pale" } else { "gray" }
+  expect tab.has_text(css(".stuck"), "Your jars are too {fault} for this.")
+}

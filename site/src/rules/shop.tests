@@ -118,6 +118,17 @@ test "a saved shop reads back, unless its grains don't add up" {
   expect json.try_decode<Shop>(forged) is none
 }
 
+// The game wrote this before it had any claims about the shelf. Don't regenerate it.
+const old_save: [u8] = embed "old-save.json"
+
+test "a game that was saved by the first version can be played on" {
+  var shop = json.decode<Shop>(old_save.utf8_lossy())
+  shop.wash()
+  expect (shop.day, shop.purse) == (12, 48)
+  expect shop.jars.map(jar => jar.number) == [1, 2, 6, 7]
+  expect Fate.all.map(fate => shop.weight_of(fate)) == [25, 62, 64, 167, 213]
+}
+
 // A save of ten jars, with this shelf and count of jars filled put in by hand.
 fn reads_back(jars: List<Jar>, jars_filled: Int) -> Bool {
   shop = with_full_shelf()
