@@ -22,24 +22,42 @@ The game is saved in the browser after each move, apart from a blend that isn't 
 
 These are **proved**, for every move that runs to its end.
 
-- **No grain is lost or made up.** A finished stone's pigment and waste add up to its weight. Every grain ever bought is in the chapel, on the shelf, at the apothecary's, on the bench or in the waste.
+- **No grain is lost or made up.** The stone that you choose stays on the bench until its account is written, and its pigment and waste there add up to its weight. Every grain ever bought is in the chapel, on the shelf, at the apothecary's, on the bench or in the waste.
 - **A blend's purity is the weighted average of its ingredients,** and so is its depth. It's never purer than the best of them, or grayer than the worst. Its reading is that average, rounded down to a tenth.
-- **A painter takes a jar if, and only if, the order is open and the jar has its weight, depth and purity.** That's judged on the exact averages. A refused jar changes nothing, and no order is filled twice.
-- A sale pays at least the order's fee, and more just when the jar is better by a step that its painter can see.
-- Each washing of a powder is less pure than the one before. More grinding never frees less pigment, and never deepens the color.
+- **A painter takes a jar if, and only if, the order is open and the jar has its weight, depth and purity.** That's judged on the exact averages. The three earliest unfilled orders are open, none is filled twice, and the game ends just when all are filled.
+- In a sale, each jar loses just the grains that went into the blend, and keeps its depth and purity. A recipe takes no more from a jar than was asked of it.
+- The shelf never has more than ten jars, an empty jar, or two with the same number.
+- A sale pays at least the order's fee, and more just when the jar is better by a step that its painter can see. For a sky, only purity counts.
+- Grinding adds one turn to the same stone, until it's kneaded or has had ten. That never frees less pigment or deepens the color, and in the end it pales it.
+- Washing shelves one jar, with the yield of the dough's next washing. It's less pure than every earlier washing of that dough.
+- No move alters a finished account, or a blue that has been sold. Once the chapel is finished, none changes the purse or the day.
+- A refused move changes nothing. A washing takes one day, a trip to market takes two, and nothing else takes any.
+- Each tool is sold once, the sieves in turn and the caravan only after the letter to Venice. A powder goes through the finest sieve that you own when it's kneaded. The stall has better stone just when you've bought its trade, and always has a free one.
+- An order is never called out of reach if some blend would fill it, and the fault that's named is in every blend of the order's weight.
+- The page starts a new game, or sells off a jar, only after a yes in a dialog.
+
+This is **where the proofs stop**.
+
+- All but the last are about the functions in rules/. That each control calls the right one, with the right stone, jar or order, is only tested. The last rests on Stet's experimental model of a page, and is about `game.start_over` and `game.sell_off`, so it wouldn't cover new code that overwrote the save in another way.
+- They don't rule out a panic, such as an overflow from a save with huge numbers written in by hand.
+- They take the tables of orders and prices as given, and read the ten jars, ten turns and two days from the code's constants.
+
+One thing is **checked at run time**. A save is refused as it's read if its grains don't add up, a sale in it falls short or is repeated, or its shelf breaks the rule above. The page then says so, and starts a new game. The purse, the day and the tools in a save are taken on trust.
 
 These are **only tested**.
 
-- Everything that the page shows, including that each sky and robe has the color of the blend that was sold for it. That color comes from the blend's reading, as nearly as a screen can show it.
-- That a sale takes its grains from the jars that you chose. Only the total is proved.
+- Everything that the page shows, including that a card states the terms that its order is judged by, and that each sky and robe has the color of the blend that was sold for it. That color comes from the blend's reading, as nearly as a screen can show it.
 - The amounts: what a stone yields, and the size of prices, tips and the prior's reward.
 - That the game can be won. A simple player finishes it on generated seeds, and plays one whole game through the page.
-- The hints about why an order is out of reach, the limit of ten jars, saving, two tabs at once, and fitting a phone.
+- That a hint does appear when every blend is too pale, too deep or too gray. It's compared with a search of all the blends of three jars, for every order. An order can still be out of reach with no hint, as when the deep jars are gray and the pure ones pale.
+- Which jar gives way when a full blend gets more of another.
+- That the stall shows only a stone's outside, saving, two tabs at once, and fitting a phone.
 
 ## Where the brief was silent
 
 - A painter's eye never excuses a jar that falls short. It sets the range of depth that an order for a sky states, and the size of the step that earns a tip.
 - Blends are made to order, and don't go back on the shelf. That keeps every grain whole and every average exact.
+- The apothecary's offer is for the jar as it stood. If another tab draws on it or finishes the game before you agree, the deal is off.
 - The page is light even in dark mode, since blues are judged by eye.
 
 ## The code

@@ -73,7 +73,7 @@ pub type Shop {
   claim every method {
     if old @is_finished() { @purse == old @purse and @day == old @day }
   }
-  // The stones are drawn afresh only on a trip to market.
+  // The luck of the stall changes only on a trip to market.
   claim every method { @seed == old @seed }
   claim every method except [wait_for_stones, buy_stone] { @stalls_seen == old @stalls_seen }
   // Only a purchase puts a stone on the bench, and it stays there until its account is written.
