@@ -1,5 +1,5 @@
 import test_tabs { BrowserTab, css, open_tab }
-import ../helpers { fill_of, open_game, purse_and_day, stocked }
+import ../helpers { fill_of, kneaded, open_game, purse_and_day, stocked }
 import ../rules/pigment { Shade }
 
 with test_tabs
@@ -103,4 +103,13 @@ test "the hint says which way the jars fall short" {
   tab.click(css(".order", showing: "Robe for The Good Shepherd"))
   fault = if is_pale { "pale" } else { "gray" }
   expect tab.has_text(css(".stuck"), "Your jars are too {fault} for this.")
+}
+
+test "a half-made blend is still there after a trip to the workshop for another jar" {
+  tab = open_game(kneaded())
+  tab.click("Wash the dough")
+  tab.click("Blending")
+  pour(tab, 1, 20)
+  for step in ["Workshop", "Wash the dough", "Blending"] { tab.click(step) }
+  expect tab.texts(css(".taken")) == ["20 of 43", "0 of 36"]
 }
