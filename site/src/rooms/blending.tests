@@ -1,6 +1,9 @@
+import random
 import test_tabs { BrowserTab, css, open_tab }
 import ../helpers { fill_of, kneaded, open_game, purse_and_day, stocked }
+import ../rules/orders { Order }
 import ../rules/pigment { Shade }
+import ../words
 
 with test_tabs
 
@@ -112,4 +115,35 @@ test "a half-made blend is still there after a trip to the workshop for another 
   pour(tab, 1, 20)
   for step in ["Workshop", "Wash the dough", "Blending"] { tab.click(step) }
   expect tab.texts(css(".taken")) == ["20 of 43", "0 of 36"]
+}
+
+fn open_blend(tab: BrowserTab, order: Order) -> List<Text> {
+  tab.click(css(".order", showing: words.order_title(order)))
+  tab.texts(css(".taken b"))
+}
+
+test "each order's blend stays as it was left, wherever the player wanders" {
+  set_time_limit(120s)
+
+  var rng = random.new(each(0..4))
+  var tab = open_game(stocked())
+  orders = stocked().open_orders()
+  var left = orders.map(order => open_blend(tab, order))
+  for _ in 0..8 {
+    at = rng.below(orders.size)
+    _ = open_blend(tab, orders[at])
+    pour(tab, rng.between(1, 5), rng.between(1, 14))
+    left[at] = tab.texts(css(".taken b"))
+
+    match rng.below(4) {
+      0 => tab.reload()
+      1 => {
+        tab.close()
+        tab = open_tab("/")
+      }
+      else => tab.click(["Workshop", "Outfitter", "Chapel"][rng.below(3)])
+    }
+
+    expect orders.map(order => open_blend(tab, order)) == left
+  }
 }
