@@ -16,7 +16,7 @@ A game for the browser, in HTML and SVG. You are a color seller who turns rough 
 
 The game ends when all fourteen orders are filled, and your purse is your score. The prior adds 10 soldi for each day left before the feast on day 80, and being late costs nothing more. The shelf holds ten jars. Click one to sell it to the apothecary. There's always a free stone at the stall, so an empty purse is only a setback.
 
-The game is saved in the browser after each move, apart from a blend that isn't sold yet. New game is in the Chapel tab.
+The game is saved in the browser after each move, and so is each order's unsold blend. New game is in the Chapel tab.
 
 ## The rules that it keeps
 
@@ -56,7 +56,7 @@ These are **only tested**.
 ## Where the brief was silent
 
 - A painter's eye never excuses a jar that falls short. It sets the range of depth that an order for a sky states, and the size of the step that earns a tip.
-- Blends are made to order, and don't go back on the shelf. That keeps every grain whole and every average exact.
+- Blends are made to order, and don't go back on the shelf. That keeps every grain whole and every average exact. One that's set aside reserves nothing, so it shrinks if its jars go to another order.
 - The apothecary's offer is for the jar as it stood. If another tab draws on it or finishes the game before you agree, the deal is off.
 - The page is light even in dark mode, since blues are judged by eye.
 

@@ -1,11 +1,12 @@
 // Weighing out a blend for one order.
+import storage
 import ../art/chart { Chart, Dot, Frame, Marker, Thread }
 import ../art/flask { Flask }
 import ../art/portrait { Portrait }
 import ../art/wall { Fresco }
 import ../game
 import ../rules/orders { Order }
-import ../rules/recipe { Recipe }
+import ../rules/recipe { Draft, Recipe }
 import ../rules/shelf { Jar, Scoop }
 import ../rules/shop { Sale }
 import ../voices
@@ -45,12 +46,20 @@ view BlendChart(order: Order, jars: [Jar], scoops: [Scoop]) {
   </Chart>
 }
 
+// Its slot's name is read once, so it has to be drawn with the order as its key.
 pub view Blending(order: Order) {
-  var weighing = Recipe()
+  live draft = storage.slot("blend/{order.name}", Draft(game.now.id(), Recipe()))
+  live weighing = @draft.value.recipe_in(game.now.id())
   live jars = game.now.jars
   live scoops = @weighing.scoops(@jars, order.grains)
   live mixed = shelf.mix(@jars, @scoops)
   live preview = game.now.sales + [Sale { order, jar: @mixed, paid: 0 }]
+
+  fn ask(wish: Scoop) {
+    var changed = copy @weighing
+    changed.ask(wish, @jars, order.grains)
+    @draft.set(Draft(game.now.id(), changed))
+  }
 
   <header class="with-emblem">
     <Portrait painter={order.picture.painter}/>
@@ -65,7 +74,7 @@ pub view Blending(order: Order) {
             jar={jar}
             taken={jar.taken_by(@scoops)}
             most={order.grains}
-            on.ask={@weighing.ask(Scoop { jar: jar.number, grains: value }, @jars, order.grains)}
+            on.ask={ask(Scoop { jar: jar.number, grains: value })}
           />
         }
       </ul>

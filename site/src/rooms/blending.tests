@@ -147,3 +147,50 @@ test "each order's blend stays as it was left, wherever the player wanders" {
     expect orders.map(order => open_blend(tab, order)) == left
   }
 }
+
+test "a blend that was set aside takes only what another sale has left" {
+  tab = open_game(stocked())
+  _ = open_blend(tab, :shepherd_sky)
+  pour(tab, 1, 30)
+  pour(tab, 4, 20)
+  _ = open_blend(tab, :shepherd_robe)
+  pour(tab, 1, 25)
+  for step in ["Sell for 44 soldi", "Take the money"] { tab.click(step) }
+  expect open_blend(tab, :shepherd_sky) == ["18", "0", "0", "20", "0"]
+  expect tab.is_visible("It's 12 grains short.")
+}
+
+test "a new game's jars aren't drawn on by the last game's blends" {
+  tab = open_game(stocked())
+  tab.click("Blending")
+  pour(tab, 1, 20)
+  for step in ["Chapel", "New game", "Start again"] { tab.click(step) }
+  tab.click(css(".offer:first-child button"))
+  for step in ["Turn the pestle", "Stop and knead", "Wash the dough"] { tab.click(step) }
+  expect open_blend(tab, :shepherd_sky) == ["0"]
+}
+
+test "two tabs weigh out the same blend" {
+  tabs = [open_game(stocked()), open_tab("/")]
+  for tab in tabs { tab.click("Blending") }
+  pour(tabs[0], 3, 29)
+  pour(tabs[1], 4, 21)
+  for tab in tabs {
+    expect tab.texts(css(".taken b")) == ["0", "0", "29", "21", "0"]
+  }
+}
+
+test "a blend can be made and sold though the last one is damaged, or this one can't be saved" {
+  tab = open_game(stocked())
+  if each(true, false) {
+    tab.store(:local, "blend/shepherd_sky", "lapis")
+  } else {
+    tab.set_storage_full(true)
+  }
+
+  tab.click("Blending")
+  pour(tab, 3, 29)
+  pour(tab, 4, 21)
+  tab.click("Sell for 40 soldi")
+  expect purse_and_day(tab) == ["78 soldi", "Day 8"]
+}

@@ -1,10 +1,16 @@
 // A blend that's being weighed out. Once it has the order's weight, more from one jar means less
 // from the jar that was touched longest ago, so the player never has to balance the scale by hand.
+import json { Json }
 import ./shelf { Jar, Scoop }
 
 // What the player asked of each jar, with the latest first.
 pub type Recipe { wishes: List<Scoop> }
-  claim @wishes.all_distinct(wish => wish.jar)
+  // allow(slow-guard): a recipe names only the few jars on the shelf.
+  claim every later in 0..@wishes.size {
+    every earlier in 0..later { @wishes[earlier].jar != @wishes[later].jar }
+  }
+
+pub Recipe is Json
 
 pub fn Recipe.new() -> Recipe { Recipe { wishes: [] } }
 
@@ -57,4 +63,15 @@ pub fn Recipe.ask(edit self, wish: Scoop, jars: [Jar], weight: Size) {
   if @wishes.first()?.jar != wish.jar { @wishes = @scoops(jars, weight) }
   @wishes.retain(other => other.jar != wish.jar)
   @wishes.insert(0, wish)
+}
+
+// A recipe as it's saved. Jar numbers start again in each game, so it's no use in any other.
+pub type Draft { game_id: Int, recipe: Recipe }
+
+pub Draft is Json
+
+pub fn Draft.new(game_id: Int, recipe: Recipe) -> Draft { Draft { game_id, recipe } }
+
+pub fn Draft.recipe_in(self, game_id: Int) -> Recipe {
+  if @game_id == game_id { @recipe } else { Recipe() }
 }

@@ -91,6 +91,9 @@ pub Shop is Json
 
 pub fn Shop.new(seed: Int) -> Shop { Shop { seed } }
 
+// Tells one game from another.
+pub fn Shop.id(self) -> Int { @seed }
+
 fn Shop.stones(self) -> List<Stone> {
   var rng = random.stream(@seed, @stalls_seen)
   tools.stall_sources(@tools).map(source => stones.quarry(edit rng, source))
