@@ -1,4 +1,4 @@
-import test_tabs { css }
+import test_tabs { css, open_tab }
 import ../rules/player { played }
 import ../helpers { open_game, purse_and_day, stocked }
 import ../rules/shelf { Scoop }
@@ -42,4 +42,13 @@ test "each sample is the color of its own sale" {
     style = tab.attribute(css(".sample:nth-child({i + 1}) .swatch"), "style")
     expect style == "background-color: rgb({blue.red()}, {blue.green()}, {blue.blue()});"
   }
+}
+
+test "a yes to giving up one game doesn't erase the next, which another tab has begun" {
+  tab = open_game(played(2))
+  tab.click("New game")
+  other = open_tab("/")
+  for step in ["New game", "Start again", "Take it free, stone 4"] { other.click(step) }
+  tab.click("Start again")
+  expect purse_and_day(other) == ["60 soldi", "Day 3"] and other.is_visible("Grind it")
 }
