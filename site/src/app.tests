@@ -70,6 +70,44 @@ test "two tabs take turns at the same dough, and neither repeats a washing" {
   expect purse_and_day(second) == ["38 soldi", "Day 6"]
 }
 
+fn after_moves(from: Shop, moves: Int) -> Shop {
+  var later = copy from
+  for _ in 0..moves {
+    if not later.is_finished() { player.make(edit later, player.next_move(later)) }
+  }
+
+  later
+}
+
+test "a yes gives up just what the question was about, whatever another tab does meanwhile" {
+  set_time_limit(120s)
+
+  asked = played(2, sales: each(1, 13))
+  meanwhile = each(some(0), 1, 12, 99, none).map(moves => after_moves(asked, moves)) else stocked()
+  is_about_jar = each(true, false)
+  jar = asked.jars[0]
+
+  tab = open_game(asked)
+  if is_about_jar {
+    tab.click(css("[aria-label^='Jar {jar.number}:']"))
+  } else {
+    for step in ["Chapel", "New game"] { tab.click(step) }
+  }
+
+  tab.store(:local, "shop", json.encode(meanwhile))
+  tab.click(if is_about_jar { css("dialog .primary") } else { "Start again" })
+  found = json.decode<Shop>(tab.stored(:local, "shop") else panic("a game was saved"))
+
+  var expected = copy meanwhile
+  if is_about_jar {
+    if meanwhile.jars.has(jar) and not meanwhile.is_finished() { expected.sell_off(jar) }
+  } else if meanwhile == asked {
+    expected = Shop(found.id())
+  }
+
+  expect found == expected
+}
+
 test "every room fits a phone" {
   set_time_limit(120s)
 
