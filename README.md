@@ -57,7 +57,7 @@ These are **only tested**.
 
 - A painter's eye never excuses a jar that falls short. It sets the range of depth that an order for a sky states, and the size of the step that earns a tip.
 - Blends are made to order, and don't go back on the shelf. That keeps every grain whole and every average exact. One that's set aside reserves nothing, so it shrinks if its jars go to another order.
-- The apothecary's offer is for the jar as it stood. If another tab draws on it or finishes the game before you agree, the deal is off.
+- The apothecary's offer is for the jar as it stood. If another tab draws on it or finishes the game before you agree, the deal is off. So is a new game, if another tab moves before you agree.
 - The page is light even in dark mode, since blues are judged by eye.
 
 ## The code

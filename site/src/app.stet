@@ -17,7 +17,7 @@ import ./rules/tools { Tool }
 import ./words
 
 // No handler throws a game away, or sells off a jar, unless the player has said yes.
-claim before game.start_over() { dialog.confirm returned true }
+claim before game.start_over(_) { dialog.confirm returned true }
 claim before game.sell_off(_) { dialog.confirm returned true }
 
 view Masthead() {

@@ -52,4 +52,13 @@ pub fn buy_tool(tool: Tool) {
   @saved.change(it => it.buy_tool(tool)) catch refusal { explain(refusal) }
 }
 
-pub fn start_over() { @saved.set(Shop(new_seed())) }
+// It takes the game as it was when the player was asked, and returns false if that has changed.
+pub fn start_over(given_up: Shop) -> Bool {
+  if @now != given_up {
+    toasts.show("The game has moved on in another tab, so it has been kept.")
+    return false
+  }
+
+  @saved.set(Shop(new_seed()))
+  true
+}

@@ -31,15 +31,14 @@ fn prior_says(books: Shop) -> Text {
 action start_over() {
   skip if running
 
+  given_up = copy game.now
   is_sure = await dialog.confirm(
     "Start a new game?",
     detail: "This chapel will be plastered over, and your purse, tools and jars will be gone.",
     accept: "Start again",
     is_destructive: true,
   )
-  if not is_sure { return }
-  game.start_over()
-  place.enter(:workshop)
+  if is_sure and game.start_over(given_up) { place.enter(:workshop) }
 }
 
 view Sample(sale: Sale) {

@@ -51,4 +51,16 @@ test "a yes to giving up one game doesn't erase the next, which another tab has 
   for step in ["New game", "Start again", "Take it free, stone 4"] { other.click(step) }
   tab.click("Start again")
   expect purse_and_day(other) == ["60 soldi", "Day 3"] and other.is_visible("Grind it")
+  expect tab.is_visible("The game has moved on in another tab, so it has been kept.")
+}
+
+test "a game that has never been saved can be given up too" {
+  tab = open_tab("/")
+  if each(true, false) {
+    tab.set_storage_full(true)
+    tab.click("Take it free, stone 4")
+  }
+
+  for step in ["Chapel", "New game", "Start again"] { tab.click(step) }
+  expect purse_and_day(tab) == ["60 soldi", "Day 1"] and tab.is_visible("Choose a stone")
 }
