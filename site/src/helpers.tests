@@ -34,3 +34,14 @@ pub fn stocked() -> Shop {
   begun.clear_bench()
   begun
 }
+
+// A second stone has filled the shelf, with jars 6 to 10.
+pub fn fully_stocked() -> Shop {
+  var begun = stocked()
+  begun.buy_stone(begun.stall()[3])
+  begun.grind()
+  begun.knead()
+  for _ in 0..5 { begun.wash() }
+  begun.clear_bench()
+  begun
+}

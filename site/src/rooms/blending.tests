@@ -1,6 +1,6 @@
 import random
 import test_tabs { BrowserTab, css, open_tab }
-import ../helpers { fill_of, kneaded, open_game, purse_and_day, stocked }
+import ../helpers { fill_of, fully_stocked, kneaded, open_game, purse_and_day, stocked }
 import ../rules/orders { Order }
 import ../rules/pigment { Shade }
 import ../words
@@ -193,4 +193,12 @@ test "a blend can be made and sold though the last one is damaged, or this one c
   pour(tab, 4, 21)
   tab.click("Sell for 40 soldi")
   expect purse_and_day(tab) == ["78 soldi", "Day 8"]
+}
+
+test "the tenth jar's slider isn't left under the counter when Tab reaches it" {
+  tab = open_game(fully_stocked())
+  tab.click("Blending")
+  tab.press_in("Grains from jar 9", "tab")
+  expect tab.is_focused("Grains from jar 10")
+  expect not tab.bounding_box("Grains from jar 10").overlaps(tab.bounding_box(css(".counter")))
 }

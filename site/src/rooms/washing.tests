@@ -1,5 +1,5 @@
 import test_tabs { css }
-import ../helpers { fill_of, kneaded, open_game, purse_and_day, stocked }
+import ../helpers { fill_of, fully_stocked, kneaded, open_game, purse_and_day }
 import ../rules/pigment { shade }
 import ../rules/shop { Shop }
 
@@ -31,13 +31,7 @@ test "the dough gives five jars and no more" {
 }
 
 test "a full shelf stops the washing until a jar goes to the apothecary" {
-  var crowded = stocked()
-  crowded.buy_stone(crowded.stall()[3])
-  crowded.grind()
-  crowded.knead()
-  for _ in 0..5 { crowded.wash() }
-  crowded.clear_bench()
-  tab = open_game(crowded)
+  tab = open_game(fully_stocked())
   for step in ["Take it free, stone 4", "Turn the pestle", "Stop and knead"] { tab.click(step) }
   expect tab.is_disabled("Wash the dough") and tab.has_text(css(".advice"), "The shelf is full.")
 
