@@ -1,6 +1,6 @@
 import json
 import test_tabs { BrowserTab, css, open_tab }
-import ./helpers { fill_of, kneaded, open_game, purse_and_day, stocked }
+import ./helpers { fill_of, fully_stocked, kneaded, open_game, purse_and_day, stocked }
 import ./rules/player { Move, played }
 import ./rules/shop { Shop }
 
@@ -116,6 +116,28 @@ test "every room fits a phone" {
   for room in ["Workshop", "Blending", "Outfitter", "Ledger", "Chapel"] {
     tab.click(room)
     expect not tab.overflows_horizontally(css("html"))
+  }
+}
+
+test "each control that Tab reaches on the way to a sale can be seen, in any shape of window" {
+  set_time_limit(120s)
+
+  (width, height) = each((1366, 650), (720, 600), (740, 360), (320, 640))
+  tab = open_game(fully_stocked())
+  tab.resize(width, height)
+  for room in ["Workshop", "Blending"] {
+    tab.click(room)
+
+    // A blend with three faults makes the counter as tall as it gets.
+    if room == "Blending" { tab.type("Grains from jar 10", "1") }
+    tab.press_in(room, "tab")
+    for _ in 0..tab.count(css("main :is(button, input):enabled:not([role=tab])")) {
+      tab.press("tab")
+      focused = tab.bounding_box(css(":focus"))
+      expect 0.0 < focused.y + focused.height / 2.0 < F64(height)
+      other_footers = css("footer:not(:focus-within)")
+      expect tab.count(other_footers) == 0 or not focused.overlaps(tab.bounding_box(other_footers))
+    }
   }
 }
 
