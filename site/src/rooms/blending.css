@@ -9,6 +9,9 @@
 /* The readings stay in view while the sliders move, however many jars there are. */
 .counter { position: sticky; bottom: 0; padding-bottom: 0.5rem; background: var(--paper) }
 
+/* A slider that takes the focus is scrolled clear of the counter. */
+.ingredient input { scroll-margin-bottom: 12rem }
+
 @media (max-width: 44rem), (max-height: 36rem) {
   .preview { display: none }
 }
