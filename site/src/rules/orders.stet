@@ -121,8 +121,8 @@ pub fn Order.payment(self, jar: Blend) -> Size {
   claim result >= @fee
 
   // A painter tips when the difference is one that they can see, and only then.
-  spec looks_purer = jar.total_purity >= (@purity + @eye()) * @grains
-  spec looks_deeper = jar.total_depth >= (@depth + @eye()) * @grains
+  spec looks_purer = jar.total_purity >= (@purity + @picture.painter.eye) * @grains
+  spec looks_deeper = jar.total_depth >= (@depth + @picture.painter.eye) * @grains
   claim (result > @fee) == (looks_purer or (@part == :robe and looks_deeper))
 
   @fee + @steps_seen(jar) * @tip_per_step()

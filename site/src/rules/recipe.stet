@@ -60,6 +60,11 @@ pub fn Recipe.scoops(self, jars: [Jar], weight: Size) -> List<Scoop> {
 pub fn Recipe.ask(edit self, wish: Scoop, jars: [Jar], weight: Size) {
   claim @wishes.first() == wish
 
+  // Moving one slider never asks more of another jar.
+  claim every other in @wishes[1..] {
+    (old @wishes).any(was => was.jar == other.jar and other.grains <= was.grains)
+  }
+
   if @wishes.first()?.jar != wish.jar { @wishes = @scoops(jars, weight) }
   @wishes.retain(other => other.jar != wish.jar)
   @wishes.insert(0, wish)

@@ -80,6 +80,10 @@ pub type Shop {
   claim every method except [buy_stone, clear_bench] {
     @batch?.powder.stone == (old @batch)?.powder.stone
   }
+  // Only working the stone, or buying a sieve for it, changes its powder or its dough.
+  claim every method except [buy_stone, grind, knead, wash, clear_bench, buy_tool] {
+    @batch == old @batch
+  }
   claim every method except [buy_stone] { @grains_bought == old @grains_bought }
   // The accounts and the blues in the chapel stand. The two exceptions only add to them.
   claim every method except [clear_bench] { @accounts == old @accounts }
