@@ -68,6 +68,17 @@ pub proof fn each_washing_is_grayer(powder: Powder, earlier: Washing, later: Was
   claim powder.yield_of(later).purity < powder.yield_of(earlier).purity
 }
 
+// A finer sieve costs no pigment or depth, and never grays a jar. It does purify the first, unless
+// the stone is so rich that the gain is rounded away.
+pub proof fn a_finer_sieve_purifies(powder: Powder, sieve: Sieve, washing: Washing) {
+  require powder.sieve.catches < sieve.catches
+
+  spec was = powder.yield_of(washing)
+  spec now = Powder { ..powder, sieve }.yield_of(washing)
+  claim (now.grains, now.depth) == (was.grains, was.depth) and now.purity >= was.purity
+  claim if washing == :first and powder.stone.heart.richness <= 90 { now.purity > was.purity }
+}
+
 pub proof fn grinding_frees_and_pales(coarse: Powder, turns: Turns) {
   require coarse.turns <= turns
   claim Powder { ..coarse, turns }.freed() >= coarse.freed()

@@ -99,6 +99,8 @@ pub fn Shop.new(seed: Int) -> Shop { Shop { seed } }
 pub fn Shop.id(self) -> Int { @seed }
 
 fn Shop.stones(self) -> List<Stone> {
+  claim every stone in result { stones.is_true_to_source(stone) }
+
   var rng = random.stream(@seed, @stalls_seen)
   tools.stall_sources(@tools).map(source => stones.quarry(edit rng, source))
 }

@@ -14,6 +14,12 @@ pub table Source | title: Str         | grains: Size | richness: Percent | depth
 
 pub Source is Json
 
+claim every cheap: Source {
+  every dear: Source {
+    if cheap.price < dear.price { cheap.richness < dear.richness and cheap.depth < dear.depth }
+  }
+}
+
 // All that shows at the stall. The richness and the depth are those of the stone's skin, and
 // `shape` seeds its drawing.
 pub data Outside is Json {
@@ -33,11 +39,22 @@ pub data Stone is Json { outside: Outside, heart: Heart }
 // The dealer goes by weight alone, so a good eye for a stone is worth money.
 pub fn Outside.price(self) -> Size { @grains * @source.price / 100 }
 
+// A stone's skin is near its source's typical stone, and its heart is near its skin.
+pub spec fn is_true_to_source(stone: Stone) -> Bool {
+  (skin, heart) = (stone.outside, stone.heart)
+  (skin.richness - skin.source.richness).abs() <= 11
+    and (skin.depth - skin.source.depth).abs() <= 8
+    and (heart.richness - skin.richness).abs() <= 9
+    and (heart.depth - skin.depth).abs() <= 4
+}
+
 fn near(edit rng: Rng, middle: Percent, spread: Percent) -> Percent {
   (middle + rng.between(-spread, spread)).clamp(0, 100)
 }
 
 pub fn quarry(edit rng: Rng, source: Source) -> Stone {
+  claim result.outside.source == source and is_true_to_source(result)
+
   outside = Outside {
     source,
     grains: source.grains * rng.between(80, 120) / 100,
