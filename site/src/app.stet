@@ -20,6 +20,10 @@ import ./words
 claim before game.start_over(_) { dialog.confirm returned true }
 claim before game.sell_off(_) { dialog.confirm returned true }
 
+// And none does either of those by another route.
+claim never uses shop.Shop.new except [game.start_over, game.unsaved_game]
+claim never uses shop.Shop.sell_off except [game.sell_off]
+
 view Masthead() {
   <header class="masthead">
     <h1>"The Best Blue"</h1>

@@ -9,8 +9,11 @@ import ./rules/tools { Tool }
 
 fn new_seed() -> Int { Random.below(1_000_000_000) }
 
+// What's shown while nothing readable is saved. It's the one new game that needs no yes.
+fn unsaved_game(seed: Int) -> Shop { Shop(seed) }
+
 var first_seed = new_seed()
-live saved = storage.slot("shop", Shop(@first_seed))
+live saved = storage.slot("shop", unsaved_game(@first_seed))
 
 pub live now = @saved.value
 pub live was_save_unreadable = @saved.is_unreadable
