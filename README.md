@@ -6,6 +6,13 @@ A game for the browser, in HTML and SVG. You are a color seller who turns rough 
     stet test     # runs the tests, some of them in Chromium
     stet prove    # proves the claims
 
+## Questions for the owner
+
+1. **Should the score have a limit?** The apothecary pays more for a stone's jars than the stone costs, and lateness costs nothing after day 80. So patience alone earns the 3,000 soldi of the top title, in about 125 stones. He could pay less, or each late day could cost rent.
+2. **Should every order that's out of reach say so?** There's no hint when depth and purity can each be met, but not together. That came up in 47 of 60 simulated games, mostly for skies. A fifth hint could cover it, with a search and a proof of its own.
+3. **May a dough be thrown out unwashed?** The page wants one washing first. That guards against a slip, but a ruined stone then costs a day and a place on the shelf.
+4. **Does a save need to resist editing?** It's taken on trust, apart from the checks below, which suits a game with no shared scores.
+
 ## How to play
 
 1. **Buy a stone** by its outside. Fewer white veins promise more blue.
@@ -32,26 +39,27 @@ These are **proved**, for every move that runs to its end.
 - Washing shelves one jar, with the yield of the dough's next washing. It's less pure than every earlier washing of that dough.
 - No move alters a finished account, or a blue that has been sold. Once the chapel is finished, none changes the purse or the day.
 - A refused move changes nothing. A washing takes one day, a trip to market takes two, and nothing else takes any.
-- Each tool is sold once, the sieves in turn and the caravan only after the letter to Venice. A powder goes through the finest sieve that you own when it's kneaded. The stall has better stone just when you've bought its trade, and always has a free one.
+- Each tool is sold once, the sieves in turn and the caravan only after the letter to Venice. A powder goes through the finest sieve that you own when it's kneaded. A finer sieve never grays a jar, and it makes the first washing purer if the stone is at most 90% blue.
+- The stall has Venetian or Badakhshan stone just when you've bought its trade, and always has a free one. A dearer source's typical stone is richer and deeper. Each stone's skin is within 11 points of that richness and 8 of that depth, and its heart is within 9 and 4 of its skin.
 - An order is never called out of reach if some blend would fill it, and the fault that's named is in every blend of the order's weight.
 - The page starts a new game, or sells off a jar, only after a yes in a dialog.
 
 This is **where the proofs stop**.
 
-- All but the last are about the functions in rules/. That each control calls the right one, with the right stone, jar or order, is only tested. The last rests on Stet's experimental model of a page, and is about `game.start_over` and `game.sell_off`, so it wouldn't cover new code that overwrote the save in another way.
+- All but the last are about the functions in rules/. That each control calls the right one, with the right stone, jar or order, is only tested. The last rests on Stet's experimental model of a page, and wouldn't cover new code that wrote the save's text itself, or saved `game.unsaved_game` over it. That a yes gives up only what it was asked about is tested.
 - They don't rule out a panic, such as an overflow from a save with huge numbers written in by hand.
-- They take the tables of orders and prices as given, and read the ten jars, ten turns and two days from the code's constants.
+- They take the tables of orders, stones and prices as given, and read the ten jars, ten turns and two days from the code's constants.
 
-One thing is **checked at run time**. A save is refused as it's read if its grains don't add up, a sale in it falls short or is repeated, or its shelf breaks the rule above. The page then says so, and starts a new game. The purse, the day and the tools in a save are taken on trust.
+One thing is **checked at run time**. A save is refused as it's read if its grains don't add up, a sale in it falls short or is repeated, or its shelf breaks the rule above. The page then says so, and starts a new game. The purse, the day, the tools, the prices paid and the quality of the stones and jars in a save are taken on trust.
 
 These are **only tested**.
 
 - Everything that the page shows, including that a card states the terms that its order is judged by, and that each sky and robe has the color of the blend that was sold for it. That color comes from the blend's reading, as nearly as a screen can show it.
-- The amounts: what a stone yields, and the size of prices, tips and the prior's reward.
+- The amounts: what you start with, what a stone yields, and the size of prices, tips and the prior's reward.
 - That the game can be won. A simple player finishes it on generated seeds, and plays one whole game through the page.
-- That a hint does appear when every blend is too pale, too deep or too gray. It's compared with a search of all the blends of three jars, for every order. An order can still be out of reach with no hint, as when the deep jars are gray and the pure ones pale.
+- That a hint does appear when every blend is too pale, too deep or too gray. It's compared with a search of all the blends of three jars, for every order.
 - Which jar gives way when a full blend gets more of another.
-- That the stall shows only a stone's outside, saving, two tabs at once, and fitting a phone.
+- That the stall shows only a stone's outside, saving the game and its blends, two tabs at once, fitting a phone, and keeping the focused control in view.
 
 ## Where the brief was silent
 
