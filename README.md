@@ -6,24 +6,25 @@ A game for the browser, in HTML and SVG. You are a color seller who turns rough 
     stet test     # runs the tests, some of them in Chromium
     stet prove    # proves the claims
 
-## Questions for the owner
-
-1. **Should the score have a limit?** The apothecary pays more for a stone's jars than the stone costs, and lateness costs nothing after day 80. So patience alone earns the 3,000 soldi of the top title, in about 125 stones. He could pay less, or each late day could cost rent.
-2. **Should every order that's out of reach say so?** There's no hint when depth and purity can each be met, but not together. That came up in 47 of 60 simulated games, mostly for skies. A fifth hint could cover it, with a search and a proof of its own.
-3. **May a dough be thrown out unwashed?** The page wants one washing first. That guards against a slip, but a ruined stone then costs a day and a place on the shelf.
-4. **Does a save need to resist editing?** It's taken on trust, apart from the checks below, which suits a game with no shared scores.
-
 ## How to play
 
 1. **Buy a stone** by its outside. Fewer white veins promise more blue.
 2. **Grind it.** Each turn frees more pigment, and at a point that you can't foresee it begins to pale. Robes want a deep blue, and day skies a pale one.
-3. **Wash it,** up to five times. Each washing takes a day, and fills a grayer jar than the last.
+3. **Wash it,** up to five times. Each washing takes a day, and fills a grayer jar than the last. A dough has to be washed once before it's thrown out.
 4. **Choose an order, and blend** your jars until the gold ring is inside the order's frame. A painter with a sharp eye allows less leeway in a sky, but tips for smaller improvements.
 5. **Spend** on sieves and better stone at the outfitter's.
 
-The game ends when all fourteen orders are filled, and your purse is your score. The prior adds 10 soldi for each day left before the feast on day 80, and being late costs nothing more. The shelf holds ten jars. Click one to sell it to the apothecary. There's always a free stone at the stall, so an empty purse is only a setback.
+The game ends when all fourteen orders are filled, and your purse is your score. The shelf holds ten jars. Click one to sell it to the apothecary. There's always a free stone at the stall, so an empty purse is only a setback.
 
-The game is saved in the browser after each move, and so is each order's unsold blend. New game is in the Chapel tab.
+The game is saved in the browser after each move, and so is each order's unsold blend. New game is in the Chapel tab. A save needn't resist editing by hand, so it has only the checks that are listed below.
+
+### The prior's reward and fine
+
+When the last painter has paid, the prior adds 10 soldi for each day left before the feast on day 80, or fines you 50 for each day after it. Day 80 itself has neither. If your purse holds less than the fine, he takes what's there. Your title goes by what's left. Nothing is taken before then, so a late player can still buy, wash, sell and finish.
+
+Up to day 80, the Chapel tab names the fine beside the reward. From day 81, the fine so far shows beside the day in every room. Once it's taken it leaves that place, and the chapel says how many days late it was, and how much the prior took.
+
+A game that was saved before there was a fine comes under the rule if it's unfinished. If it was finished, it keeps its fortune and shows no fine.
 
 ## The rules that it keeps
 
