@@ -1,8 +1,10 @@
 import json
 import test_tabs { BrowserTab, css, open_tab }
 import ./art/color { color_of }
-import ./rules/pigment { Shade }
-import ./rules/shop { Shop }
+import ./rules/orders { Order }
+import ./rules/pigment { Percent, Pigment, Shade }
+import ./rules/shelf { Jar }
+import ./rules/shop { Sale, Shop }
 
 // Opens the page with this game saved.
 pub fn open_game(saved: Shop) -> BrowserTab {
@@ -44,4 +46,41 @@ pub fn fully_stocked() -> Shop {
   for _ in 0..5 { begun.wash() }
   begun.clear_bench()
   begun
+}
+
+// Jars of these grains, depths and purities, numbered from 1.
+pub fn jars_of(held: [(Size, Percent, Percent)]) -> List<Jar> {
+  List.filled_by(held.size, at => {
+    (grains, depth, purity) = held[at]
+    Jar { number: at + 1, washing: :first, pigment: Pigment { grains, depth, purity } }
+  })
+}
+
+// A game in which every order before this one has been filled, all from one great stone. It's read
+// from a save of the form that they had before there was a fine.
+pub fn staged(next: Order, jars: List<Jar>, day: Size = 40, purse: Size = 2000) -> Shop {
+  sales = Order.all[..Int(next)].map(order => {
+    sold = Pigment { grains: order.grains, depth: order.depth, purity: order.purity }
+    Sale { order, jar: pigment.blend([sold]), paid: order.fee }
+  })
+
+  grains = shelf.grains_in(jars) + sales.sum(sale => sale.jar.grains)
+  var stone = copy stocked().accounts[0].stone
+  stone.outside.grains = grains
+  saved = json.fill(
+    `{"seed":1,"jars_filled":10,"day":?,"purse":?,"jars":?,"sales":?,"grains_bought":?,"accounts":[{"stone":?,"pigment":?,"waste":0}]}`,
+    day,
+    purse,
+    jars,
+    sales,
+    grains,
+    stone,
+    grains,
+  )
+  json.decode<Shop>(saved)
+}
+
+// Only the Madonna's robe is left, and jar 1 fills it for 1,000 soldi.
+pub fn nearly_finished(day: Size, purse: Size = 2000) -> Shop {
+  staged(:madonna_robe, jars_of([(90, 91, 93)]), day: day, purse: purse)
 }

@@ -12,6 +12,7 @@ pub const opening_purse = 60
 pub const days_at_market = 2
 pub const feast_day = 80
 pub const reward_per_day = 10
+pub const fine_per_day = 50
 const orders_at_once = 3
 
 pub data Sale is Json { key order: Order, jar: Blend, paid: Size }
@@ -39,6 +40,8 @@ pub type Shop {
   pub readonly sales: List<Sale> = [],
   pub readonly grains_bought: Size = 0,
   pub readonly grains_to_apothecary: Size = 0,
+  // The day doesn't tell this: the purse may have run out, or the save be older than the fine.
+  pub readonly fine_taken: Size = 0,
 }
   // Every grain that was bought is pigment, waste or still on the bench.
   claim @grains_bought
@@ -72,6 +75,10 @@ pub type Shop {
   // Once the chapel is finished, the final fortune and day stand.
   claim every method {
     if old @is_finished() { @purse == old @purse and @day == old @day }
+  }
+  // Nobody is fined before the chapel is finished, or again afterward.
+  claim every method {
+    if old @is_finished() or not @is_finished() { @fine_taken == old @fine_taken }
   }
   // The luck of the stall changes only on a trip to market.
   claim every method { @seed == old @seed }
@@ -279,20 +286,50 @@ pub fn Shop.is_finished(self) -> Bool {
 pub fn Shop.days_to_spare(self) -> Size { max(0, feast_day - @day) }
 
 // What the prior would pay if the chapel were finished today.
-pub fn Shop.reward(self) -> Size { @days_to_spare() * reward_per_day }
+pub fn Shop.reward(self) -> Size {
+  claim (result > 0) == (@day < 80)
+
+  @days_to_spare() * reward_per_day
+}
+
+pub fn Shop.days_late(self) -> Size { max(0, @day - feast_day) }
+
+// What the prior would ask if the chapel were finished today.
+pub fn Shop.fine(self) -> Int {
+  claim result == if @day > 80 { 50 * (@day - 80) } else { 0 }
+
+  @days_late() * fine_per_day
+}
 
 pub fn Shop.sell(edit self, order: Order, scoops: [Scoop]) {
   spec offered = shelf.mix(old @jars, scoops)
   claim succeeds == (old @open_orders().has(order) and meets(offered, order))
   claim if fails { identical(self, old self) }
   claim if succeeds { shelf.are_left_of(@jars, old @jars, scoops) }
-  claim identical(self, Shop { ..old self, jars: @jars, sales: @sales, purse: @purse })
+  claim identical(self, Shop {
+    ..old self,
+    jars: @jars,
+    sales: @sales,
+    purse: @purse,
+    fine_taken: @fine_taken,
+  })
+
   claim if succeeds {
     @sales == old @sales + [Sale { order, jar: offered, paid: order.payment(offered) }]
   }
 
-  claim if succeeds {
-    @purse == old @purse + order.payment(offered) + if @is_finished() { @reward() } else { 0 }
+  claim if succeeds and not @is_finished() { @purse == old @purse + order.payment(offered) }
+
+  // The prior settles up after the last painter has paid, and takes no more than is there.
+  claim if succeeds and @is_finished() {
+    @fine_taken == min(@fine(), old @purse + order.payment(offered))
+      and @purse == old @purse + order.payment(offered) + @reward() - @fine_taken
+      and @purse >= 0
+  }
+
+  // A player who's on time loses nothing, and one who's late always pays something.
+  claim if succeeds and @is_finished() {
+    (@purse < old @purse + order.payment(offered)) == (@day > 80)
   }
 
   // The painter gets the very blue that left the shelf, so blending can't make up any quality.
@@ -313,7 +350,10 @@ pub fn Shop.sell(edit self, order: Order, scoops: [Scoop]) {
   @jars = shelf.remains(@jars, scoops)
   @sales.push(Sale { order, jar, paid })
   @purse += paid
-  if @is_finished() { @purse += @reward() }
+  if @is_finished() {
+    @fine_taken = min(@fine(), @purse)
+    @purse += @reward() - @fine_taken
+  }
 }
 
 // The apothecary takes any jar, at a soldo and a half for a grain of perfect blue. He always pays

@@ -1,3 +1,4 @@
+import ../helpers { jars_of, nearly_finished, staged }
 import ./pigment { Pigment }
 
 fn jar_of(number: Int, grains: Size, depth: pigment.Percent, purity: pigment.Percent) -> Jar {
@@ -104,9 +105,62 @@ test "no purse can buy a share in a caravan before the letter to Venice" {
   expect shop.stall().map(stone => stone.source) == [:badakhshan, :badakhshan, :venice, :offcut]
 }
 
-test "the prior pays for each day before the feast, and takes nothing for being late" {
+test "the prior pays for each day before the feast, and for no other" {
   expect Shop { seed: 1, day: feast_day - 3 }.reward() == 30
   expect Shop { seed: 1, day: each(feast_day, 1_000_000) }.reward() == 0
+}
+
+fn Shop.fill_last_order(edit self) { @sell(:madonna_robe, [Scoop { jar: 1, grains: 90 }]) }
+
+test "the prior fines each day after the feast, as far as the purse and the last fee go" {
+  (day, taken, fortune) = each(
+    (70, 0, 3100),
+    (80, 0, 3000),
+    (81, 50, 2950),
+    (90, 500, 2500),
+    (139, 2950, 50),
+    (140, 3000, 0),
+    (150, 3000, 0),
+    (1_000_000_000, 3000, 0),
+  )
+  var shop = nearly_finished(day)
+  shop.fill_last_order()
+  expect (shop.fine_taken, shop.purse) == (taken, fortune)
+  expect shop.fill_last_order() fails Refusal.not_on_offer
+  expect (shop.fine_taken, shop.purse) == (taken, fortune)
+}
+
+test "a player who owes more than they have can still buy, wash and sell" {
+  var shop = staged(:annunciation_robe, jars_of([(150, 91, 93)]), day: 500, purse: 0)
+  shop.sell(:annunciation_robe, [Scoop { jar: 1, grains: 60 }])
+  expect shop.purse == 520 + 4 * 26
+  shop.buy_tool(:horsehair)
+  shop.wash_out(0)
+  shop.sell_off(shop.jars[1])
+  expect shop.fine_taken == 0
+
+  held = shop.purse
+  shop.fill_last_order()
+  expect shop.is_finished() and (shop.fine_taken, shop.purse) == (held + 1000, 0)
+}
+
+test "after the feast, holding back the last order to wash for the apothecary never pays" (
+  seed: u32,
+  position: u8,
+  washings: u8,
+) {
+  var shop = Shop { ..nearly_finished(feast_day), seed, tools: Tool.all }
+  shop.buy_stone(shop.stall()[position % 4])
+  for _ in 0..7 { shop.grind() }
+  shop.knead()
+  for _ in 0..=washings % 5 {
+    if shop.batch?.next_washing() is none { break }
+    shop.wash()
+    shop.sell_off(shop.jars[1])
+  }
+
+  shop.fill_last_order()
+  expect shop.purse < 3000
 }
 
 test "a saved shop reads back, unless its grains don't add up" {
