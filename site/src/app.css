@@ -17,6 +17,7 @@ dl { display: flex; gap: clamp(0.75rem, 3vw, 2.25rem); margin: 0; text-align: en
 dt { font-size: 0.78rem; color: #c9d3fa }
 dd { font-size: clamp(1rem, 3vw, 1.25rem); font-weight: 600; line-height: 1.15 }
 .purse { animation: arrive 0.5s }
+.fine dd { color: #ffc2a6 }
 
 .layout {
   display: grid;

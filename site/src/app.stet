@@ -32,6 +32,9 @@ view Masthead() {
         <dt>"Purse"</dt><dd class="purse" key={game.now.purse}>{words.soldi(game.now.purse)}</dd>
       </div>
       <div><dt>"Feast on day {feast_day}"</dt><dd class="day">"Day {game.now.day}"</dd></div>
+      if game.now.fine() > 0 and not game.now.is_finished() {
+        <div class="fine"><dt>"Fine so far"</dt><dd>{words.soldi(game.now.fine())}</dd></div>
+      }
     </dl>
   </header>
 }

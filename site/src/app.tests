@@ -1,6 +1,8 @@
 import json
 import test_tabs { BrowserTab, css, open_tab }
-import ./helpers { fill_of, fully_stocked, kneaded, open_game, purse_and_day, stocked }
+import ./helpers {
+  fill_of, fully_stocked, kneaded, nearly_finished, open_game, purse_and_day, stocked,
+}
 import ./rules/player { Move, played }
 import ./rules/shop { Shop }
 
@@ -116,6 +118,20 @@ test "every room fits a phone" {
   for room in ["Workshop", "Blending", "Outfitter", "Ledger", "Chapel"] {
     tab.click(room)
     expect not tab.overflows_horizontally(css("html"))
+  }
+}
+
+test "on a phone, the fine is beside the day and in view, in every room" {
+  set_time_limit(120s)
+
+  tab = open_game(nearly_finished(1080, purse: 12_000))
+  tab.resize(320, 640)
+  for room in ["Workshop", "Blending", "Outfitter", "Ledger", "Chapel"] {
+    tab.click(room)
+    expect tab.texts(css(".fine > *")) == ["Fine so far", "50,000 soldi"]
+    (day, fine) = (tab.bounding_box(css(".day")), tab.bounding_box(css(".fine dd")))
+    expect fine.y == day.y and fine.height == day.height and fine.y > 0.0
+    expect day.x + day.width < fine.x and fine.x + fine.width < 320.0
   }
 }
 

@@ -5,7 +5,7 @@ import ../art/color { color_of }
 import ../art/wall { Wall }
 import ../game
 import ../place
-import ../rules/shop { Sale, Shop, feast_day, reward_per_day }
+import ../rules/shop { Sale, Shop, feast_day, fine_per_day, reward_per_day }
 import ../words
 
 table reputation(fortune: Size) -> Str {
@@ -15,16 +15,24 @@ table reputation(fortune: Size) -> Str {
   else        => "the seller of the best blue in Italy"
 }
 
-fn prior_says(books: Shop) -> Text {
+fn prior_offers(books: Shop) -> Text {
+  rate = words.soldi(fine_per_day)
+  if books.days_late() > 0 {
+    return "It's too late for the prior's reward, but the painters still need their blue. When the chapel is finished, he'll fine you {rate} for each day after day {feast_day}. So far that's {words.soldi(books.fine())}."
+  }
+
+  "The prior hopes to see it done before the feast on day {feast_day}, and will pay {words.soldi(reward_per_day)} for each day to spare. Today that would be {words.soldi(books.reward())}. If it's late, he'll fine you {rate} for each day after the feast."
+}
+
+fn prior_settled(books: Shop) -> Text {
   spare = books.days_to_spare().with_noun("day", "days")
-  reward = words.soldi(books.reward())
-  match (books.is_finished(), books.days_to_spare() > 0) {
-    (false, true) => "The prior hopes to see it done before the feast on day {feast_day}, and will pay {words.soldi(reward_per_day)} for each day to spare. Today that would be {reward}."
-    (false, false) =>
-      "It's too late for the prior's reward, but the painters still need their blue."
-    (true, true) => "It was done with {spare} to spare, for which the prior paid {reward}."
-    (true, false) =>
-      "It came too late for the prior's reward, but he says that it was worth the wait."
+  late = books.days_late().with_noun("day", "days")
+  if books.days_to_spare() > 0 {
+    "It was done with {spare} to spare, for which the prior paid {words.soldi(books.reward())}."
+  } else if books.fine_taken > 0 {
+    "It was {late} late, for which the prior took a fine of {words.soldi(books.fine_taken)}."
+  } else {
+    "It came too late for the prior's reward, but he says that it was worth the wait."
   }
 }
 
@@ -62,10 +70,11 @@ pub view Chapel() {
       <div class="fortune">
         "You retire with {words.soldi(game.now.purse)}, as {reputation(game.now.purse)}."
       </div>
+      <p>{prior_settled(game.now)}</p>
     } else {
       <h2>"The chapel"</h2>
+      <p>{prior_offers(game.now)}</p>
     }
-    <p>{prior_says(game.now)}</p>
   </header>
   <Zoomable label="The chapel wall"><Wall sales={game.now.sales}/></Zoomable>
   <ul>

@@ -1,6 +1,6 @@
-import test_tabs { css, open_tab }
+import test_tabs { BrowserTab, css, open_tab }
 import ../rules/player { played }
-import ../helpers { open_game, purse_and_day, stocked }
+import ../helpers { nearly_finished, open_game, purse_and_day, stocked }
 import ../rules/shelf { Scoop }
 
 with test_tabs
@@ -21,8 +21,89 @@ test "the game goes on after the feast" {
   tab = open_game(late)
   tab.click("Take it free, stone 4")
   tab.click("Chapel")
-  expect purse_and_day(tab) == ["38 soldi", "Day 82"]
+  expect purse_and_day(tab) == ["38 soldi", "Day 82", "100 soldi"]
   expect tab.has_text(css(".stage header"), "too late for the prior's reward")
+}
+
+test "the chapel names the fine beside the reward, up to the feast day itself" {
+  (day, reward) = each((70, 100), (80, 0))
+  tab = open_game(nearly_finished(day))
+  tab.click("Chapel")
+  expect purse_and_day(tab) == ["2,000 soldi", "Day {day}"]
+  expect tab.has_text(
+    css(".stage header"),
+    "Today that would be {reward} soldi. If it's late, he'll fine you 50 soldi for each day after the feast.",
+  )
+}
+
+test "after the feast, every room shows the fine so far, and the purse is untouched" {
+  (day, fine) = each((81, "50"), (90, "500"), (150, "3,500"))
+  tab = open_game(nearly_finished(day))
+  for room in ["Workshop", "Blending", "Outfitter", "Ledger", "Chapel"] {
+    tab.click(room)
+    expect purse_and_day(tab) == ["2,000 soldi", "Day {day}", "{fine} soldi"]
+  }
+
+  expect tab.has_text(css(".stage header"), "after day 80. So far that's {fine} soldi.")
+}
+
+fn weigh_out_robe(tab: BrowserTab) {
+  tab.click("Blending")
+  tab.type("Grains from jar 1", "90")
+}
+
+fn ending(tab: BrowserTab) -> List<Text> { tab.texts(css(".fortune, .stage header p")) }
+
+const unfined = "It came too late for the prior's reward, but he says that it was worth the wait."
+
+test "the ending says what the prior really took, in every tab and after a reload" {
+  (day, fortune, title, settled) = each(
+    (
+      70,
+      "3,100",
+      "the seller of the best blue in Italy",
+      "It was done with 10 days to spare, for which the prior paid 100 soldi.",
+    ),
+    (80, "3,000", "the seller of the best blue in Italy", unfined),
+    (
+      81,
+      "2,950",
+      "the envy of Florence",
+      "It was 1 day late, for which the prior took a fine of 50 soldi.",
+    ),
+    (
+      90,
+      "2,500",
+      "the envy of Florence",
+      "It was 10 days late, for which the prior took a fine of 500 soldi.",
+    ),
+    (
+      150,
+      "0",
+      "an honest tradesman",
+      "It was 70 days late, for which the prior took a fine of 3,000 soldi.",
+    ),
+  )
+  tabs = [open_game(nearly_finished(day)), open_tab("/")]
+  for tab in tabs { weigh_out_robe(tab) }
+  for step in ["Sell for 1,000 soldi", "Take the money"] { tabs[0].click(step) }
+  for tab in [tabs[0], tabs[1], tabs[0]] {
+    expect ending(tab) == ["You retire with {fortune} soldi, as {title}.", settled]
+    expect purse_and_day(tab) == ["{fortune} soldi", "Day {day}"]
+    tab.reload()
+  }
+}
+
+// The game wrote this, on day 150, before there was a fine. Don't regenerate it.
+const old_finished_save: [u8] = embed "old-finished-save.json"
+
+test "a game that was finished late before there was a fine keeps its fortune" {
+  tab = open_tab("/")
+  tab.store(:local, "shop", old_finished_save.utf8_lossy())
+  tab.reload()
+  expect ending(tab)
+    == ["You retire with 3,000 soldi, as the seller of the best blue in Italy.", unfined]
+  expect purse_and_day(tab) == ["3,000 soldi", "Day 150"]
 }
 
 test "a new game has to be confirmed" {
