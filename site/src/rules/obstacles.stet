@@ -3,6 +3,7 @@
 import ./orders { Fault, Order, meets }
 import ./pigment { Blend, Pigment }
 import ./shelf { Jar, Scoop }
+import ./split { Split, can_make, fills }
 
 // The lower a pigment ranks, the more it helps against this fault.
 fn rank(fault: Fault, part: Pigment) -> Int {
@@ -63,6 +64,13 @@ pub fn obstacle(order: Order, jars: [Jar]) -> Fault? {
       if result is some(fault) {
         not meets(mixed, order) and (mixed.grains != order.grains or order.finds(fault, mixed))
       }
+    }
+  }
+
+  // Nor is the player left to slide in vain, unless it's only for want of splitting a grain.
+  claim if result is none {
+    any mixed: Split {
+      can_make(jars.map(jar => jar.pigment), mixed) and fills(mixed, order)
     }
   }
 

@@ -1,4 +1,5 @@
 import random
+import ../helpers { jars_of }
 import ./pigment { Percent }
 
 // Noah's sky is 60 grains, of depth 25 to 45 and purity 45.
@@ -72,4 +73,71 @@ test "for every order, the hint is just what trying all the blends would show" {
 
   // Each hint came up, and so did none, except that a robe can't be too deep.
   expect answers.size == if order.part == :sky { 5 } else { 4 }
+}
+
+// Whether any blend that's pure enough is also deep enough, and whether any is pale enough, if
+// grains can be split. If both, some mixture of those two fills the order. The deepest and the
+// palest take all or none of every jar but two, so this tries every blend of that kind.
+fn by_trying_corners(order: Order, jars: [Jar]) -> (Bool, Bool) {
+  held = jars.map(jar => jar.pigment) + [Pigment { grains: 0, depth: 0, purity: 0 }]
+  var is_deep_enough = false, is_pale_enough = false
+  for emptied in 0..1 << jars.size {
+    var used = List<Pigment>(), others = List<Pigment>()
+    for at, part in held {
+      if (emptied >> at) & 1 == 1 { used.push(part) } else { others.push(part) }
+    }
+
+    base = pigment.blend(used)
+    room = order.grains - base.grains
+    if room < 0 { continue }
+    for at, a in others {
+      for b in others[..at] {
+        (least, most) = (max(0, room - b.grains), min(room, a.grains))
+        lack = order.purity * order.grains - base.total_purity - room * b.purity
+        gain = a.purity - b.purity
+
+        // Each is a fraction: the fewest grains of a, the most, and what gives just the purity.
+        for (from_a, cuts) in [(least, 1), (most, 1), (lack, gain), (-lack, -gain)] {
+          if cuts <= 0 or not (least * cuts <= from_a <= most * cuts) { continue }
+          if from_a * gain < lack * cuts { continue }
+          depth = (base.total_depth + room * b.depth) * cuts + from_a * (a.depth - b.depth)
+          if depth >= order.least_depth() * order.grains * cuts { is_deep_enough = true }
+          if depth <= order.most_depth() * order.grains * cuts { is_pale_enough = true }
+        }
+      }
+    }
+  }
+
+  (is_deep_enough, is_pale_enough)
+}
+
+// Up to ten jars, of which the purer tend to be further from the order's depth.
+fn shelf_near(edit rng: random.Rng, order: Order) -> List<Jar> {
+  count = rng.between(1, shelf.most_jars)
+  (edge, outward) = if rng.below(2) == 0 {
+    (order.most_depth(), 1)
+  } else {
+    (order.least_depth(), -1)
+  }
+
+  jars_of(List.filled_by(count, _ => {
+    purer = rng.between(-12, 12)
+    depth = edge + outward * (purer + rng.between(-3, 9))
+    (
+      Size(rng.between(1, order.grains * 4 / count)),
+      Percent(depth.clamp(0, 100)),
+      Percent((order.purity + purer).clamp(0, 100)),
+    )
+  }))
+}
+
+test "an order is called out of reach just when not even split grains would fill it" {
+  set_time_limit(120s)
+
+  order = Order.all[each(0..Order.all.size)]
+  var rng = random.new(Int(order))
+  for _ in 0..100 {
+    jars = shelf_near(edit rng, order)
+    expect (obstacle(order, jars) is none) == (by_trying_corners(order, jars) == (true, true))
+  }
 }
