@@ -26,6 +26,12 @@ Up to day 80, the Chapel tab names the fine beside the reward. From day 81, the 
 
 A game that was saved before there was a fine comes under the rule if it's unfinished. If it was finished, it keeps its fortune and shows no fine.
 
+### When an order is out of reach
+
+The blending room says so, and what to do about it. Four hints are for jars that hold too little, or whose every blend is too pale, too deep or too gray. If none of those applies, a fifth says when the jars can give the depth or the purity, but not both at once. It advises a pure blue ground paler if the blends that are pure enough are too deep, and a pure blue from a deeper stone if they're too pale.
+
+**There's no hint if only the need for whole grains stands in the way,** as when an order would take exactly 7½ grains of one jar.
+
 ## The rules that it keeps
 
 These are **proved**, for every move that runs to its end.

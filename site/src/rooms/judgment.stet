@@ -1,5 +1,5 @@
 // What the blending room tells the player about a blend, and about the jars behind it.
-import ../rules/obstacles { obstacle }
+import ../rules/obstacles { Obstacle, obstacle }
 import ../rules/orders { Fault, Order }
 import ../rules/pigment { Blend }
 import ../rules/shelf { Jar }
@@ -68,16 +68,18 @@ pub view Readings(order: Order, jar: Blend) {
   </dl>
 }
 
-table remedy(fault: Fault) -> Str {
-  :wrong_weight => "You haven't enough pigment for this. Buy a stone in the workshop, grind it and wash it."
-  :too_pale     => "Your jars are too pale for this. Find a deeper stone, and stop grinding as soon as it pales."
-  :too_deep     => "Your jars are too deep for this. Keep grinding your next stone, well after it pales."
-  :too_gray     => "Your jars are too gray for this. You need more early washings, or a finer sieve."
+table remedy(reason: Obstacle) -> Str {
+  :always(:wrong_weight) => "You haven't enough pigment for this. Buy a stone in the workshop, grind it and wash it."
+  :always(:too_pale)     => "Your jars are too pale for this. Find a deeper stone, and stop grinding as soon as it pales."
+  :always(:too_deep)     => "Your jars are too deep for this. Keep grinding your next stone, well after it pales."
+  :always(:too_gray)     => "Your jars are too gray for this. You need more early washings, or a finer sieve."
+  :too_deep_if_pure      => "These jars can give the depth or the purity, but not both at once. Wash a pure blue ground paler."
+  :too_pale_if_pure      => "These jars can give the depth or the purity, but not both at once. Wash a pure blue from a deeper stone."
 }
 
 pub view Hint(order: Order, jars: [Jar]) {
-  if obstacle(order, jars) is some(fault) {
-    <p class="hint stuck">{remedy(fault)}</p>
+  if obstacle(order, jars) is some(reason) {
+    <p class="hint stuck">{remedy(reason)}</p>
   } else {
     <p class="hint">
       "Slide in grains to bring the gold ring inside the frame. Once the weight is made up, more of one jar pushes out another. If the ring can't get there, wash another stone."

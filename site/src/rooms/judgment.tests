@@ -1,4 +1,4 @@
-import test_tabs { BrowserTab, css }
+import test_tabs { BrowserTab, css, open_tab }
 import ../helpers { jars_of, open_game, staged }
 import ../rules/pigment { Percent }
 
@@ -10,8 +10,47 @@ fn open_order(order: Order, held: [(Size, Percent, Percent)]) -> BrowserTab {
   tab
 }
 
+fn stuck(tab: BrowserTab) -> List<Text> { tab.texts(css(".hint.stuck")) }
+
+const not_both = "These jars can give the depth or the purity, but not both at once."
+const grind_paler = "{not_both} Wash a pure blue ground paler."
+const buy_deeper = "{not_both} Wash a pure blue from a deeper stone."
+
 // The sky for The Flight into Egypt is 90 grains, of depth 46 to 54 and purity 64.
 test "a sky is out of reach if every blend that's pure enough is too deep" {
   tab = open_order(:flight_sky, [(90, 80, 90), (90, 40, 40)])
-  expect tab.count(css(".stuck")) == 1
+  expect stuck(tab) == [grind_paler]
+}
+
+test "a sky isn't out of reach if it takes three jars to fill it" {
+  tab = open_order(:flight_sky, [(90, 80, 90), (90, 40, 40), (30, 45, 80)])
+  expect stuck(tab).is_empty()
+  for at, grains in [20, 40, 30] { tab.type("Grains from jar {at + 1}", "{grains}") }
+  expect tab.is_visible("Monna Lucia will take it.")
+}
+
+test "a sky isn't out of reach if just one blend fills it" {
+  tab = open_order(:flight_sky, [(90, 70, 80), (90, 46, 56)])
+  expect stuck(tab).is_empty()
+  for at, grains in [30, 60] { tab.type("Grains from jar {at + 1}", "{grains}") }
+  expect tab.is_visible("Monna Lucia will take it.")
+}
+
+test "a point of purity less, or a grain less, puts that sky out of reach" {
+  expect stuck(open_order(:flight_sky, [(90, 70, 80), (90, 46, 55)])) == [grind_paler]
+  expect stuck(open_order(:flight_sky, [(29, 70, 80), (90, 46, 56)]))
+    == ["Your jars are too gray for this. You need more early washings, or a finer sieve."]
+}
+
+// That picture's robe is 45 grains, of depth 74 and purity 76.
+test "a robe or a sky needs a deeper stone if every blend that's pure enough is too pale" {
+  expect stuck(open_order(:flight_robe, [(45, 80, 60), (45, 60, 85)])) == [buy_deeper]
+  expect stuck(open_order(:flight_sky, [(90, 60, 40), (90, 30, 80)])) == [buy_deeper]
+}
+
+test "the hint appears when another tab sells off the jar that was needed" {
+  tab = open_order(:flight_sky, [(90, 80, 90), (90, 40, 40), (30, 45, 80)])
+  other = open_tab("/")
+  for step in ["Jar 3: 30 grains, depth 45, purity 80", "Sell for 16 soldi"] { other.click(step) }
+  expect stuck(tab) == [grind_paler]
 }

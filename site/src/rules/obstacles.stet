@@ -1,68 +1,92 @@
-// Plain reasons why no blend of the jars on the shelf could fill an order, which save the player
-// from sliding in vain. An order may be out of reach without any of them.
+// Why no blend of the jars on the shelf could fill an order, which saves the player from sliding in
+// vain. There's no obstacle if the order could be filled by splitting grains.
 import ./orders { Fault, Order, meets }
 import ./pigment { Blend, Pigment }
 import ./shelf { Jar, Scoop }
 import ./split { Split, can_make, fills }
 
+// The last two are for jars that can give the depth or the purity, but not both at once.
+pub type Obstacle = always(Fault) | too_deep_if_pure | too_pale_if_pure
+
+// A way to rank pigments, by what each point of depth and of purity counts against them.
+data Aim { depth: Int, purity: Int }
+
+fn Aim.rank(self, part: Pigment) -> Int { @depth * part.depth + @purity * part.purity }
+
+// The sum of the ranks of a blend's grains.
+fn Aim.total(self, mixed: Blend) -> Int {
+  @depth * mixed.total_depth + @purity * mixed.total_purity
+}
+
 // The lower a pigment ranks, the more it helps against this fault.
-fn rank(fault: Fault, part: Pigment) -> Int {
+fn against(fault: Fault) -> Aim {
   match fault {
-    :too_deep => part.depth
-    :too_pale => -part.depth
-    :too_gray | :wrong_weight => -part.purity
+    :too_deep => Aim { depth: 1, purity: 0 }
+    :too_pale => Aim { depth: -1, purity: 0 }
+    :too_gray | :wrong_weight => Aim { depth: 0, purity: -1 }
   }
 }
 
 // The blend of this weight that takes all it can of the pigments that rank lowest.
-fn extreme_blend(jars: [Jar], weight: Size, fault: Fault) -> Blend {
-  claim result.grains == min(weight, jars.sum(jar => jar.pigment.grains))
-  claim any limit in -100..=100 {
-    total_rank(fault, result)
-      == limit * result.grains - jars.sum(jar => saving(fault, jar.pigment, limit))
-  }
+fn extreme_blend(held: [Pigment], weight: Size, aim: Aim) -> Blend {
+  claim result.grains == min(weight, held.sum(part => part.grains))
 
-  held = jars.map(jar => jar.pigment)
-  ranked = held.sorted_by(part => rank(fault, part))
+  ranked = held.sorted_by(part => aim.rank(part))
   var taken = List<Pigment>()
   var room = weight
-  spec var cutoff = -100
   for at, part in ranked {
     invariant room == max(0, weight - ranked[..at].sum(done => done.grains))
     invariant taken.sum(done => done.grains) == weight - room
-    invariant -100 <= cutoff <= 100
-    invariant every later in at..ranked.size { cutoff <= rank(fault, ranked[later]) }
-    invariant every limit in cutoff..=100 {
-      if room > 0 or limit == cutoff {
-        taken.sum(done => done.grains * rank(fault, done))
-          == limit * (weight - room) - ranked[..at].sum(done => saving(fault, done, limit))
-      }
-    }
 
-    spec cutoff = if room > 0 { rank(fault, part) } else { cutoff }
     grains = min(room, part.grains)
     taken.push(Pigment { ..part, grains })
     room -= grains
   }
 
-  proof ranks_add_up(fault, taken)
-  prove ranked.sum(part => saving(fault, part, cutoff))
-    == jars.sum(jar => saving(fault, jar.pigment, cutoff))
-  best = pigment.blend(taken)
-  prove total_rank(fault, best)
-    == cutoff * best.grains - jars.sum(jar => saving(fault, jar.pigment, cutoff))
-  best
+  pigment.blend(taken)
 }
 
-pub fn obstacle(order: Order, jars: [Jar]) -> Fault? {
-  claim (result == :wrong_weight) == (jars.sum(jar => jar.pigment.grains) < order.grains)
+// Whether a blend can be rid of this fault of depth and still be pure enough, if grains can be
+// split.
+//
+// Picture the chart. One blend is pure enough but has the fault, and another hasn't but may be too
+// gray. Their mixtures lie on the line between them. If that passes under the frame's corner, find
+// the blend that's furthest above the line. Either it falls short of the corner, and so every blend
+// does, or it takes the place of one of the two.
+fn can_stay_pure(order: Order, held: [Pigment], fault: Fault) -> Bool {
+  side = against(fault).depth
+  edge = if fault == :too_deep { order.most_depth() } else { order.least_depth() }
+  corner = Blend {
+    grains: order.grains,
+    total_depth: edge * order.grains,
+    total_purity: order.purity * order.grains,
+  }
+
+  var pure = extreme_blend(held, order.grains, against(:too_gray))
+  var gray = extreme_blend(held, order.grains, against(fault))
+  loop {
+    // All of the line has one rank, and what's above it ranks lower.
+    aim = Aim {
+      depth: side * (pure.total_purity - gray.total_purity),
+      purity: side * (gray.total_depth - pure.total_depth),
+    }
+
+    if aim.total(pure) <= aim.total(corner) { return true }
+    best = extreme_blend(held, order.grains, aim)
+    if aim.total(best) > aim.total(corner) { return false }
+    if order.finds(fault, best) { pure = best } else { gray = best }
+  }
+}
+
+pub fn obstacle(order: Order, jars: [Jar]) -> Obstacle? {
+  claim (result == :always(:wrong_weight)) == (jars.sum(jar => jar.pigment.grains) < order.grains)
 
   // The player is never told to give up on an order that some blend would fill. The reason is true
-  // too: every blend of the order's weight has that fault.
+  // too: it holds of every blend of the order's weight.
   claim every scoops: List<Scoop> {
     if shelf.mix(jars, scoops) returns mixed {
-      if result is some(fault) {
-        not meets(mixed, order) and (mixed.grains != order.grains or order.finds(fault, mixed))
+      if result is some(reason) {
+        not meets(mixed, order) and (mixed.grains != order.grains or holds_of(reason, mixed, order))
       }
     }
   }
@@ -74,59 +98,29 @@ pub fn obstacle(order: Order, jars: [Jar]) -> Fault? {
     }
   }
 
-  prove every scoops: List<Scoop> {
-    every fault: Fault {
-      every cutoff in -100..=100 { is_above_floor(fault, jars, scoops, cutoff) }
+  held = jars.map(jar => jar.pigment)
+  for fault in Fault.all {
+    if order.finds(fault, extreme_blend(held, order.grains, against(fault))) {
+      return :always(fault)
     }
-  } by {
-    no_blend_ranks_lower(fault, jars, scoops, cutoff)
   }
 
-  Fault.all.first_where(fault => order.finds(fault, extreme_blend(jars, order.grains, fault)))
-}
-
-// The rest is proof. Pick any cutoff for the rank. A blend's total rank is at least that cutoff for
-// each grain, less what it could save by using every grain on the shelf that ranks below it. The
-// extreme blend is right on that floor, if the cutoff is the rank of the last pigment that it draws
-// on. So no blend of its weight ranks lower.
-
-// The sum of the ranks of a blend's grains.
-spec fn total_rank(fault: Fault, mixed: Blend) -> Int {
-  match fault {
-    :too_deep => mixed.total_depth
-    :too_pale => -mixed.total_depth
-    :too_gray | :wrong_weight => -mixed.total_purity
+  purest = extreme_blend(held, order.grains, against(:too_gray))
+  if order.finds(:too_deep, purest) and not can_stay_pure(order, held, :too_deep) {
+    return :too_deep_if_pure
   }
-}
 
-// How far a pigment's grains rank below the cutoff, all told.
-spec fn saving(fault: Fault, part: Pigment, cutoff: Int) -> Int {
-  part.grains * max(0, cutoff - rank(fault, part))
-}
-
-proof fn ranks_add_up(fault: Fault, parts: [Pigment]) {
-  claim parts.sum(part => part.grains * rank(fault, part)) == match fault {
-    :too_deep => parts.sum(part => part.grains * part.depth)
-    :too_pale => -parts.sum(part => part.grains * part.depth)
-    :too_gray | :wrong_weight => -parts.sum(part => part.grains * part.purity)
+  if order.finds(:too_pale, purest) and not can_stay_pure(order, held, :too_pale) {
+    return :too_pale_if_pure
   }
+
+  none
 }
 
-spec fn is_above_floor(fault: Fault, jars: [Jar], scoops: [Scoop], cutoff: Int) -> Bool {
-  floor = cutoff * jars.sum(jar => jar.taken_by(scoops))
-    - jars.sum(jar => saving(fault, jar.pigment, cutoff))
-  floor <= match fault {
-    :too_deep => jars.sum(jar => jar.taken_by(scoops) * jar.pigment.depth)
-    :too_pale => -jars.sum(jar => jar.taken_by(scoops) * jar.pigment.depth)
-    :too_gray | :wrong_weight => -jars.sum(jar => jar.taken_by(scoops) * jar.pigment.purity)
+spec fn holds_of(reason: Obstacle, mixed: Blend, order: Order) -> Bool {
+  match reason {
+    :always(fault) => order.finds(fault, mixed)
+    :too_deep_if_pure => order.finds(:too_gray, mixed) or order.finds(:too_deep, mixed)
+    :too_pale_if_pure => order.finds(:too_gray, mixed) or order.finds(:too_pale, mixed)
   }
-}
-
-proof fn no_blend_ranks_lower(fault: Fault, jars: [Jar], scoops: [Scoop], cutoff: Int) {
-  claim is_above_floor(fault, jars, scoops, cutoff)
-
-  first = jars.first() else return
-  prove first.taken_by(scoops) * (cutoff - rank(fault, first.pigment))
-    <= saving(fault, first.pigment, cutoff)
-  no_blend_ranks_lower(fault, jars[1..], scoops, cutoff)
 }

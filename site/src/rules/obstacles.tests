@@ -3,28 +3,35 @@ import ../helpers { jars_of }
 import ./pigment { Percent }
 
 // Noah's sky is 60 grains, of depth 25 to 45 and purity 45.
-fn for_noah(held: [(Size, Percent, Percent)]) -> Fault? {
-  jars = held.map(((grains, depth, purity)) => Jar {
-    number: 1,
-    washing: :first,
-    pigment: Pigment { grains, depth, purity },
-  })
-
-  obstacle(:noah_sky, jars)
-}
+fn for_noah(held: [(Size, Percent, Percent)]) -> Obstacle? { obstacle(:noah_sky, jars_of(held)) }
 
 test "an obstacle is a fault that even the likeliest jars would have" {
-  expect for_noah([]) == :wrong_weight
-  expect for_noah([(59, 35, 90)]) == :wrong_weight
-  expect for_noah([(60, 60, 90), (29, 30, 90)]) == :too_deep
-  expect for_noah([(60, 10, 90), (29, 40, 90)]) == :too_pale
-  expect for_noah([(60, 35, 30), (29, 35, 60)]) == :too_gray
+  expect for_noah([]) == :always(:wrong_weight)
+  expect for_noah([(59, 35, 90)]) == :always(:wrong_weight)
+  expect for_noah([(60, 60, 90), (29, 30, 90)]) == :always(:too_deep)
+  expect for_noah([(60, 10, 90), (29, 40, 90)]) == :always(:too_pale)
+  expect for_noah([(60, 35, 30), (29, 35, 60)]) == :always(:too_gray)
 }
 
 test "there's no obstacle when one more grain makes the order possible" {
   expect for_noah([(60, 60, 90), (30, 30, 90)]) is none
   expect for_noah([(60, 10, 90), (30, 40, 90)]) is none
   expect for_noah([(60, 35, 30), (30, 35, 60)]) is none
+}
+
+// It takes 7½ grains of the first jar. Seven are too gray, and eight too deep.
+test "there's no obstacle when only the need for whole grains is in the way" {
+  expect for_noah([(60, 52, 52), (60, 44, 44)]) is none
+  expect for_noah([(60, 53, 52), (60, 44, 44)]) == :too_deep_if_pure
+}
+
+// The nine small jars come to 54 grains of depth 44 and purity 44, so six of the last make it
+// exact.
+test "there's no obstacle when it takes all ten jars" {
+  var small = List.filled_by(9, at => (Size(6), Percent(40 + at), Percent(48 - at)))
+  expect for_noah(small + [(60, 54, 54)]) is none
+  _ = small.remove(each(0..9))
+  expect for_noah(small + [(60, 54, 54)]) == :always(:too_deep)
 }
 
 // The first fault that's in every blend of three jars, found by trying them all.
@@ -60,13 +67,13 @@ fn jar_near(edit rng: random.Rng, order: Order, number: Int) -> Jar {
   Jar { number, washing: :first, pigment: held }
 }
 
-test "for every order, the hint is just what trying all the blends would show" {
+test "for every order, a fault is said to be in every blend just when trying them all shows it" {
   order = Order.all[each(0..Order.all.size)]
   var rng = random.new(Int(order))
   var answers = Set<Fault?>()
   for _ in 0..150 {
     jars = [1, 2, 3].map(number => jar_near(edit rng, order, number))
-    hint = obstacle(order, jars)
+    hint = if obstacle(order, jars) is some(:always(fault)) { some(fault) } else { none }
     expect hint == by_trying_all(order, jars[0].pigment, jars[1].pigment, jars[2].pigment)
     _ = answers.add(hint)
   }
@@ -136,8 +143,16 @@ test "an order is called out of reach just when not even split grains would fill
 
   order = Order.all[each(0..Order.all.size)]
   var rng = random.new(Int(order))
+  var answers = Set<Obstacle?>()
   for _ in 0..100 {
     jars = shelf_near(edit rng, order)
-    expect (obstacle(order, jars) is none) == (by_trying_corners(order, jars) == (true, true))
+    (hint, found) = (obstacle(order, jars), by_trying_corners(order, jars))
+    expect (hint is none) == (found == (true, true))
+    if hint == :too_deep_if_pure { expect found == (true, false) }
+    if hint == :too_pale_if_pure { expect found == (false, true) }
+    _ = answers.add(hint)
   }
+
+  expect answers.has(none) and answers.has(:too_pale_if_pure)
+  expect answers.has(:too_deep_if_pure) == (order.part == :sky)
 }
