@@ -3,7 +3,9 @@
 import ./orders { Fault, Order, meets }
 import ./pigment { Blend, Pigment }
 import ./shelf { Jar, Scoop }
-import ./split { Split, can_make, fills }
+import ./split { Split, can_make, fills, whole }
+
+part proofs/obstacles
 
 // The last two are for jars that can give the depth or the purity, but not both at once.
 pub type Obstacle = always(Fault) | too_deep_if_pure | too_pale_if_pure
@@ -30,20 +32,43 @@ fn against(fault: Fault) -> Aim {
 // The blend of this weight that takes all it can of the pigments that rank lowest.
 fn extreme_blend(held: [Pigment], weight: Size, aim: Aim) -> Blend {
   claim result.grains == min(weight, held.sum(part => part.grains))
+  claim can_make(held, whole(result)) and ranks_lowest(held, result, aim)
 
   ranked = held.sorted_by(part => aim.rank(part))
   var taken = List<Pigment>()
   var room = weight
+  spec var cutoff = if ranked.first() is some(first) { rank_of(aim, first) } else { 0 }
   for at, part in ranked {
     invariant room == max(0, weight - ranked[..at].sum(done => done.grains))
     invariant taken.sum(done => done.grains) == weight - room
+    invariant split.are_drawn_from(taken, ranked[..at])
+    invariant every later in at..ranked.size { cutoff <= rank_of(aim, ranked[later]) }
+    invariant every done in 0..at {
+      (taken[done].grains == 0 or rank_of(aim, ranked[done]) <= cutoff)
+        and (taken[done].grains == ranked[done].grains
+          or (room == 0 and rank_of(aim, ranked[done]) >= cutoff))
+    }
 
+    spec cutoff = if room > 0 { rank_of(aim, part) } else { cutoff }
     grains = min(room, part.grains)
     taken.push(Pigment { ..part, grains })
     room -= grains
   }
 
-  pigment.blend(taken)
+  best = pigment.blend(taken)
+  prove whole(best) == split.all_of(taken)
+  proof split.can_make_what_is_drawn(taken, ranked)
+  proof split.can_make_in_any_order(ranked, held, whole(best))
+  prove every other: Blend {
+    if is_blend(held, best.grains, other) {
+      total_of(aim, whole(best)) <= total_of(aim, whole(other))
+    }
+  } by {
+    split.can_make_in_any_order(held, ranked, whole(other))
+    no_blend_ranks_lower(aim, taken, ranked, cutoff, whole(other))
+  }
+
+  best
 }
 
 // Whether a blend can be rid of this fault of depth and still be pure enough, if grains can be
@@ -54,6 +79,27 @@ fn extreme_blend(held: [Pigment], weight: Size, aim: Aim) -> Blend {
 // the blend that's furthest above the line. Either it falls short of the corner, and so every blend
 // does, or it takes the place of one of the two.
 fn can_stay_pure(order: Order, held: [Pigment], fault: Fault) -> Bool {
+  proved require fault is :too_deep | :too_pale
+  proved require if extreme_blend(held, order.grains, against(:too_gray)) returns purest {
+    purest.grains == order.grains
+      and order.finds(fault, purest)
+      and not order.finds(:too_gray, purest)
+  }
+
+  proved require if extreme_blend(held, order.grains, against(fault)) returns farthest {
+    not order.finds(fault, farthest)
+  }
+
+  claim if result {
+    any mixed: Split { can_make(held, mixed) and fills(mixed, order) }
+  }
+
+  claim every mixed: Blend {
+    if not result and is_blend(held, order.grains, mixed) {
+      order.finds(:too_gray, mixed) or order.finds(fault, mixed)
+    }
+  }
+
   side = against(fault).depth
   edge = if fault == :too_deep { order.most_depth() } else { order.least_depth() }
   corner = Blend {
@@ -64,21 +110,57 @@ fn can_stay_pure(order: Order, held: [Pigment], fault: Fault) -> Bool {
 
   var pure = extreme_blend(held, order.grains, against(:too_gray))
   var gray = extreme_blend(held, order.grains, against(fault))
+
+  // The costs at which each was the least miss. They show that the search ends.
+  spec var pure_costs = Pair { depth: 0, purity: 1 }
+  spec var gray_costs = Pair { depth: 1, purity: 0 }
+  proof lowest_misses_least(held, against(:too_gray), pure_costs, pure, corner, fault)
+  proof lowest_misses_least(held, against(fault), gray_costs, gray, corner, fault)
   loop {
+    spec a = miss(pure, corner, fault)
+    spec b = miss(gray, corner, fault)
+
+    invariant is_blend(held, order.grains, pure) and is_blend(held, order.grains, gray)
+    invariant b.depth <= 0 < a.depth and a.purity <= 0 and a.purity <= b.purity
+    invariant pure_costs.depth >= 0
+      and pure_costs.purity > 0
+      and misses_least(held, pure, corner, fault, pure_costs)
+    invariant gray_costs.depth > 0
+      and gray_costs.purity >= 0
+      and misses_least(held, gray, corner, fault, gray_costs)
+    decreases across(a, b).depth + across(a, b).purity
+
     // All of the line has one rank, and what's above it ranks lower.
     aim = Aim {
       depth: side * (pure.total_purity - gray.total_purity),
       purity: side * (gray.total_depth - pure.total_depth),
     }
 
-    if aim.total(pure) <= aim.total(corner) { return true }
+    proof rank_is_cost(aim, across(a, b), pure, corner, fault)
+    if aim.total(pure) <= aim.total(corner) {
+      proof a_mixture_fills(order, held, fault, corner, pure, gray)
+      return true
+    }
+
     best = extreme_blend(held, order.grains, aim)
-    if aim.total(best) > aim.total(corner) { return false }
+    spec c = miss(best, corner, fault)
+    proof rank_is_cost(aim, across(a, b), best, corner, fault)
+    proof lowest_misses_least(held, aim, across(a, b), best, corner, fault)
+    if aim.total(best) > aim.total(corner) {
+      proof every_blend_misses(held, best, corner, fault, across(a, b))
+      return false
+    }
+
+    proof the_line_shortens(a, b, c, pure_costs, gray_costs)
+    prove order.finds(fault, best) == (c.depth > 0)
+    spec pure_costs = if c.depth > 0 { across(a, b) } else { pure_costs }
+    spec gray_costs = if c.depth > 0 { gray_costs } else { across(a, b) }
     if order.finds(fault, best) { pure = best } else { gray = best }
   }
 }
 
 pub fn obstacle(order: Order, jars: [Jar]) -> Obstacle? {
+  claim terminates
   claim (result == :always(:wrong_weight)) == (jars.sum(jar => jar.pigment.grains) < order.grains)
 
   // The player is never told to give up on an order that some blend would fill. The reason is true
@@ -99,6 +181,12 @@ pub fn obstacle(order: Order, jars: [Jar]) -> Obstacle? {
   }
 
   held = jars.map(jar => jar.pigment)
+  prove every scoops: List<Scoop> {
+    if shelf.mix(jars, scoops) returns mixed { can_make(held, whole(mixed)) }
+  } by {
+    split.can_make_what_is_scooped(jars, scoops)
+  }
+
   for fault in Fault.all {
     if order.finds(fault, extreme_blend(held, order.grains, against(fault))) {
       return :always(fault)
