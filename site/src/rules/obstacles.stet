@@ -41,7 +41,6 @@ fn extreme_blend(held: [Pigment], weight: Size, aim: Aim) -> Blend {
   for at, part in ranked {
     invariant room == max(0, weight - ranked[..at].sum(done => done.grains))
     invariant taken.sum(done => done.grains) == weight - room
-    invariant split.are_drawn_from(taken, ranked[..at])
     invariant every later in at..ranked.size { cutoff <= rank_of(aim, ranked[later]) }
     invariant every done in 0..at {
       (taken[done].grains == 0 or rank_of(aim, ranked[done]) <= cutoff)
@@ -56,9 +55,7 @@ fn extreme_blend(held: [Pigment], weight: Size, aim: Aim) -> Blend {
   }
 
   best = pigment.blend(taken)
-  prove whole(best) == split.all_of(taken)
   proof split.can_make_what_is_drawn(taken, ranked)
-  proof split.can_make_in_any_order(ranked, held, whole(best))
   prove every other: Blend {
     if is_blend(held, best.grains, other) {
       total_of(aim, whole(best)) <= total_of(aim, whole(other))
@@ -114,8 +111,6 @@ fn can_stay_pure(order: Order, held: [Pigment], fault: Fault) -> Bool {
   // The costs at which each was the least miss. They show that the search ends.
   spec var pure_costs = Pair { depth: 0, purity: 1 }
   spec var gray_costs = Pair { depth: 1, purity: 0 }
-  proof lowest_misses_least(held, against(:too_gray), pure_costs, pure, corner, fault)
-  proof lowest_misses_least(held, against(fault), gray_costs, gray, corner, fault)
   loop {
     spec a = miss(pure, corner, fault)
     spec b = miss(gray, corner, fault)

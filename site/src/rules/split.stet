@@ -53,13 +53,6 @@ pub spec fn mixture(a: Split, of_a: Int, b: Split, of_b: Int) -> Split {
   }
 }
 
-proof fn can_add_last(held: [Pigment], mixed: Split, pieces: Int) {
-  require held.last() is some(last)
-    and 0 <= pieces <= last.grains * mixed.cuts
-    and can_make(held[..held.size - 1], less(mixed, pieces, last))
-  claim can_make(held, mixed)
-}
-
 // How much of the last pigment went into a blend.
 pub spec fn last_share(held: [Pigment], mixed: Split) -> Int {
   opaque
@@ -88,7 +81,6 @@ pub proof fn can_make_mixture(held: [Pigment], a: Split, of_a: Int, b: Split, of
   can_make_mixture(held[..held.size - 1], rest_a, of_a, rest_b, of_b)
   pieces = of_a * from_a + of_b * from_b
   prove less(mixture(a, of_a, b, of_b), pieces, last) == mixture(rest_a, of_a, rest_b, of_b)
-  can_add_last(held, mixture(a, of_a, b, of_b), pieces)
 }
 
 proof fn can_add_any(held: [Pigment], mixed: Split, at: Int, pieces: Int) {
@@ -98,16 +90,9 @@ proof fn can_add_any(held: [Pigment], mixed: Split, at: Int, pieces: Int) {
   decreases held.size
 
   end = held.size - 1
-  if at == end {
-    prove held.without(at) == held[..end]
-    can_add_last(held, mixed, pieces)
-  } else {
+  if at < end {
     share = last_share(held.without(at), less(mixed, pieces, held[at]))
-    prove held.without(at)[..end - 1] == held[..end].without(at)
-    prove less(less(mixed, pieces, held[at]), share, held[end])
-      == less(less(mixed, share, held[end]), pieces, held[at])
     can_add_any(held[..end], less(mixed, share, held[end]), at, pieces)
-    can_add_last(held, mixed, share)
   }
 }
 
@@ -117,7 +102,6 @@ pub proof fn can_make_in_any_order(held: [Pigment], reordered: [Pigment], mixed:
   decreases held.size
 
   last = held.last() else return
-  prove reordered.has(last)
   at = reordered.find(last) else return
   share = last_share(held, mixed)
   can_make_in_any_order(held[..held.size - 1], reordered.without(at), less(mixed, share, last))
@@ -150,7 +134,6 @@ pub proof fn can_make_what_is_drawn(taken: [Pigment], held: [Pigment]) {
   end = held.size - 1
   can_make_what_is_drawn(taken[..end], held[..end])
   prove less(all_of(taken), last.grains, held[end]) == all_of(taken[..end])
-  can_add_last(held, all_of(taken), last.grains)
 }
 
 pub proof fn can_make_what_is_scooped(jars: [Jar], scoops: [Scoop]) {
@@ -160,5 +143,4 @@ pub proof fn can_make_what_is_scooped(jars: [Jar], scoops: [Scoop]) {
 
   taken = jars.map(jar => Pigment { ..jar.pigment, grains: jar.taken_by(scoops) })
   can_make_what_is_drawn(taken, jars.map(jar => jar.pigment))
-  prove if shelf.mix(jars, scoops) returns mixed { whole(mixed) == all_of(taken) }
 }

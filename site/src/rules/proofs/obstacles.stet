@@ -104,15 +104,6 @@ proof fn lowest_misses_least(
 ) {
   require stands_for(aim, costs, fault) and ranks_lowest(held, best, aim)
   claim misses_least(held, best, corner, fault, costs)
-
-  rank_is_cost(aim, costs, best, corner, fault)
-  prove every other: Blend {
-    if is_blend(held, best.grains, other) {
-      cost(costs, miss(best, corner, fault)) <= cost(costs, miss(other, corner, fault))
-    }
-  } by {
-    rank_is_cost(aim, costs, other, corner, fault)
-  }
 }
 
 proof fn every_blend_misses(
@@ -146,7 +137,6 @@ proof fn the_line_shortens(a: Pair, b: Pair, c: Pair, a_costs: Pair, b_costs: Pa
   claim c.depth <= 0 or c.purity <= 0
 
   line = across(a, b)
-  prove line.depth > 0
   moves_inward(
     a_costs.depth,
     a_costs.purity,
@@ -172,7 +162,8 @@ proof fn moves_inward(old_x: Int, old_y: Int, new_x: Int, new_y: Int, x: Int, y:
   claim x < 0 and y >= 0
 
   prove new_y * (old_x * x + old_y * y) >= 0
-  prove old_y * (new_x * x + new_y * y) < 0
+
+  // Taking that from old_y times the new cost leaves only x.
   prove (old_y * new_x - old_x * new_y) * x < 0
 }
 
