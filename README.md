@@ -10,7 +10,7 @@ A game for the browser, in HTML and SVG. You are a color seller who turns rough 
 
 1. **Buy a stone** by its outside. Fewer white veins promise more blue.
 2. **Grind it.** Each turn frees more pigment, and at a point that you can't foresee it begins to pale. Robes want a deep blue, and day skies a pale one.
-3. **Wash it,** up to five times. Each washing takes a day, and fills a grayer jar than the last. A dough has to be washed once before it's thrown out.
+3. **Wash it,** up to five times. Each washing takes a day, and fills a grayer jar than the last. A dough has to be washed once before it's thrown out, unless it hasn't a grain to give.
 4. **Choose an order, and blend** your jars until the gold ring is inside the order's frame. A painter with a sharp eye allows less leeway in a sky, but tips for smaller improvements.
 5. **Spend** on sieves and better stone at the outfitter's.
 
@@ -48,7 +48,9 @@ These are **proved**, for every move that runs to its end.
 - A refused move changes nothing. A washing takes one day, a trip to market takes two, and nothing else takes any.
 - Each tool is sold once, the sieves in turn and the caravan only after the letter to Venice. A powder goes through the finest sieve that you own when it's kneaded. A finer sieve never grays a jar, and it makes the first washing purer if the stone is at most 90% blue.
 - The stall has Venetian or Badakhshan stone just when you've bought its trade, and always has a free one. A dearer source's typical stone is richer and deeper. Each stone's skin is within 11 points of that richness and 8 of that depth, and its heart is within 9 and 4 of its skin.
-- An order is never called out of reach if some blend would fill it, and the fault that's named is in every blend of the order's weight.
+- **The fine is 50 soldi for each day after day 80.** It's taken once, by the sale that finishes the chapel, out of the purse and that sale's payment. If those come to less, it takes them all and leaves 0.
+- **An order is never called out of reach if some blend would fill it.** The fault that's named is in every blend of the order's weight, or for the fifth hint, in every one that's pure enough.
+- **An order that no blend would fill, even with split grains, is always called out of reach.** The search for the hint always ends.
 - The page starts a new game, or sells off a jar, only after a yes in a dialog.
 
 This is **where the proofs stop**.
@@ -57,14 +59,15 @@ This is **where the proofs stop**.
 - They don't rule out a panic, such as an overflow from a save with huge numbers written in by hand.
 - They take the tables of orders, stones and prices as given, and read the ten jars, ten turns and two days from the code's constants.
 
-One thing is **checked at run time**. A save is refused as it's read if its grains don't add up, a sale in it falls short or is repeated, or its shelf breaks the rule above. The page then says so, and starts a new game. The purse, the day, the tools, the prices paid and the quality of the stones and jars in a save are taken on trust.
+One thing is **checked at run time**. A save is refused as it's read if its grains don't add up, a sale in it falls short or is repeated, or its shelf breaks the rule above. The page then says so, and starts a new game. The purse, the day, the tools, the prices paid, the fine taken and the quality of the stones and jars in a save are taken on trust.
 
 These are **only tested**.
 
 - Everything that the page shows, including that a card states the terms that its order is judged by, and that each sky and robe has the color of the blend that was sold for it. That color comes from the blend's reading, as nearly as a screen can show it.
 - The amounts: what you start with, what a stone yields, and the size of prices, tips and the prior's reward.
 - That the game can be won. A simple player finishes it on generated seeds, and plays one whole game through the page.
-- That a hint does appear when every blend is too pale, too deep or too gray. It's compared with a search of all the blends of three jars, for every order.
+- Which hint is given when several are true, and that there's none if split grains would do. For every order, the hints are compared with a search of all the blends of three jars, and with a slow search of up to ten.
+- That a game which was saved before there was a fine still loads, and shows none if it was finished.
 - Which jar gives way when a full blend gets more of another.
 - That the stall shows only a stone's outside, saving the game and its blends, two tabs at once, fitting a phone, and keeping the focused control in view.
 
@@ -77,6 +80,6 @@ These are **only tested**.
 
 ## The code
 
-In site/src, rules/ has the game and its claims, with no vars or views. game.stet and place.stet hold the state, rooms/ has the screens, and art/ has the drawings.
+In site/src, rules/ has the game and its claims, with no vars or views. The lemmas about the hints are in rules/proofs/ and rules/split.stet. game.stet and place.stet hold the state, rooms/ has the screens, and art/ has the drawings.
 
 The page uses Stet's look, tabs, dialogs, toasts, data table and zoomable picture. It leaves out tooltips, since each explanation is printed where a finger can read it too, and shortcuts, since the button that's pressed over and over already takes the focus.
