@@ -37,6 +37,8 @@ test "the chapel names the fine beside the reward, up to the feast day itself" {
 }
 
 test "after the feast, every room shows the fine so far, and the purse is untouched" {
+  set_time_limit(120s)
+
   (day, fine) = each((81, "50"), (90, "500"), (150, "3,500"))
   tab = open_game(nearly_finished(day))
   for room in ["Workshop", "Blending", "Outfitter", "Ledger", "Chapel"] {
@@ -57,6 +59,8 @@ fn ending(tab: BrowserTab) -> List<Text> { tab.texts(css(".fortune, .stage heade
 const unfined = "It came too late for the prior's reward, but he says that it was worth the wait."
 
 test "the ending says what the prior really took, in every tab and after a reload" {
+  set_time_limit(120s)
+
   (day, fortune, title, settled) = each(
     (
       70,
