@@ -13,6 +13,7 @@ A game for the browser, in HTML and SVG. You are a color seller who turns rough 
 3. **Wash it,** up to five times. Each washing takes a day, and fills a grayer jar than the last. A dough has to be washed once before it's thrown out, unless it hasn't a grain to give.
 4. **Choose an order, and blend** your jars until the gold ring is inside the order's frame. A painter with a sharp eye allows less leeway in a sky, but tips for smaller improvements.
 5. **Spend** on sieves and better stone at the outfitter's.
+6. **Weigh the town's offers.** They pay for middling blue, but only if it's on time.
 
 The game ends when all fourteen orders are filled, and your purse is your score. The shelf holds ten jars. Click one to sell it to the apothecary. There's always a free stone at the stall, so an empty purse is only a setback.
 
@@ -25,6 +26,18 @@ When the last painter has paid, the prior adds 10 soldi for each day left before
 Up to day 80, the Chapel tab names the fine beside the reward. From day 81, the fine so far shows beside the day in every room. Once it's taken it leaves that place, and the chapel says how many days late it was, and how much the prior took.
 
 A game that was saved before there was a fine comes under the rule if it's unfinished. If it was finished, it keeps its fortune and shows no fine.
+
+### Commissions from the town
+
+**Offers.** Each sale that completes a chapel picture brings an offer, unless it finishes the chapel, so a game has seven. Each is a sky or a robe for any of the five painters, of 100 to 200 grains, depth 35 to 70 and purity 35 to 65. Its fee is grains × (depth + purity) ÷ 100, rounded down, and it's due eight days after the offer. A game's first offer is the same whichever picture brings it, and so on to its seventh. They're drawn apart from the stall's stones.
+
+An offer appears after the unveiling, and again after a reload. You may put it aside and try blends, and then answer from its card. If it's declined, or unanswered when the day moves on or the chapel is finished, it's gone at no cost.
+
+**Promises.** Accepting pays an advance of a third of the fee, rounded down. A commission is blended, hinted at and judged like a chapel order, and can be delivered up to and on its due day. That pays the rest of the fee, and the usual tips on the whole fee for four steps at most. Answering and delivering take no time. The work then shows in the Chapel tab, under the wall, and the ledger counts its grains as the town's.
+
+**Forfeits.** An undelivered promise is broken once its due day has passed or the chapel is finished, and you owe twice its advance. A move that would break one asks first, and names each forfeit. If another tab moves before you agree, the move is off. What's owed shows beside the purse until the end, when it's taken after the prior's reward or fine, as far as the purse goes. Your title goes by what's left. The ending says how many promises were kept and broken, and what the town took, unless the game never had an offer.
+
+A game that was saved before there were commissions gets offers only for the pictures that it completes from now on. With three pictures done, those are the fourth to the seventh. If it was finished, it stays as it was.
 
 ### When an order is out of reach
 
