@@ -1,5 +1,6 @@
 // What the painters say.
-import ./rules/orders { Order, Painter }
+import ./rules/judging { Painter }
+import ./rules/orders { Order }
 
 pub table request(order: Order) -> Str {
   :shepherd_sky      => "Any honest blue will do, my child. At my age they all look like heaven."

@@ -1,5 +1,6 @@
 // How the page writes its quantities and labels.
 import ./rules/batch { Washing }
+import ./rules/judging { Terms }
 import ./rules/orders { Order }
 
 pub fn soldi(amount: Int) -> Text {
@@ -23,15 +24,15 @@ pub fn order_title(order: Order) -> Text {
   "{part} for {order.picture.title}"
 }
 
-pub fn depth_wanted(order: Order) -> Text {
-  match order.part {
-    :sky => "{order.least_depth()}–{order.most_depth()}"
-    :robe => "{order.least_depth()}+"
+pub fn depth_wanted(terms: Terms) -> Text {
+  match terms.part {
+    :sky => "{terms.least_depth()}–{terms.most_depth()}"
+    :robe => "{terms.least_depth()}+"
   }
 }
 
-pub fn order_terms(order: Order) -> Text {
-  "{grains(order.grains)}, depth {depth_wanted(order)}, purity {order.purity}+"
+pub fn order_terms(terms: Terms) -> Text {
+  "{grains(terms.grains)}, depth {depth_wanted(terms)}, purity {terms.purity}+"
 }
 
 pub table ordinal(washing: Washing) -> Str {

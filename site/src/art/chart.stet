@@ -43,8 +43,9 @@ pub view Chart(label: Str, children: view()) {
 }
 
 pub view Frame(order: Order) {
-  corner = pigment.shade(order.least_depth(), order.purity)
-  width = x_of(pigment.shade(order.most_depth() - order.least_depth(), 0))
+  terms = order.terms()
+  corner = pigment.shade(terms.least_depth(), terms.purity)
+  width = x_of(pigment.shade(terms.most_depth() - terms.least_depth(), 0))
 
   <g class="frame ribbon-{Int(order) % 5}">
     <rect x={x_of(corner)} width={width} height={y_of(corner)} rx="2"/>

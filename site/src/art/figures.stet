@@ -1,5 +1,5 @@
 // The pieces that the chapel's pictures share. A figure stands on its origin and faces right.
-import ../rules/orders { Part }
+import ../rules/judging { Part }
 import ../rules/pigment { Shade }
 import ./color { color_of }
 

@@ -1,5 +1,5 @@
 // The painters' faces, and the world as each of them sees it.
-import ../rules/orders { Eye, Painter }
+import ../rules/judging { Eye, Painter }
 import ../rules/pigment
 import ./color { color_of }
 

@@ -1,5 +1,6 @@
 // The chapel's east wall. A picture is a red underdrawing until its painter has some blue.
-import ../rules/orders { Part, Picture }
+import ../rules/judging { Part }
+import ../rules/orders { Picture }
 import ../rules/pigment { Shade }
 import ../rules/shop { Sale }
 import ./sanctuary

@@ -67,7 +67,7 @@ pub view Blending(order: Order) {
   </header>
   <div class="halves">
     <div>
-      <Hint order={order} jars={@jars}/>
+      <Hint terms={order.terms()} jars={@jars}/>
       <ul>
         for jar in @jars {
           <JarSlider
@@ -81,7 +81,7 @@ pub view Blending(order: Order) {
     </div>
     <figure>
       <BlendChart order={order} jars={@jars} scoops={@scoops}/>
-      <figcaption>{tipping(order)}</figcaption>
+      <figcaption>{tipping(order.terms(), order.fee)}</figcaption>
     </figure>
   </div>
   <footer class="counter">
@@ -93,15 +93,15 @@ pub view Blending(order: Order) {
       aria-label="The picture in this blend"
     />
     <div class="judgment">
-      <Readings order={order} jar={@mixed}/>
-      <p role="status" class="advice">{verdict(order, @mixed)}</p>
+      <Readings terms={order.terms()} jar={@mixed}/>
+      <p role="status" class="advice">{verdict(order.terms(), @mixed)}</p>
     </div>
     <button
       class="primary"
-      disabled={not order.accepts(@mixed)}
+      disabled={not order.terms().accepts(@mixed)}
       on.click={game.sell(order, @scoops)}
     >
-      "Sell for {words.soldi(if order.accepts(@mixed) { order.payment(@mixed) } else { order.fee })}"
+      "Sell for {words.soldi(if order.terms().accepts(@mixed) { order.payment(@mixed) } else { order.fee })}"
     </button>
   </footer>
 }

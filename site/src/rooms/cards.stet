@@ -17,7 +17,7 @@ view Card(order: Order) {
     <span class="letter">{words.letter(order)}</span>
     <span class="terms">
       <b>{words.order_title(order)}</b>
-      <span>{words.order_terms(order)}</span>
+      <span>{words.order_terms(order.terms())}</span>
       <span class="muted">"{painter.title} pays {words.soldi(order.fee)}"</span>
       <span class="eye muted"><Eyesight eye={painter.eye}/>"sees steps of {painter.eye}"</span>
     </span>

@@ -1,27 +1,27 @@
 // What the blending room tells the player about a blend, and about the jars behind it.
 import ../rules/obstacles { Obstacle, obstacle }
-import ../rules/orders { Fault, Order }
+import ../rules/judging { Fault, Terms }
 import ../rules/pigment { Blend }
 import ../rules/shelf { Jar }
 import ../words
 
-fn complaint(order: Order, fault: Fault, jar: Blend) -> Text {
+fn complaint(terms: Terms, fault: Fault, jar: Blend) -> Text {
   match fault {
-    :wrong_weight => "It's {words.grains(order.grains - jar.grains)} short."
+    :wrong_weight => "It's {words.grains(terms.grains - jar.grains)} short."
     :too_pale => "It's too pale."
     :too_deep => "It's too deep."
     :too_gray => "It's too gray."
   }
 }
 
-pub fn verdict(order: Order, jar: Blend) -> Text {
-  painter = order.picture.painter
-  if not order.accepts(jar) {
-    faults = Fault.all.filter(fault => order.finds(fault, jar))
-    return faults.map(fault => complaint(order, fault, jar)).join(" ")
+pub fn verdict(terms: Terms, jar: Blend) -> Text {
+  painter = terms.painter
+  if not terms.accepts(jar) {
+    faults = Fault.all.filter(fault => terms.finds(fault, jar))
+    return faults.map(fault => complaint(terms, fault, jar)).join(" ")
   }
 
-  steps = order.steps_seen(jar)
+  steps = terms.steps_seen(jar)
   if steps == 0 { return "{painter.title} will take it." }
   "{painter.title} can see that it's {steps.with_noun("step", "steps")} better."
 }
@@ -36,34 +36,34 @@ view Reading(name: Str, wanted: Str, value: Str, is_met: Bool) {
 }
 
 // Readings are rounded down, so a sky that's a hair too deep would otherwise seem to be in range.
-fn depth_reading(order: Order, jar: Blend) -> Text {
+fn depth_reading(terms: Terms, jar: Blend) -> Text {
   depth = jar.shade()?.depth
-  is_just_over = order.finds(:too_deep, jar) and depth == order.most_depth() * 10
-  if is_just_over { "over {order.most_depth()}" } else { words.tenths(depth) }
+  is_just_over = terms.finds(:too_deep, jar) and depth == terms.most_depth() * 10
+  if is_just_over { "over {terms.most_depth()}" } else { words.tenths(depth) }
 }
 
-pub view Readings(order: Order, jar: Blend) {
+pub view Readings(terms: Terms, jar: Blend) {
   shade = jar.shade()
-  is_off_depth = order.finds(:too_pale, jar) or order.finds(:too_deep, jar)
+  is_off_depth = terms.finds(:too_pale, jar) or terms.finds(:too_deep, jar)
 
   <dl class="readings">
     <Reading
       name="Grains"
-      wanted="{order.grains}"
+      wanted="{terms.grains}"
       value="{jar.grains}"
-      is_met={not order.finds(:wrong_weight, jar)}
+      is_met={not terms.finds(:wrong_weight, jar)}
     />
     <Reading
       name="Depth"
-      wanted={words.depth_wanted(order)}
-      value={depth_reading(order, jar)}
+      wanted={words.depth_wanted(terms)}
+      value={depth_reading(terms, jar)}
       is_met={shade is not none and not is_off_depth}
     />
     <Reading
       name="Purity"
-      wanted="{order.purity}+"
+      wanted="{terms.purity}+"
       value={words.tenths(shade?.purity)}
-      is_met={shade is not none and not order.finds(:too_gray, jar)}
+      is_met={shade is not none and not terms.finds(:too_gray, jar)}
     />
   </dl>
 }
@@ -77,8 +77,8 @@ table remedy(reason: Obstacle) -> Str {
   :too_pale_if_pure      => "These jars can give the depth or the purity, but not both at once. Wash a pure blue from a deeper stone."
 }
 
-pub view Hint(order: Order, jars: [Jar]) {
-  if obstacle(order, jars) is some(reason) {
+pub view Hint(terms: Terms, jars: [Jar]) {
+  if obstacle(terms, jars) is some(reason) {
     <p class="hint stuck">{remedy(reason)}</p>
   } else {
     <p class="hint">
@@ -87,7 +87,7 @@ pub view Hint(order: Order, jars: [Jar]) {
   }
 }
 
-pub fn tipping(order: Order) -> Text {
-  quality = if order.part == :sky { "purity" } else { "purity or of depth" }
-  "{order.picture.painter.title} tips {words.soldi(order.tip_per_step())} for each extra {order.eye()} points of {quality}, and can't see less."
+pub fn tipping(terms: Terms, fee: Size) -> Text {
+  quality = if terms.part == :sky { "purity" } else { "purity or of depth" }
+  "{terms.painter.title} tips {words.soldi(judging.tip_per_step(fee))} for each extra {terms.eye()} points of {quality}, and can't see less."
 }

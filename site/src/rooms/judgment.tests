@@ -1,5 +1,6 @@
 import test_tabs { BrowserTab, css, open_tab }
 import ../helpers { jars_of, open_game, staged }
+import ../rules/orders { Order }
 import ../rules/pigment { Percent }
 
 with test_tabs

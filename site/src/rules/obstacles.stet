@@ -1,6 +1,6 @@
 // Why no blend of the jars on the shelf could fill an order, which saves the player from sliding in
 // vain. There's no obstacle if the order could be filled by splitting grains.
-import ./orders { Fault, Order, meets }
+import ./judging { Fault, Terms, meets }
 import ./pigment { Blend, Pigment }
 import ./shelf { Jar, Scoop }
 import ./split { Split, can_make, fills, whole }
@@ -75,38 +75,38 @@ fn extreme_blend(held: [Pigment], weight: Size, aim: Aim) -> Blend {
 // gray. Their mixtures lie on the line between them. If that passes under the frame's corner, find
 // the blend that's furthest above the line. Either it falls short of the corner, and so every blend
 // does, or it takes the place of one of the two.
-fn can_stay_pure(order: Order, held: [Pigment], fault: Fault) -> Bool {
+fn can_stay_pure(terms: Terms, held: [Pigment], fault: Fault) -> Bool {
   proved require fault is :too_deep | :too_pale
-  proved require if extreme_blend(held, order.grains, against(:too_gray)) returns purest {
-    purest.grains == order.grains
-      and order.finds(fault, purest)
-      and not order.finds(:too_gray, purest)
+  proved require if extreme_blend(held, terms.grains, against(:too_gray)) returns purest {
+    purest.grains == terms.grains
+      and terms.finds(fault, purest)
+      and not terms.finds(:too_gray, purest)
   }
 
-  proved require if extreme_blend(held, order.grains, against(fault)) returns farthest {
-    not order.finds(fault, farthest)
+  proved require if extreme_blend(held, terms.grains, against(fault)) returns farthest {
+    not terms.finds(fault, farthest)
   }
 
   claim if result {
-    any mixed: Split { can_make(held, mixed) and fills(mixed, order) }
+    any mixed: Split { can_make(held, mixed) and fills(mixed, terms) }
   }
 
   claim every mixed: Blend {
-    if not result and is_blend(held, order.grains, mixed) {
-      order.finds(:too_gray, mixed) or order.finds(fault, mixed)
+    if not result and is_blend(held, terms.grains, mixed) {
+      terms.finds(:too_gray, mixed) or terms.finds(fault, mixed)
     }
   }
 
   side = against(fault).depth
-  edge = if fault == :too_deep { order.most_depth() } else { order.least_depth() }
+  edge = if fault == :too_deep { terms.most_depth() } else { terms.least_depth() }
   corner = Blend {
-    grains: order.grains,
-    total_depth: edge * order.grains,
-    total_purity: order.purity * order.grains,
+    grains: terms.grains,
+    total_depth: edge * terms.grains,
+    total_purity: terms.purity * terms.grains,
   }
 
-  var pure = extreme_blend(held, order.grains, against(:too_gray))
-  var gray = extreme_blend(held, order.grains, against(fault))
+  var pure = extreme_blend(held, terms.grains, against(:too_gray))
+  var gray = extreme_blend(held, terms.grains, against(fault))
 
   // The costs at which each was the least miss. They show that the search ends.
   spec var pure_costs = Pair { depth: 0, purity: 1 }
@@ -115,7 +115,7 @@ fn can_stay_pure(order: Order, held: [Pigment], fault: Fault) -> Bool {
     spec a = miss(pure, corner, fault)
     spec b = miss(gray, corner, fault)
 
-    invariant is_blend(held, order.grains, pure) and is_blend(held, order.grains, gray)
+    invariant is_blend(held, terms.grains, pure) and is_blend(held, terms.grains, gray)
     invariant b.depth <= 0 < a.depth and a.purity <= 0 and a.purity <= b.purity
     invariant pure_costs.depth >= 0
       and pure_costs.purity > 0
@@ -133,11 +133,11 @@ fn can_stay_pure(order: Order, held: [Pigment], fault: Fault) -> Bool {
 
     proof rank_is_cost(aim, across(a, b), pure, corner, fault)
     if aim.total(pure) <= aim.total(corner) {
-      proof a_mixture_fills(order, held, fault, corner, pure, gray)
+      proof a_mixture_fills(terms, held, fault, corner, pure, gray)
       return true
     }
 
-    best = extreme_blend(held, order.grains, aim)
+    best = extreme_blend(held, terms.grains, aim)
     spec c = miss(best, corner, fault)
     proof rank_is_cost(aim, across(a, b), best, corner, fault)
     proof lowest_misses_least(held, aim, across(a, b), best, corner, fault)
@@ -147,23 +147,23 @@ fn can_stay_pure(order: Order, held: [Pigment], fault: Fault) -> Bool {
     }
 
     proof the_line_shortens(a, b, c, pure_costs, gray_costs)
-    prove order.finds(fault, best) == (c.depth > 0)
+    prove terms.finds(fault, best) == (c.depth > 0)
     spec pure_costs = if c.depth > 0 { across(a, b) } else { pure_costs }
     spec gray_costs = if c.depth > 0 { gray_costs } else { across(a, b) }
-    if order.finds(fault, best) { pure = best } else { gray = best }
+    if terms.finds(fault, best) { pure = best } else { gray = best }
   }
 }
 
-pub fn obstacle(order: Order, jars: [Jar]) -> Obstacle? {
+pub fn obstacle(terms: Terms, jars: [Jar]) -> Obstacle? {
   claim terminates
-  claim (result == :always(:wrong_weight)) == (jars.sum(jar => jar.pigment.grains) < order.grains)
+  claim (result == :always(:wrong_weight)) == (jars.sum(jar => jar.pigment.grains) < terms.grains)
 
   // The player is never told to give up on an order that some blend would fill. The reason is true
   // too: it holds of every blend of the order's weight.
   claim every scoops: List<Scoop> {
     if shelf.mix(jars, scoops) returns mixed {
       if result is some(reason) {
-        not meets(mixed, order) and (mixed.grains != order.grains or holds_of(reason, mixed, order))
+        not meets(mixed, terms) and (mixed.grains != terms.grains or holds_of(reason, mixed, terms))
       }
     }
   }
@@ -171,7 +171,7 @@ pub fn obstacle(order: Order, jars: [Jar]) -> Obstacle? {
   // Nor is the player left to slide in vain, unless it's only for want of splitting a grain.
   claim if result is none {
     any mixed: Split {
-      can_make(jars.map(jar => jar.pigment), mixed) and fills(mixed, order)
+      can_make(jars.map(jar => jar.pigment), mixed) and fills(mixed, terms)
     }
   }
 
@@ -183,27 +183,27 @@ pub fn obstacle(order: Order, jars: [Jar]) -> Obstacle? {
   }
 
   for fault in Fault.all {
-    if order.finds(fault, extreme_blend(held, order.grains, against(fault))) {
+    if terms.finds(fault, extreme_blend(held, terms.grains, against(fault))) {
       return :always(fault)
     }
   }
 
-  purest = extreme_blend(held, order.grains, against(:too_gray))
-  if order.finds(:too_deep, purest) and not can_stay_pure(order, held, :too_deep) {
+  purest = extreme_blend(held, terms.grains, against(:too_gray))
+  if terms.finds(:too_deep, purest) and not can_stay_pure(terms, held, :too_deep) {
     return :too_deep_if_pure
   }
 
-  if order.finds(:too_pale, purest) and not can_stay_pure(order, held, :too_pale) {
+  if terms.finds(:too_pale, purest) and not can_stay_pure(terms, held, :too_pale) {
     return :too_pale_if_pure
   }
 
   none
 }
 
-spec fn holds_of(reason: Obstacle, mixed: Blend, order: Order) -> Bool {
+spec fn holds_of(reason: Obstacle, mixed: Blend, terms: Terms) -> Bool {
   match reason {
-    :always(fault) => order.finds(fault, mixed)
-    :too_deep_if_pure => order.finds(:too_gray, mixed) or order.finds(:too_deep, mixed)
-    :too_pale_if_pure => order.finds(:too_gray, mixed) or order.finds(:too_pale, mixed)
+    :always(fault) => terms.finds(fault, mixed)
+    :too_deep_if_pure => terms.finds(:too_gray, mixed) or terms.finds(:too_deep, mixed)
+    :too_pale_if_pure => terms.finds(:too_gray, mixed) or terms.finds(:too_pale, mixed)
   }
 }

@@ -1,9 +1,12 @@
 import random
 import ../helpers { jars_of }
+import ./orders { Order }
 import ./pigment { Percent }
 
 // Noah's sky is 60 grains, of depth 25 to 45 and purity 45.
-fn for_noah(held: [(Size, Percent, Percent)]) -> Obstacle? { obstacle(:noah_sky, jars_of(held)) }
+fn for_noah(held: [(Size, Percent, Percent)]) -> Obstacle? {
+  obstacle(Order.noah_sky.terms(), jars_of(held))
+}
 
 test "an obstacle is a fault that even the likeliest jars would have" {
   expect for_noah([]) == :always(:wrong_weight)
@@ -35,7 +38,7 @@ test "there's no obstacle when it takes all ten jars" {
 }
 
 // The first fault that's in every blend of three jars, found by trying them all.
-fn by_trying_all(order: Order, a: Pigment, b: Pigment, c: Pigment) -> Fault? {
+fn by_trying_all(order: Terms, a: Pigment, b: Pigment, c: Pigment) -> Fault? {
   var shared = [Fault.wrong_weight, :too_pale, :too_deep, :too_gray].list()
   for from_a in 0..=a.grains {
     for from_b in 0..=b.grains {
@@ -56,7 +59,7 @@ fn by_trying_all(order: Order, a: Pigment, b: Pigment, c: Pigment) -> Fault? {
 }
 
 // A jar that's close enough to the order for the answer to be in doubt.
-fn jar_near(edit rng: random.Rng, order: Order, number: Int) -> Jar {
+fn jar_near(edit rng: random.Rng, order: Terms, number: Int) -> Jar {
   spread = order.eye() * 3
   held = Pigment {
     grains: rng.between(1, order.grains),
@@ -68,8 +71,9 @@ fn jar_near(edit rng: random.Rng, order: Order, number: Int) -> Jar {
 }
 
 test "for every order, a fault is said to be in every blend just when trying them all shows it" {
-  order = Order.all[each(0..Order.all.size)]
-  var rng = random.new(Int(order))
+  at = each(0..Order.all.size)
+  order = Order.all[at].terms()
+  var rng = random.new(at)
   var answers = Set<Fault?>()
   for _ in 0..150 {
     jars = [1, 2, 3].map(number => jar_near(edit rng, order, number))
@@ -85,7 +89,7 @@ test "for every order, a fault is said to be in every blend just when trying the
 // Whether any blend that's pure enough is also deep enough, and whether any is pale enough, if
 // grains can be split. If both, some mixture of those two fills the order. The deepest and the
 // palest take all or none of every jar but two, so this tries every blend of that kind.
-fn by_trying_corners(order: Order, jars: [Jar]) -> (Bool, Bool) {
+fn by_trying_corners(order: Terms, jars: [Jar]) -> (Bool, Bool) {
   held = jars.map(jar => jar.pigment) + [Pigment { grains: 0, depth: 0, purity: 0 }]
   var is_deep_enough = false, is_pale_enough = false
   for emptied in 0..1 << jars.size {
@@ -119,7 +123,7 @@ fn by_trying_corners(order: Order, jars: [Jar]) -> (Bool, Bool) {
 }
 
 // Up to ten jars, of which the purer tend to be further from the order's depth.
-fn shelf_near(edit rng: random.Rng, order: Order) -> List<Jar> {
+fn shelf_near(edit rng: random.Rng, order: Terms) -> List<Jar> {
   count = rng.between(1, shelf.most_jars)
   (edge, outward) = if rng.below(2) == 0 {
     (order.most_depth(), 1)
@@ -141,8 +145,9 @@ fn shelf_near(edit rng: random.Rng, order: Order) -> List<Jar> {
 test "an order is called out of reach just when not even split grains would fill it" {
   set_time_limit(120s)
 
-  order = Order.all[each(0..Order.all.size)]
-  var rng = random.new(Int(order))
+  at = each(0..Order.all.size)
+  order = Order.all[at].terms()
+  var rng = random.new(at)
   var answers = Set<Obstacle?>()
   for _ in 0..100 {
     jars = shelf_near(edit rng, order)

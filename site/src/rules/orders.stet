@@ -1,17 +1,7 @@
-// The painters, what they order for the chapel, and how they judge a jar.
+// What the painters order for the chapel, and what they pay.
 import json { Json }
 import ./pigment { Blend, Percent }
-
-// The least difference in depth or purity that a painter can see.
-pub type Eye = Int where 1 <= it <= 100
-
-pub table Painter | title: Str      | eye: Eye {
-  bartolo         | "Fra Bartolo"   | 15
-  nanni           | "Young Nanni"   | 10
-  taddeo          | "Master Taddeo" | 6
-  lucia           | "Monna Lucia"   | 4
-  caterina        | "Suor Caterina" | 2
-}
+import ./judging { Painter, Part, Terms }
 
 pub table Picture | title: Str              | painter: Painter {
   shepherd        | "The Good Shepherd"     | :bartolo
@@ -23,8 +13,6 @@ pub table Picture | title: Str              | painter: Painter {
   vault           | "The Vault of Stars"    | :bartolo
   madonna         | "The Madonna"           | :caterina
 }
-
-pub type Part = sky | robe
 
 // The orders arrive in this sequence. Fees are in soldi.
 pub table Order | picture: Picture | part: Part | grains: Size | depth: Percent | purity: Percent
@@ -47,19 +35,15 @@ pub table Order | picture: Picture | part: Part | grains: Size | depth: Percent 
 
 pub Order is Json
 
-pub fn Order.eye(self) -> Eye { @picture.painter.eye }
+pub fn Order.terms(self) -> Terms {
+  claim result.painter == @picture.painter and result.part == @part
+  claim (result.grains, result.depth, result.purity) == (@grains, @depth, @purity)
 
-// A sky has to match as closely as its painter can see, but a robe can't be too deep.
-pub fn Order.least_depth(self) -> Int {
-  if @part == :sky { @depth - @eye() } else { @depth }
-}
-
-pub fn Order.most_depth(self) -> Int {
-  if @part == :sky { @depth + @eye() } else { 100 }
+  Terms { painter: @picture.painter, part: @part, grains: @grains, depth: @depth, purity: @purity }
 }
 
 claim every order: Order {
-  order.grains > 0 and 0 < order.least_depth() < order.most_depth() <= 100
+  order.grains > 0 and 0 < order.terms().least_depth() < order.terms().most_depth() <= 100
 }
 
 // Each order has its own place on the wall, so no blue is painted over another.
@@ -69,55 +53,8 @@ claim every one: Order {
   }
 }
 
-pub type Fault = wrong_weight | too_pale | too_deep | too_gray
-
-pub fn Order.finds(self, fault: Fault, jar: Blend) -> Bool {
-  match fault {
-    :wrong_weight => jar.grains != @grains
-    :too_pale => jar.total_depth < @least_depth() * jar.grains
-    :too_deep => jar.total_depth > @most_depth() * jar.grains
-    :too_gray => jar.total_purity < @purity * jar.grains
-  }
-}
-
-// What the order states, in terms of the jar's exact averages.
-pub spec fn meets(jar: Blend, order: Order) -> Bool {
-  jar.grains == order.grains
-    and order.least_depth() * order.grains <= jar.total_depth <= order.most_depth() * order.grains
-    and order.purity * order.grains <= jar.total_purity
-}
-
-pub fn Order.accepts(self, jar: Blend) -> Bool {
-  claim result == meets(jar, self)
-
-  // This reads the tables directly, so a slip in the helpers above can't change it too.
-  spec off_by = jar.total_depth - @depth * @grains
-  spec leeway = @picture.painter.eye * @grains
-  spec has_depth = if @part == :sky {
-    -leeway <= off_by <= leeway
-  } else {
-    off_by >= 0 and jar.total_depth <= 100 * @grains
-  }
-
-  claim result == (jar.grains == @grains and has_depth and jar.total_purity >= @purity * @grains)
-
-  not Fault.all.any(fault => @finds(fault, jar))
-}
-
-// How many steps better than the order the jar looks to its painter. Only a robe gains by depth.
-pub fn Order.steps_seen(self, jar: Blend) -> Size {
-  require @accepts(jar)
-
-  step = @eye() * @grains
-  purer = (jar.total_purity - @purity * @grains) / step
-  if @part == :sky { return purer }
-  purer + (jar.total_depth - @depth * @grains) / step
-}
-
-pub fn Order.tip_per_step(self) -> Size { @fee / 20 }
-
 pub fn Order.payment(self, jar: Blend) -> Size {
-  require @accepts(jar)
+  require @terms().accepts(jar)
   claim result >= @fee
 
   // A painter tips when the difference is one that they can see, and only then.
@@ -125,5 +62,5 @@ pub fn Order.payment(self, jar: Blend) -> Size {
   spec looks_deeper = jar.total_depth >= (@depth + @picture.painter.eye) * @grains
   claim (result > @fee) == (looks_purer or (@part == :robe and looks_deeper))
 
-  @fee + @steps_seen(jar) * @tip_per_step()
+  @fee + @terms().steps_seen(jar) * judging.tip_per_step(@fee)
 }

@@ -1,3 +1,4 @@
+import ./judging { Fault }
 import ./pigment { Pigment, blend }
 
 fn jar_of(grains: Size, depth: Percent, purity: Percent) -> Blend {
@@ -6,13 +7,13 @@ fn jar_of(grains: Size, depth: Percent, purity: Percent) -> Blend {
 
 test "a sky may be off by as much as its painter's eye, and no more" {
   order = Order.flight_sky
-  expect order.accepts(jar_of(90, each(46, 50, 54), 64))
-  expect not order.accepts(jar_of(90, each(45, 55), 100))
+  expect order.terms().accepts(jar_of(90, each(46, 50, 54), 64))
+  expect not order.terms().accepts(jar_of(90, each(45, 55), 100))
 }
 
 test "a robe can be too pale, but never too deep" {
-  expect Order.noah_robe.accepts(jar_of(30, each(58, 100), 58))
-  expect not Order.noah_robe.accepts(jar_of(30, 57, 100))
+  expect Order.noah_robe.terms().accepts(jar_of(30, each(58, 100), 58))
+  expect not Order.noah_robe.terms().accepts(jar_of(30, 57, 100))
 }
 
 test "the dimmest eye still refuses a jar that's one grain too gray" {
@@ -20,11 +21,11 @@ test "the dimmest eye still refuses a jar that's one grain too gray" {
     Pigment { grains: 49, depth: 45, purity: 35 },
     Pigment { grains: 1, depth: 45, purity: 34 },
   ])
-  expect Fault.all.filter(fault => Order.shepherd_sky.finds(fault, jar)) == [:too_gray]
+  expect Fault.all.filter(fault => Order.shepherd_sky.terms().finds(fault, jar)) == [:too_gray]
 }
 
 test "a jar has to weigh what was ordered" {
-  expect not Order.shepherd_sky.accepts(jar_of(each(0, 49, 51), 45, 90))
+  expect not Order.shepherd_sky.terms().accepts(jar_of(each(0, 49, 51), 45, 90))
 }
 
 test "a sharp eye pays for a difference that a dim one misses" {

@@ -1,5 +1,6 @@
 // A plain but sensible player, with which the tests play whole games.
 import json
+import ./judging { Terms }
 import ./orders { Order }
 import ./shelf { Jar, Scoop }
 import ./shop { Refusal, Shop, feast_day }
@@ -15,41 +16,41 @@ pub type Move =
   | sell_off(Jar)
   | buy_tool(Tool)
 
-fn shortfall(order: Order, jars: [Jar], scoops: [Scoop]) -> Int {
+fn shortfall(terms: Terms, jars: [Jar], scoops: [Scoop]) -> Int {
   jar = shelf.mix(jars, scoops)
-  too_gray = order.purity * jar.grains - jar.total_purity
-  too_pale = order.least_depth() * jar.grains - jar.total_depth
-  too_deep = jar.total_depth - order.most_depth() * jar.grains
+  too_gray = terms.purity * jar.grains - jar.total_purity
+  too_pale = terms.least_depth() * jar.grains - jar.total_depth
+  too_deep = jar.total_depth - terms.most_depth() * jar.grains
   max(0, too_gray) + max(0, too_pale) + max(0, too_deep)
 }
 
 // Swaps grains between two jars for as long as that helps, and says whether it did.
-fn trade(order: Order, jars: [Jar], edit scoops: List<Scoop>, from: Int, to: Int) -> Bool {
+fn trade(terms: Terms, jars: [Jar], edit scoops: List<Scoop>, from: Int, to: Int) -> Bool {
   var has_helped = false
   while scoops[from].grains > 0 and scoops[to].grains < jars[to].pigment.grains {
     var tried = copy scoops
     tried[from].grains -= 1
     tried[to].grains += 1
-    if shortfall(order, jars, tried) >= shortfall(order, jars, scoops) { break }
+    if shortfall(terms, jars, tried) >= shortfall(terms, jars, scoops) { break }
     (scoops, has_helped) = (tried, true)
   }
 
   has_helped
 }
 
-fn find_blend(order: Order, jars: [Jar]) -> List<Scoop>? {
-  if shelf.grains_in(jars) < order.grains { return none }
+fn find_blend(terms: Terms, jars: [Jar]) -> List<Scoop>? {
+  if shelf.grains_in(jars) < terms.grains { return none }
   var scoops = List<Scoop>()
   for jar in jars {
-    room = order.grains - scoops.sum(scoop => scoop.grains)
+    room = terms.grains - scoops.sum(scoop => scoop.grains)
     scoops.push(Scoop { jar: jar.number, grains: min(room, jar.pigment.grains) })
   }
 
-  while shortfall(order, jars, scoops) > 0 {
+  while shortfall(terms, jars, scoops) > 0 {
     var has_improved = false
     for from in 0..jars.size {
       for to in 0..jars.size {
-        if trade(order, jars, edit scoops, from, to) { has_improved = true }
+        if trade(terms, jars, edit scoops, from, to) { has_improved = true }
       }
     }
 
@@ -73,7 +74,7 @@ fn go_shopping(shop: Shop) -> Move {
 pub fn next_move(shop: Shop) -> Move {
   batch = shop.batch else {
     for order in shop.open_orders() {
-      if find_blend(order, shop.jars) is some(scoops) { return :sell(order, scoops) }
+      if find_blend(order.terms(), shop.jars) is some(scoops) { return :sell(order, scoops) }
     }
 
     return go_shopping(shop)
@@ -81,7 +82,7 @@ pub fn next_move(shop: Shop) -> Move {
 
   if not batch.is_kneaded {
     depth = batch.powder.depth()
-    is_too_deep = depth > shop.open_orders()[0].most_depth() + 3
+    is_too_deep = depth > shop.open_orders()[0].terms().most_depth() + 3
     has_paled = depth < batch.powder.stone.heart.depth
     return if batch.can_grind() and (is_too_deep or not has_paled) { :grind } else { :knead }
   }

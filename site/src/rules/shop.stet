@@ -2,7 +2,8 @@
 import json { Json }
 import random
 import ./batch { Account, Batch, Washing, is_ground_from, is_kneaded_from, is_washed_from }
-import ./orders { Order, meets }
+import ./judging { meets }
+import ./orders { Order }
 import ./pigment { Blend }
 import ./shelf { Jar, Scoop }
 import ./stones { Outside, Stone }
@@ -54,7 +55,7 @@ pub type Shop {
       + @sales.sum(sale => sale.jar.grains)
       + @grains_to_apothecary
   // No painter has ever taken a jar that fell short, or paid for the same order twice.
-  claim every sale in @sales { meets(sale.jar, sale.order) }
+  claim every sale in @sales { meets(sale.jar, sale.order.terms()) }
   // allow(slow-guard): there are only fourteen orders.
   claim every later in 0..@sales.size {
     every earlier in 0..later { @sales[earlier].order != @sales[later].order }
@@ -303,7 +304,7 @@ pub fn Shop.fine(self) -> Int {
 
 pub fn Shop.sell(edit self, order: Order, scoops: [Scoop]) {
   spec offered = shelf.mix(old @jars, scoops)
-  claim succeeds == (old @open_orders().has(order) and meets(offered, order))
+  claim succeeds == (old @open_orders().has(order) and meets(offered, order.terms()))
   claim if fails { identical(self, old self) }
   claim if succeeds { shelf.are_left_of(@jars, old @jars, scoops) }
   claim identical(self, Shop {
@@ -345,7 +346,7 @@ pub fn Shop.sell(edit self, order: Order, scoops: [Scoop]) {
 
   if not @open_orders().has(order) { fail Refusal.not_on_offer }
   jar = shelf.mix(@jars, scoops)
-  if not order.accepts(jar) { fail Refusal.falls_short }
+  if not order.terms().accepts(jar) { fail Refusal.falls_short }
   paid = order.payment(jar)
   @jars = shelf.remains(@jars, scoops)
   @sales.push(Sale { order, jar, paid })

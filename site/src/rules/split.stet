@@ -1,5 +1,5 @@
 // The blends that could be made if grains could be split. Only proofs use them.
-import ./orders { Order }
+import ./judging { Terms }
 import ./pigment { Blend, Pigment }
 import ./shelf { Jar, Scoop }
 
@@ -28,10 +28,10 @@ pub spec fn can_make(held: [Pigment], mixed: Split) -> Bool {
   }
 }
 
-pub spec fn fills(mixed: Split, order: Order) -> Bool {
-  mixed.pieces == order.grains * mixed.cuts
-    and order.least_depth() * mixed.pieces <= mixed.total_depth <= order.most_depth() * mixed.pieces
-    and order.purity * mixed.pieces <= mixed.total_purity
+pub spec fn fills(mixed: Split, terms: Terms) -> Bool {
+  mixed.pieces == terms.grains * mixed.cuts
+    and terms.least_depth() * mixed.pieces <= mixed.total_depth <= terms.most_depth() * mixed.pieces
+    and terms.purity * mixed.pieces <= mixed.total_purity
 }
 
 pub spec fn whole(mixed: Blend) -> Split {

@@ -169,7 +169,7 @@ proof fn moves_inward(old_x: Int, old_y: Int, new_x: Int, new_y: Int, x: Int, y:
 
 // The mixture that has just the corner's depth is pure enough.
 proof fn a_mixture_fills(
-  order: Order,
+  terms: Terms,
   held: [Pigment],
   fault: Fault,
   corner: Blend,
@@ -179,16 +179,16 @@ proof fn a_mixture_fills(
   spec a = miss(pure, corner, fault)
   spec b = miss(gray, corner, fault)
 
-  require meets(corner, order)
-  require is_blend(held, order.grains, pure) and is_blend(held, order.grains, gray)
+  require meets(corner, terms)
+  require is_blend(held, terms.grains, pure) and is_blend(held, terms.grains, gray)
   require b.depth <= 0 < a.depth and cost(across(a, b), a) <= 0
 
-  claim any mixed: Split { can_make(held, mixed) and fills(mixed, order) }
+  claim any mixed: Split { can_make(held, mixed) and fills(mixed, terms) }
 
   split.can_make_mixture(held, whole(pure), -b.depth, whole(gray), a.depth)
   stirred = split.mixture(whole(pure), -b.depth, whole(gray), a.depth)
-  prove stirred.pieces == order.grains * stirred.cuts
+  prove stirred.pieces == terms.grains * stirred.cuts
   prove stirred.total_depth == corner.total_depth * stirred.cuts
   prove stirred.total_purity >= corner.total_purity * stirred.cuts
-  prove fills(stirred, order)
+  prove fills(stirred, terms)
 }
