@@ -1,6 +1,8 @@
 import json
 import test_tabs { BrowserTab, css, open_tab }
 import ./art/color { color_of }
+import ./rules/commissions { Commission }
+import ./rules/judging { Terms }
 import ./rules/orders { Order }
 import ./rules/pigment { Percent, Pigment, Shade }
 import ./rules/shelf { Jar }
@@ -83,4 +85,16 @@ pub fn staged(next: Order, jars: List<Jar>, day: Size = 40, purse: Size = 2000) 
 // Only the Madonna's robe is left, and jar 1 fills it for 1,000 soldi.
 pub fn nearly_finished(day: Size, purse: Size = 2000) -> Shop {
   staged(:madonna_robe, jars_of([(90, 91, 93)]), day: day, purse: purse)
+}
+
+// Its fee is 142, its advance 47 and its forfeit 94.
+pub fn taddeos_sky(offered_on: Size = 20) -> Commission {
+  terms = Terms { painter: :taddeo, part: :sky, grains: 150, depth: 50, purity: 45 }
+  Commission { work: :inn_sign, terms, offered_on }
+}
+
+// Its fee is 110, its advance 36 and its forfeit 72.
+pub fn caterinas_robe(offered_on: Size = 20) -> Commission {
+  terms = Terms { painter: :caterina, part: :robe, grains: 100, depth: 60, purity: 50 }
+  Commission { work: :banner, terms, offered_on }
 }

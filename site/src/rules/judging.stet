@@ -1,4 +1,5 @@
 // The painters, and how they judge a jar against the terms that they've stated.
+import json { Json }
 import ./pigment { Blend, Percent }
 
 // The least difference in depth or purity that a painter can see.
@@ -12,10 +13,13 @@ pub table Painter | title: Str      | eye: Eye {
   caterina        | "Suor Caterina" | 2
 }
 
+pub Painter is Json
+
 pub type Part = sky | robe
+pub Part is Json
 
 // There's always some depth to spare, and all of it is on the chart.
-pub data Terms { painter: Painter, part: Part, grains: Size, depth: Percent, purity: Percent }
+pub data Terms is Json { painter: Painter, part: Part, grains: Size, depth: Percent, purity: Percent }
   where grains > 0
     and if part == :sky { painter.eye < depth <= 100 - painter.eye } else { 0 < depth < 100 }
 
