@@ -1,7 +1,7 @@
 import json
 import test_tabs { BrowserTab, css, open_tab }
 import ./art/color { color_of }
-import ./rules/commissions { Commission }
+import ./rules/commissions { Commission, Deal }
 import ./rules/judging { Terms }
 import ./rules/orders { Order }
 import ./rules/pigment { Percent, Pigment, Shade }
@@ -97,4 +97,25 @@ pub fn taddeos_sky(offered_on: Size = 20) -> Commission {
 pub fn caterinas_robe(offered_on: Size = 20) -> Commission {
   terms = Terms { painter: :caterina, part: :robe, grains: 100, depth: 60, purity: 50 }
   Commission { work: :banner, terms, offered_on }
+}
+
+// The same game, with these in place of any commissions that it drew.
+pub fn with_deals(
+  books: Shop,
+  accepted: [Commission] = [],
+  unanswered: [Commission] = [],
+) -> Shop {
+  deals = accepted.map(commission => Deal { commission, stage: :accepted })
+    + unanswered.map(commission => Deal { commission, stage: :unanswered })
+  field = `"deals":`
+  json.decode<Shop>(json.encode(books).replace(field + json.encode(books.deals), field + json.encode(deals)))
+}
+
+// On this day, with 300 soldi and these jars, two pictures are done and a dough is ready to wash.
+pub fn midway(day: Size, held: [(Size, Percent, Percent)] = [(90, 56, 60), (60, 41, 38)]) -> Shop {
+  var books = staged(:jonah_sky, jars_of(held), day: day - 2, purse: 300)
+  books.buy_stone(books.stall()[3])
+  for _ in 0..5 { books.grind() }
+  books.knead()
+  books
 }

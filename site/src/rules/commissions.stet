@@ -1,4 +1,4 @@
-// What the town commissions, and what that pays.
+// What the town commissions, what that pays, and how each commission stands.
 import json { Json }
 import random
 import ./judging { Painter, Part, Terms }
@@ -74,4 +74,22 @@ pub fn Commission.payment(self, jar: Blend) -> Size {
 
   steps = min(@terms.steps_seen(jar), most_steps_tipped)
   @fee() - @advance() + steps * judging.tip_per_step(@fee())
+}
+
+// What the player has done about a commission.
+pub type Stage = unanswered | declined | accepted
+pub Stage is Json
+
+pub data Deal is Json { commission: Commission, stage: Stage }
+
+// This is worked out from the day, and isn't saved, so no move can forget to end a deal.
+pub type Standing = on_offer | gone | promised | broken
+
+pub fn Deal.standing(self, day: Size, is_chapel_finished: Bool) -> Standing {
+  match @stage {
+    :unanswered if day <= @commission.offered_on and not is_chapel_finished => :on_offer
+    :unanswered | :declined => :gone
+    :accepted if day <= @commission.due_day() and not is_chapel_finished => :promised
+    :accepted => :broken
+  }
 }

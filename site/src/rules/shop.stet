@@ -2,8 +2,9 @@
 import json { Json }
 import random
 import ./batch { Account, Batch, Washing, is_ground_from, is_kneaded_from, is_washed_from }
+import ./commissions { Commission, Deal, Stage, Standing, Work }
 import ./judging { meets }
-import ./orders { Order }
+import ./orders { Order, Picture }
 import ./pigment { Blend }
 import ./shelf { Jar, Scoop }
 import ./stones { Outside, Stone }
@@ -43,6 +44,7 @@ pub type Shop {
   pub readonly grains_to_apothecary: Size = 0,
   // The day doesn't tell this: the purse may have run out, or the save be older than the fine.
   pub readonly fine_taken: Size = 0,
+  pub readonly deals: List<Deal> = [],
 }
   // Every grain that was bought is pigment, waste or still on the bench.
   claim @grains_bought
@@ -66,12 +68,21 @@ pub type Shop {
   // allow(slow-guard): a save with more than ten jars has been refused by now.
   claim shelf.are_numbered_apart(@jars)
   claim every jar in @jars { 1 <= jar.number <= @jars_filled }
+  // No work is offered twice, or before its picture is done.
+  // allow(slow-guard): there are only fourteen orders.
+  claim every deal in @deals { Int(deal.commission.work) < pictures_done(@sales) }
+  // allow(slow-guard): there are only seven works.
+  claim every later in 0..@deals.size {
+    every earlier in 0..later {
+      @deals[earlier].commission.work != @deals[later].commission.work
+    }
+  }
   // A move that's refused costs nothing, not even a day.
   claim every method {
     if fails { identical(self, old self) }
   }
   claim every method except [wait_for_stones, buy_stone, wash] { @day == old @day }
-  claim every method except [buy_stone, buy_tool, sell, sell_off] { @purse == old @purse }
+  claim every method except [buy_stone, buy_tool, sell, sell_off, accept] { @purse == old @purse }
   claim every method except [buy_tool] { @tools == old @tools }
   // Once the chapel is finished, the final fortune and day stand.
   claim every method {
@@ -98,6 +109,7 @@ pub type Shop {
   claim every method except [sell] { @sales == old @sales }
   claim every method except [wash, sell, sell_off] { @jars == old @jars }
   claim every method except [wash] { @jars_filled == old @jars_filled }
+  claim every method except [sell, accept, decline] { @deals == old @deals }
 
 pub Shop is Json
 
@@ -284,6 +296,12 @@ pub fn Shop.is_finished(self) -> Bool {
   @sales.size == Order.all.size
 }
 
+fn is_painted(picture: Picture, sales: [Sale]) -> Bool {
+  Order.all.all(order => order.picture != picture or sales.any(sale => sale.order == order))
+}
+
+fn pictures_done(sales: [Sale]) -> Int { Picture.all.count(picture => is_painted(picture, sales)) }
+
 pub fn Shop.days_to_spare(self) -> Size { max(0, feast_day - @day) }
 
 // What the prior would pay if the chapel were finished today.
@@ -313,6 +331,7 @@ pub fn Shop.sell(edit self, order: Order, scoops: [Scoop]) {
     sales: @sales,
     purse: @purse,
     fine_taken: @fine_taken,
+    deals: @deals,
   })
 
   claim if succeeds {
@@ -320,6 +339,17 @@ pub fn Shop.sell(edit self, order: Order, scoops: [Scoop]) {
   }
 
   claim if succeeds and not @is_finished() { @purse == old @purse + order.payment(offered) }
+
+  // Each picture but the last brings the next work, on terms that the seed alone decides.
+  claim if succeeds and is_painted(order.picture, @sales) and not @is_finished() {
+    @deals.last() is some(offer)
+      and @deals == old @deals + [offer]
+      and @standing_of(offer) == :on_offer
+      and Int(offer.commission.work) == pictures_done(old @sales)
+      and offer.commission == commissions.draw(@seed, offer.commission.work, @day)
+  } else {
+    @deals == old @deals
+  }
 
   // The prior settles up after the last painter has paid, and takes no more than is there.
   claim if succeeds and @is_finished() {
@@ -348,13 +378,57 @@ pub fn Shop.sell(edit self, order: Order, scoops: [Scoop]) {
   jar = shelf.mix(@jars, scoops)
   if not order.terms().accepts(jar) { fail Refusal.falls_short }
   paid = order.payment(jar)
+  done_before = pictures_done(@sales)
   @jars = shelf.remains(@jars, scoops)
   @sales.push(Sale { order, jar, paid })
   @purse += paid
   if @is_finished() {
     @fine_taken = min(@fine(), @purse)
     @purse += @reward() - @fine_taken
+  } else if is_painted(order.picture, @sales) {
+    commission = commissions.draw(@seed, Work.all[done_before], @day)
+    @deals.push(Deal { commission, stage: :unanswered })
   }
+}
+
+pub fn Shop.standing_of(self, deal: Deal) -> Standing { deal.standing(@day, @is_finished()) }
+
+pub fn Shop.commissions(self, standing: Standing) -> List<Commission> {
+  @deals.filter(deal => @standing_of(deal) == standing).map(deal => deal.commission)
+}
+
+// A move names the whole commission, since another tab may have begun a game with other terms.
+fn Shop.find_deal(self, chosen: Commission, standing: Standing) -> Int? {
+  claim (result is not none) == @commissions(standing).has(chosen)
+
+  @deals.find_where(deal => deal.commission == chosen and @standing_of(deal) == standing)
+}
+
+// The chosen commission has reached this stage, and every other deal is as it was.
+spec fn has_moved_to(now: [Deal], was: [Deal], chosen: Commission, stage: Stage) -> Bool {
+  now.size == was.size and every at, deal in was {
+    now[at] == if deal.commission == chosen { Deal { ..deal, stage } } else { deal }
+  }
+}
+
+pub fn Shop.accept(edit self, chosen: Commission) {
+  claim succeeds == old @commissions(:on_offer).has(chosen)
+  claim identical(self, Shop { ..old self, deals: @deals, purse: @purse })
+  claim if succeeds { @purse == old @purse + chosen.advance() }
+  claim if succeeds { has_moved_to(@deals, old @deals, chosen, :accepted) }
+
+  at = @find_deal(chosen, :on_offer) else fail Refusal.not_on_offer
+  @deals[at].stage = :accepted
+  @purse += chosen.advance()
+}
+
+pub fn Shop.decline(edit self, chosen: Commission) {
+  claim succeeds == old @commissions(:on_offer).has(chosen)
+  claim identical(self, Shop { ..old self, deals: @deals })
+  claim if succeeds { has_moved_to(@deals, old @deals, chosen, :declined) }
+
+  at = @find_deal(chosen, :on_offer) else fail Refusal.not_on_offer
+  @deals[at].stage = :declined
 }
 
 // The apothecary takes any jar, at a soldo and a half for a grain of perfect blue. He always pays

@@ -1,0 +1,86 @@
+// The town's commissions, as the shop deals with them.
+import json
+import ../helpers { jars_of, midway, nearly_finished, staged, taddeos_sky, with_deals }
+import ./commissions { Work }
+import ./player { played }
+import ./shelf { Scoop }
+import ./shop { Refusal, Shop }
+
+fn from_first_jar(grains: Size) -> List<Scoop> { [Scoop { jar: 1, grains }] }
+
+fn works_on_offer(books: Shop) -> List<Work> {
+  books.commissions(:on_offer).map(offer => offer.work)
+}
+
+test "half a picture brings no offer, and the other half brings the first" {
+  var books = staged(:shepherd_sky, jars_of([(75, 55, 50)]))
+  books.sell(:shepherd_sky, from_first_jar(50))
+  expect books.deals.is_empty()
+  books.sell(:shepherd_robe, from_first_jar(25))
+  expect works_on_offer(books) == [:inn_sign]
+  expect books.deals[0].commission.due_day() == 48
+}
+
+test "the sale that finishes the chapel brings no offer, whichever picture it's for" {
+  var books = staged(:vault_sky, jars_of([(390, 91, 93)]))
+  books.sell(:vault_sky, from_first_jar(240))
+  expect works_on_offer(books) == [:book]
+  books.sell(:madonna_robe, from_first_jar(90))
+  expect works_on_offer(books) == [:book, :shield]
+  books.sell(:annunciation_robe, from_first_jar(60))
+  expect books.deals.size == 2 and books.commissions(:gone).size == 2
+}
+
+test "playing differently changes no offer, and no offer changes the stall" {
+  var brisk = staged(:vault_sky, jars_of([(390, 91, 93)]))
+  var slow = copy brisk
+  brisk.sell(:vault_sky, from_first_jar(240))
+  brisk.accept(brisk.commissions(:on_offer)[0])
+  brisk.sell(:madonna_robe, from_first_jar(90))
+  brisk.wait_for_stones()
+  slow.wait_for_stones()
+  expect brisk.stall() == slow.stall()
+
+  slow.sell(:annunciation_robe, from_first_jar(60))
+  slow.wait_for_stones()
+  slow.sell(:vault_sky, from_first_jar(240))
+  expect brisk.deals.map(deal => deal.commission.terms)
+    == slow.deals.map(deal => deal.commission.terms)
+}
+
+test "a whole game offers each of the seven works once" {
+  expect played(each(0..4)).deals.map(deal => deal.commission.work) == Work.all
+}
+
+test "an offer is answered once, in no time, and a yes pays the advance" {
+  var books = with_deals(midway(20), unanswered: [taddeos_sky()])
+  is_accepted = each(true, false)
+  if is_accepted { books.accept(taddeos_sky()) } else { books.decline(taddeos_sky()) }
+  expect books.accept(taddeos_sky()) fails Refusal.not_on_offer
+  expect books.decline(taddeos_sky()) fails Refusal.not_on_offer
+  expect books.day == 20 and books.purse == if is_accepted { 347 } else { 300 }
+}
+
+test "an unanswered offer is gone when the day moves on" {
+  var books = with_deals(midway(20), unanswered: [taddeos_sky()])
+  books.wash()
+  expect books.accept(taddeos_sky()) fails Refusal.not_on_offer
+  expect (books.day, books.purse) == (21, 300)
+}
+
+test "an unanswered offer is gone when the chapel is finished" {
+  var books = with_deals(nearly_finished(20), unanswered: [taddeos_sky()])
+  books.sell(:madonna_robe, from_first_jar(90))
+  expect books.accept(taddeos_sky()) fails Refusal.not_on_offer
+  expect books.purse == 3600
+}
+
+// The game wrote this before there were commissions. Don't regenerate it.
+const six_orders_filled: [u8] = embed "old-six-orders-save.json"
+
+test "an older save gets offers only for the pictures that it has yet to complete" {
+  var books = json.decode<Shop>(six_orders_filled.utf8_lossy())
+  expect books.sales.size == 6 and books.deals.is_empty()
+  while not books.is_finished() { player.make(edit books, player.next_move(books)) }
+  expect books.deals.map(deal => deal.commission.work) == [:shrine, :tray, :book, :shield]
+}
