@@ -7,6 +7,7 @@ import ../words
 
 table color_of(fate: Fate) -> Literal {
   :chapel     => "#1c36ad"
+  :town       => "#a8452f"
   :shelf      => "#5d8fe0"
   :apothecary => "#7d8a68"
   :bench      => "#d5a93c"

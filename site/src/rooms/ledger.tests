@@ -1,5 +1,5 @@
 import test_tabs { css, open_tab }
-import ../helpers { open_game, stocked }
+import ../helpers { midway, open_game, stocked, taddeos_sky, with_deals }
 import ../rules/shelf { Scoop }
 
 with test_tabs
@@ -19,13 +19,22 @@ test "the ledger follows each grain to where it is now" {
   tab.click("Ledger")
   expect tab.is_visible("You have bought {323 + second} grains of stone.")
   expect tab.texts(css(".readings dd"))
-    == ["25", "104", "14", "{second - sifted}", "{180 + sifted}"]
+    == ["25", "0", "104", "14", "{second - sifted}", "{180 + sifted}"]
   expect tab.texts(css("tbody td")) == ["1", "Pedlar's stone", "22", "323", "143", "180"]
-  expect tab.attribute(css(".bar span:nth-child(2)"), "style")?.contains("flex-grow: 104;") == true
+  expect tab.attribute(css(".bar span:nth-child(3)"), "style")?.contains("flex-grow: 104;") == true
 }
 
 test "a new ledger says what it's for" {
   tab = open_tab("/")
   tab.click("Ledger")
   expect tab.is_visible("Each stone is entered here once you've finished with it.")
+}
+
+test "the town's grains are counted apart from the chapel's" {
+  var books = with_deals(midway(28, held: [(160, 50, 45)]), accepted: [taddeos_sky()])
+  books.deliver(taddeos_sky(), [Scoop { jar: 1, grains: 150 }])
+  tab = open_game(books)
+  tab.click("Ledger")
+  expect tab.texts(css(".readings div"))[..3]
+    == ["In the chapel 165", "In the town 150", "On the shelf 10"]
 }

@@ -77,13 +77,15 @@ pub fn Commission.payment(self, jar: Blend) -> Size {
 }
 
 // What the player has done about a commission.
-pub type Stage = unanswered | declined | accepted
+pub type Stage = unanswered | declined | accepted | delivered(Blend)
 pub Stage is Json
 
 pub data Deal is Json { commission: Commission, stage: Stage }
 
+pub fn Deal.grains_delivered(self) -> Size { if @stage is :delivered(jar) { jar.grains } else { 0 } }
+
 // This is worked out from the day, and isn't saved, so no move can forget to end a deal.
-pub type Standing = on_offer | gone | promised | broken
+pub type Standing = on_offer | gone | promised | kept | broken
 
 pub fn Deal.standing(self, day: Size, is_chapel_finished: Bool) -> Standing {
   match @stage {
@@ -91,5 +93,6 @@ pub fn Deal.standing(self, day: Size, is_chapel_finished: Bool) -> Standing {
     :unanswered | :declined => :gone
     :accepted if day <= @commission.due_day() and not is_chapel_finished => :promised
     :accepted => :broken
+    :delivered(_) => :kept
   }
 }

@@ -26,6 +26,7 @@ pub table Refusal | reason: Str {
   nothing_to_wash | "There's no dough to wash."
   shelf_full      | "The shelf is full."
   falls_short     | "That jar doesn't meet the order."
+  not_promised    | "That isn't an open promise."
   shop_closed     | "The chapel is finished, and the shop is closed."
 }
 
@@ -51,10 +52,11 @@ pub type Shop {
     == @accounts.sum(account => account.pigment)
       + @accounts.sum(account => account.waste)
       + if @batch is some(batch) { batch.pigment + batch.waste + batch.left } else { 0 }
-  // Every grain of pigment is on the shelf, in the chapel or at the apothecary's.
+  // Every grain of pigment is on the shelf, in the chapel, in the town or at the apothecary's.
   claim @accounts.sum(account => account.pigment) + (@batch?.pigment else 0)
     == @jars.sum(jar => jar.pigment.grains)
       + @sales.sum(sale => sale.jar.grains)
+      + @deals.sum(deal => deal.grains_delivered())
       + @grains_to_apothecary
   // No painter has ever taken a jar that fell short, or paid for the same order twice.
   claim every sale in @sales { meets(sale.jar, sale.order.terms()) }
@@ -68,6 +70,9 @@ pub type Shop {
   // allow(slow-guard): a save with more than ten jars has been refused by now.
   claim shelf.are_numbered_apart(@jars)
   claim every jar in @jars { 1 <= jar.number <= @jars_filled }
+  claim every deal in @deals {
+    if deal.stage is :delivered(jar) { meets(jar, deal.commission.terms) }
+  }
   // No work is offered twice, or before its picture is done.
   // allow(slow-guard): there are only fourteen orders.
   claim every deal in @deals { Int(deal.commission.work) < pictures_done(@sales) }
@@ -82,7 +87,9 @@ pub type Shop {
     if fails { identical(self, old self) }
   }
   claim every method except [wait_for_stones, buy_stone, wash] { @day == old @day }
-  claim every method except [buy_stone, buy_tool, sell, sell_off, accept] { @purse == old @purse }
+  claim every method except [buy_stone, buy_tool, sell, sell_off, accept, deliver] {
+    @purse == old @purse
+  }
   claim every method except [buy_tool] { @tools == old @tools }
   // Once the chapel is finished, the final fortune and day stand.
   claim every method {
@@ -107,9 +114,9 @@ pub type Shop {
   // The accounts and the blues in the chapel stand. The two exceptions only add to them.
   claim every method except [clear_bench] { @accounts == old @accounts }
   claim every method except [sell] { @sales == old @sales }
-  claim every method except [wash, sell, sell_off] { @jars == old @jars }
+  claim every method except [wash, sell, sell_off, deliver] { @jars == old @jars }
   claim every method except [wash] { @jars_filled == old @jars_filled }
-  claim every method except [sell, accept, decline] { @deals == old @deals }
+  claim every method except [sell, accept, decline, deliver] { @deals == old @deals }
 
 pub Shop is Json
 
@@ -431,6 +438,26 @@ pub fn Shop.decline(edit self, chosen: Commission) {
   @deals[at].stage = :declined
 }
 
+pub fn Shop.deliver(edit self, chosen: Commission, scoops: [Scoop]) {
+  spec offered = shelf.mix(old @jars, scoops)
+  claim succeeds == (old @commissions(:promised).has(chosen) and meets(offered, chosen.terms))
+  claim identical(self, Shop { ..old self, jars: @jars, deals: @deals, purse: @purse })
+  claim if succeeds { @day <= chosen.due_day() and not @is_finished() }
+  claim if succeeds { shelf.are_left_of(@jars, old @jars, scoops) }
+  claim if succeeds {
+    has_moved_to(@deals, old @deals, chosen, :delivered(offered))
+  }
+
+  claim if succeeds { @purse == old @purse + chosen.payment(offered) }
+
+  at = @find_deal(chosen, :promised) else fail Refusal.not_promised
+  jar = shelf.mix(@jars, scoops)
+  if not chosen.terms.accepts(jar) { fail Refusal.falls_short }
+  @jars = shelf.remains(@jars, scoops)
+  @deals[at].stage = :delivered(jar)
+  @purse += chosen.payment(jar)
+}
+
 // The apothecary takes any jar, at a soldo and a half for a grain of perfect blue. He always pays
 // something, so that even the worst offcut helps an empty purse.
 pub fn apothecary_price(jar: Jar) -> Size {
@@ -500,6 +527,7 @@ pub fn Shop.buy_tool(edit self, tool: Tool) {
 
 pub table Fate | title: Str {
   chapel       | "In the chapel"
+  town         | "In the town"
   shelf        | "On the shelf"
   apothecary   | "At the apothecary's"
   bench        | "On the bench"
@@ -509,6 +537,7 @@ pub table Fate | title: Str {
 pub fn Shop.weight_of(self, fate: Fate) -> Int {
   match fate {
     :chapel => @sales.sum(sale => sale.jar.grains)
+    :town => @deals.sum(deal => deal.grains_delivered())
     :shelf => shelf.grains_in(@jars)
     :apothecary => @grains_to_apothecary
     :bench => @batch?.left else 0
@@ -519,6 +548,7 @@ pub fn Shop.weight_of(self, fate: Fate) -> Int {
 pub proof fn the_ledger_balances(books: Shop) {
   claim books.grains_bought
     == books.weight_of(:chapel)
+      + books.weight_of(:town)
       + books.weight_of(:shelf)
       + books.weight_of(:apothecary)
       + books.weight_of(:bench)

@@ -180,7 +180,7 @@ test "a game that was saved by the first version can be played on" {
   shop.wash()
   expect (shop.day, shop.purse) == (12, 48)
   expect shop.jars.map(jar => jar.number) == [1, 2, 6, 7]
-  expect Fate.all.map(fate => shop.weight_of(fate)) == [25, 62, 64, 167, 213]
+  expect Fate.all.map(fate => shop.weight_of(fate)) == [25, 0, 62, 64, 167, 213]
 }
 
 // A save of ten jars, with this shelf and count of jars filled put in by hand.

@@ -1,7 +1,8 @@
 // The town's commissions, as the shop deals with them.
 import json
 import ../helpers { jars_of, midway, nearly_finished, staged, taddeos_sky, with_deals }
-import ./commissions { Work }
+import ./commissions { Deal, Work }
+import ./pigment { Blend }
 import ./player { played }
 import ./shelf { Scoop }
 import ./shop { Refusal, Shop }
@@ -83,4 +84,48 @@ test "an older save gets offers only for the pictures that it has yet to complet
   expect books.sales.size == 6 and books.deals.is_empty()
   while not books.is_finished() { player.make(edit books, player.next_move(books)) }
   expect books.deals.map(deal => deal.commission.work) == [:shrine, :tray, :book, :shield]
+}
+
+const both_jars = [Scoop { jar: 1, grains: 200 }, Scoop { jar: 2, grains: 200 }]
+
+test "a promise can be delivered on its due day, once, and leaves the chapel as it was" {
+  var books = with_deals(midway(28), accepted: [taddeos_sky()])
+  books.deliver(taddeos_sky(), both_jars)
+  expect books.deliver(taddeos_sky(), both_jars) fails Refusal.not_promised
+  expect (books.day, books.purse, books.weight_of(:town)) == (28, 402, 150)
+  expect books.jars.is_empty() and books.sales == midway(28).sales
+  books.wait_for_stones()
+  expect books.commissions(:kept) == [taddeos_sky()]
+}
+
+test "nothing is delivered before it's accepted, or after its due day" {
+  var books = each(
+    with_deals(midway(20), unanswered: [taddeos_sky()]),
+    with_deals(midway(29), accepted: [taddeos_sky()]),
+  )
+  expect books.deliver(taddeos_sky(), both_jars) fails Refusal.not_promised
+}
+
+test "the town's painter refuses a jar that's one grain too gray" {
+  var books = with_deals(midway(20, held: [(149, 50, 45), (1, 50, 44)]), accepted: [taddeos_sky()])
+  expect books.deliver(taddeos_sky(), both_jars) fails Refusal.falls_short
+}
+
+// A save whose grains add up, with these deliveries of the same sky put in by hand.
+fn reads_back(delivered: [Blend]) -> Bool {
+  books = midway(20, held: delivered.map(jar => (jar.grains, 50, 45)))
+  deals = delivered.map(jar => Deal { commission: taddeos_sky(), stage: :delivered(jar) })
+  forged = json.encode(books)
+    .replace(json.encode(books.jars), "[]")
+    .replace(`"deals":[]`, `"deals":` + json.encode(deals))
+  json.try_decode<Shop>(forged) is not none
+}
+
+test "a save is refused if a delivery in it falls short or is repeated" {
+  barely = Blend { grains: 150, total_depth: 150 * 44, total_purity: 150 * 45 }
+  expect reads_back([barely])
+  expect not reads_back([barely, barely])
+  expect not reads_back([Blend { ..barely, grains: 149 }])
+  expect not reads_back([Blend { ..barely, total_depth: 150 * 44 - 1 }])
+  expect not reads_back([Blend { ..barely, total_purity: 150 * 45 - 1 }])
 }
