@@ -17,7 +17,7 @@ dl { display: flex; gap: clamp(0.75rem, 3vw, 2.25rem); margin: 0; text-align: en
 dt { font-size: 0.78rem; color: #c9d3fa }
 dd { font-size: clamp(1rem, 3vw, 1.25rem); font-weight: 600; line-height: 1.15 }
 .purse { animation: arrive 0.5s }
-.fine dd { color: #ffc2a6 }
+.fine dd, .owed dd { color: #ffc2a6 }
 
 .layout {
   display: grid;
@@ -41,4 +41,9 @@ aside { display: flex; flex-direction: column }
   .layout { grid-template-columns: minmax(0, 1fr) }
   .glimpse { order: 1; margin-top: 1rem }
   .stage { padding-inline: 0.85rem }
+}
+
+/* Four figures don't fit in one row on a phone, so the day and its fine go under the purse. */
+@media (max-width: 30rem) {
+  dl:has(.owed):has(.fine) { display: grid; grid-template-columns: auto auto; row-gap: 0.2rem }
 }

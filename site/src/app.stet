@@ -31,6 +31,9 @@ view Masthead() {
       <div>
         <dt>"Purse"</dt><dd class="purse" key={game.now.purse}>{words.soldi(game.now.purse)}</dd>
       </div>
+      if game.now.owed() > 0 and not game.now.is_finished() {
+        <div class="owed"><dt>"Owed to the town"</dt><dd>{words.soldi(game.now.owed())}</dd></div>
+      }
       <div><dt>"Feast on day {feast_day}"</dt><dd class="day">"Day {game.now.day}"</dd></div>
       if game.now.fine() > 0 and not game.now.is_finished() {
         <div class="fine"><dt>"Fine so far"</dt><dd>{words.soldi(game.now.fine())}</dd></div>

@@ -61,6 +61,7 @@ test "a whole game can be played from the first stone to the last robe" {
     "The chapel is finished",
     "You retire with 2,390 soldi, as a master of the guild.",
     "It was done with 24 days to spare, for which the prior paid 240 soldi.",
+    "You kept 0 promises and broke 0. The town took nothing.",
   ]
 }
 

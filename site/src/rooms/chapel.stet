@@ -36,6 +36,14 @@ fn prior_settled(books: Shop) -> Text {
   }
 }
 
+fn town_settled(books: Shop) -> Text {
+  kept = books.commissions(:kept).size.with_noun("promise", "promises")
+  record = "You kept {kept} and broke {books.commissions(:broken).size}."
+  taken = if books.forfeits_taken == 0 { "nothing" } else { words.soldi(books.forfeits_taken) }
+  if books.forfeits_taken == books.owed() { return "{record} The town took {taken}." }
+  "{record} The town was owed {words.soldi(books.owed())}, and took {taken}."
+}
+
 action start_over() {
   skip if running
 
@@ -71,6 +79,7 @@ pub view Chapel() {
         "You retire with {words.soldi(game.now.purse)}, as {reputation(game.now.purse)}."
       </div>
       <p>{prior_settled(game.now)}</p>
+      if not game.now.deals.is_empty() { <p>{town_settled(game.now)}</p> }
     } else {
       <h2>"The chapel"</h2>
       <p>{prior_offers(game.now)}</p>

@@ -1,6 +1,6 @@
 import test_tabs { BrowserTab, css, open_tab }
 import ../rules/player { played }
-import ../helpers { nearly_finished, open_game, purse_and_day, stocked }
+import ../helpers { nearly_finished, open_game, purse_and_day, stocked, taddeos_sky, with_deals }
 import ../rules/shelf { Scoop }
 
 with test_tabs
@@ -148,4 +148,22 @@ test "a game that has never been saved can be given up too" {
 
   for step in ["Chapel", "New game", "Start again"] { tab.click(step) }
   expect purse_and_day(tab) == ["60 soldi", "Day 1"] and tab.is_visible("Choose a stone")
+}
+
+test "a forfeit shows beside the purse, until the ending says what the town really took" {
+  set_time_limit(120s)
+
+  (day, fortune, title, settled) = each(
+    (70, "3,006", "the seller of the best blue in Italy", "The town took 94 soldi."),
+    (139, "0", "an honest tradesman", "The town was owed 94 soldi, and took 50 soldi."),
+    (150, "0", "an honest tradesman", "The town was owed 94 soldi, and took nothing."),
+  )
+  tab = open_game(with_deals(nearly_finished(day), accepted: [taddeos_sky()]))
+  expect tab.texts(css(".masthead dl > div"))[..2]
+    == ["Purse 2,000 soldi", "Owed to the town 94 soldi"]
+  weigh_out_robe(tab)
+  for step in ["Sell for 1,000 soldi", "Take the money"] { tab.click(step) }
+  expect ending(tab)[0] == "You retire with {fortune} soldi, as {title}."
+  expect ending(tab)[2] == "You kept 0 promises and broke 1. {settled}"
+  expect purse_and_day(tab) == ["{fortune} soldi", "Day {day}"]
 }

@@ -46,6 +46,7 @@ pub type Shop {
   // The day doesn't tell this: the purse may have run out, or the save be older than the fine.
   pub readonly fine_taken: Size = 0,
   pub readonly deals: List<Deal> = [],
+  pub readonly forfeits_taken: Size = 0,
 }
   // Every grain that was bought is pigment, waste or still on the bench.
   claim @grains_bought
@@ -97,7 +98,7 @@ pub type Shop {
   }
   // Nobody is fined before the chapel is finished, or again afterward.
   claim every method {
-    if old @is_finished() or not @is_finished() { @fine_taken == old @fine_taken }
+    if old @is_finished() or not @is_finished() { @fine_taken == old @fine_taken and @forfeits_taken == old @forfeits_taken }
   }
   // The luck of the stall changes only on a trip to market.
   claim every method { @seed == old @seed }
@@ -339,6 +340,7 @@ pub fn Shop.sell(edit self, order: Order, scoops: [Scoop]) {
     purse: @purse,
     fine_taken: @fine_taken,
     deals: @deals,
+    forfeits_taken: @forfeits_taken,
   })
 
   claim if succeeds {
@@ -358,16 +360,23 @@ pub fn Shop.sell(edit self, order: Order, scoops: [Scoop]) {
     @deals == old @deals
   }
 
-  // The prior settles up after the last painter has paid, and takes no more than is there.
+  // The prior settles up after the last painter has paid, and then the town. Neither takes more
+  // than is there.
   claim if succeeds and @is_finished() {
     @fine_taken == min(@fine(), old @purse + order.payment(offered))
-      and @purse == old @purse + order.payment(offered) + @reward() - @fine_taken
+      and @forfeits_taken == min(@owed(), old @purse + order.payment(offered) + @reward() - @fine_taken)
+      and @purse == old @purse + order.payment(offered) + @reward() - @fine_taken - @forfeits_taken
       and @purse >= 0
   }
 
-  // A player who's on time loses nothing, and one who's late always pays something.
+  // A player who's on time loses nothing to the prior, and one who's late always pays him.
   claim if succeeds and @is_finished() {
-    (@purse < old @purse + order.payment(offered)) == (@day > 80)
+    (@purse + @forfeits_taken < old @purse + order.payment(offered)) == (@day > 80)
+  }
+
+  // A player who kept every promise that they made loses nothing to the town.
+  claim if succeeds and @is_finished() and @deals.all(deal => deal.stage != :accepted) {
+    @forfeits_taken == 0
   }
 
   // The painter gets the very blue that left the shelf, so blending can't make up any quality.
@@ -392,6 +401,8 @@ pub fn Shop.sell(edit self, order: Order, scoops: [Scoop]) {
   if @is_finished() {
     @fine_taken = min(@fine(), @purse)
     @purse += @reward() - @fine_taken
+    @forfeits_taken = min(@owed(), @purse)
+    @purse -= @forfeits_taken
   } else if is_painted(order.picture, @sales) {
     commission = commissions.draw(@seed, Work.all[done_before], @day)
     @deals.push(Deal { commission, stage: :unanswered })
@@ -402,6 +413,13 @@ pub fn Shop.standing_of(self, deal: Deal) -> Standing { deal.standing(@day, @is_
 
 pub fn Shop.commissions(self, standing: Standing) -> List<Commission> {
   @deals.filter(deal => @standing_of(deal) == standing).map(deal => deal.commission)
+}
+
+pub fn Shop.owed(self) -> Int {
+  claim result >= 0
+  claim result == @deals.sum(deal => if @standing_of(deal) == :broken { deal.commission.forfeit() } else { 0 })
+
+  @commissions(:broken).sum(promise => promise.forfeit())
 }
 
 // A move names the whole commission, since another tab may have begun a game with other terms.

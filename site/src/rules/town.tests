@@ -1,6 +1,8 @@
 // The town's commissions, as the shop deals with them.
 import json
-import ../helpers { jars_of, midway, nearly_finished, staged, taddeos_sky, with_deals }
+import ../helpers {
+  caterinas_robe, jars_of, midway, nearly_finished, staged, taddeos_sky, with_deals,
+}
 import ./commissions { Deal, Work }
 import ./pigment { Blend }
 import ./player { played }
@@ -66,7 +68,7 @@ test "an unanswered offer is gone when the day moves on" {
   var books = with_deals(midway(20), unanswered: [taddeos_sky()])
   books.wash()
   expect books.accept(taddeos_sky()) fails Refusal.not_on_offer
-  expect (books.day, books.purse) == (21, 300)
+  expect (books.day, books.purse, books.owed()) == (21, 300, 0)
 }
 
 test "an unanswered offer is gone when the chapel is finished" {
@@ -81,7 +83,7 @@ const six_orders_filled: [u8] = embed "old-six-orders-save.json"
 
 test "an older save gets offers only for the pictures that it has yet to complete" {
   var books = json.decode<Shop>(six_orders_filled.utf8_lossy())
-  expect books.sales.size == 6 and books.deals.is_empty()
+  expect books.sales.size == 6 and books.deals.is_empty() and books.owed() == 0
   while not books.is_finished() { player.make(edit books, player.next_move(books)) }
   expect books.deals.map(deal => deal.commission.work) == [:shrine, :tray, :book, :shield]
 }
@@ -128,4 +130,30 @@ test "a save is refused if a delivery in it falls short or is repeated" {
   expect not reads_back([Blend { ..barely, grains: 149 }])
   expect not reads_back([Blend { ..barely, total_depth: 150 * 44 - 1 }])
   expect not reads_back([Blend { ..barely, total_purity: 150 * 45 - 1 }])
+}
+
+test "a promise is broken the day after it's due, for one forfeit that never grows" {
+  var books = with_deals(midway(27), accepted: [taddeos_sky()])
+  books.wash()
+  expect books.owed() == 0
+  books.wash()
+  expect (books.day, books.purse, books.owed()) == (29, 300, 94)
+  books.wash()
+  for _ in 0..5 { books.wait_for_stones() }
+  expect (books.day, books.purse, books.owed()) == (40, 300, 94)
+}
+
+test "the town is paid at the end, after the prior, as far as the purse goes" {
+  (day, fine, forfeits, fortune) =
+    each((70, 0, 94, 3006), (138, 2900, 94, 6), (139, 2950, 50, 0), (150, 3000, 0, 0))
+  var books = with_deals(nearly_finished(day), accepted: [taddeos_sky()])
+  books.sell(:madonna_robe, from_first_jar(90))
+  expect (books.fine_taken, books.forfeits_taken, books.purse) == (fine, forfeits, fortune)
+}
+
+test "finishing the chapel breaks a promise that isn't yet due" {
+  var books =
+    with_deals(nearly_finished(70), accepted: [taddeos_sky(), caterinas_robe(offered_on: 65)])
+  books.sell(:madonna_robe, from_first_jar(90))
+  expect (books.commissions(:broken).size, books.forfeits_taken, books.purse) == (2, 166, 2934)
 }
