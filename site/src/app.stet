@@ -14,6 +14,7 @@ import ./rooms/unveiling { Unveiling }
 import ./rooms/workshop { Workshop }
 import ./rules/shop { feast_day }
 import ./rules/tools { Tool }
+import ./rules/warnings
 import ./words
 
 // No handler throws a game away, or sells off a jar, unless the player has said yes.
@@ -23,6 +24,13 @@ claim before game.sell_off(_) { dialog.confirm returned true }
 // And none does either of those by another route.
 claim never uses shop.Shop.new except [game.start_over, game.unsaved_game]
 claim never uses shop.Shop.sell_off except [game.sell_off]
+
+// Nor does any break a promise without a yes, or make a risky move that goes around the question.
+claim before warnings.make_as_agreed(_, _, _) { dialog.confirm returned true }
+claim never uses shop.Shop.wait_for_stones except [warnings.outcome]
+claim never uses shop.Shop.buy_stone except [warnings.outcome]
+claim never uses shop.Shop.wash except [warnings.outcome]
+claim never uses shop.Shop.sell except [warnings.outcome]
 
 view Masthead() {
   <header class="masthead">

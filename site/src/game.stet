@@ -1,11 +1,14 @@
 // The game in progress, which is saved in the browser after every move.
 import storage
+import widgets/dialog
 import widgets/toasts
 import ./rules/orders { Order }
 import ./rules/shelf { Jar, Scoop }
 import ./rules/shop { Refusal, Sale, Shop }
 import ./rules/stones { Outside }
 import ./rules/tools { Tool }
+import ./rules/warnings { RiskyMove }
+import ./words
 
 fn new_seed() -> Int { Random.below(1_000_000_000) }
 
@@ -24,29 +27,46 @@ pub var unveiled: Sale? = none
 // A move that would be refused has its button disabled, but another tab may have moved first.
 fn explain(refusal: Refusal) { toasts.show(refusal.reason) }
 
-pub fn buy_stone(chosen: Outside) {
-  @saved.change(it => it.buy_stone(chosen)) catch refusal { explain(refusal) }
+// `asked` is the game as it was when the player agreed to break a promise, if they had to.
+fn make(move: RiskyMove, asked: Shop?) {
+  @saved.change(it => match asked {
+    some(seen) => warnings.make_as_agreed(edit it, move, seen)
+    none => warnings.make_unasked(edit it, move)
+  }) catch refusal {
+    return explain(refusal)
+  }
+
+  if move is :sell(order, _) { @unveiled = @now.sale_of(order) }
 }
 
-pub fn wait_for_stones() {
-  @saved.change(it => it.wait_for_stones()) catch refusal { explain(refusal) }
+action attempt(move: RiskyMove) {
+  skip if running
+
+  asked = copy @now
+  at_stake = warnings.broken_by(asked, move)
+  if at_stake.is_empty() { return make(move, none) }
+
+  is_sure = await dialog.confirm(
+    if at_stake.size == 1 { "Break your promise?" } else { "Break {at_stake.size} promises?" },
+    detail: words.warning(at_stake, is_last_sale: move is :sell(_, _)),
+    accept: "Break my word",
+    decline: "Go back",
+    is_destructive: true,
+  )
+  if is_sure { make(move, asked) }
 }
+
+pub fn buy_stone(chosen: Outside) { attempt(:buy_stone(chosen)) }
+pub fn wait_for_stones() { attempt(:wait_for_stones) }
+pub fn wash() { attempt(:wash) }
+pub fn sell(order: Order, scoops: [Scoop]) { attempt(:sell(order, scoops)) }
 
 pub fn grind() { @saved.change(it => it.grind()) }
 pub fn knead() { @saved.change(it => it.knead()) }
 pub fn clear_bench() { @saved.change(it => it.clear_bench()) }
 
-pub fn wash() {
-  @saved.change(it => it.wash()) catch refusal { explain(refusal) }
-}
-
 pub fn sell_off(chosen: Jar) {
   @saved.change(it => it.sell_off(chosen)) catch refusal { explain(refusal) }
-}
-
-pub fn sell(order: Order, scoops: [Scoop]) {
-  @saved.change(it => it.sell(order, scoops)) catch refusal { return explain(refusal) }
-  @unveiled = @now.sale_of(order)
 }
 
 pub fn end_unveiling() { @unveiled = none }

@@ -1,5 +1,6 @@
 // How the page writes its quantities and labels.
 import ./rules/batch { Washing }
+import ./rules/commissions { Commission }
 import ./rules/judging { Terms }
 import ./rules/orders { Order }
 
@@ -33,6 +34,12 @@ pub fn depth_wanted(terms: Terms) -> Text {
 
 pub fn order_terms(terms: Terms) -> Text {
   "{grains(terms.grains)}, depth {depth_wanted(terms)}, purity {terms.purity}+"
+}
+
+pub fn warning(at_stake: [Commission], is_last_sale: Bool = false) -> Text {
+  cause = if is_last_sale { "This sale finishes the chapel, and closes the shop." } else { "After this it will be too late to deliver." }
+  forfeits = at_stake.map(promise => "The {promise.terms.part.name} for {promise.work.title} is due on day {promise.due_day()}, and its forfeit is {soldi(promise.forfeit())}.")
+  "{cause} {forfeits.join(" ")}"
 }
 
 pub table ordinal(washing: Washing) -> Str {

@@ -27,6 +27,7 @@ pub table Refusal | reason: Str {
   shelf_full      | "The shelf is full."
   falls_short     | "That jar doesn't meet the order."
   not_promised    | "That isn't an open promise."
+  moved_on        | "The game has moved on in another tab, so that move is off."
   shop_closed     | "The chapel is finished, and the shop is closed."
 }
 
