@@ -1,7 +1,7 @@
 // How the page writes its quantities and labels.
 import ./rules/batch { Washing }
 import ./rules/commissions { Commission }
-import ./rules/judging { Terms }
+import ./rules/judging { Part, Terms }
 import ./rules/orders { Order }
 
 pub fn soldi(amount: Int) -> Text {
@@ -20,10 +20,13 @@ pub fn tenths(reading: Int?) -> Text {
 // The letter that ties an order's card to its frame on the chart.
 pub fn letter(order: Order) -> Text { "{Char(u8('A') + u8(Int(order)))}" }
 
-pub fn order_title(order: Order) -> Text {
-  part = if order.part == :sky { "Sky" } else { "Robe" }
-  "{part} for {order.picture.title}"
+fn part_for(part: Part, title: Str) -> Text {
+  if part == :sky { "Sky for {title}" } else { "Robe for {title}" }
 }
+
+pub fn order_title(order: Order) -> Text { part_for(order.part, order.picture.title) }
+
+pub fn commission_title(commission: Commission) -> Text { part_for(commission.terms.part, commission.work.title) }
 
 pub fn depth_wanted(terms: Terms) -> Text {
   match terms.part {

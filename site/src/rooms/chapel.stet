@@ -3,8 +3,11 @@ import extra/zoomable { Zoomable }
 import widgets/dialog
 import ../art/color { color_of }
 import ../art/wall { Wall }
+import ../art/works { TownWork }
 import ../game
 import ../place
+import ../rules/commissions { Deal }
+import ../rules/pigment { Shade }
 import ../rules/shop { Sale, Shop, feast_day, fine_per_day, reward_per_day }
 import ../words
 
@@ -57,17 +60,36 @@ action start_over() {
   if is_sure and game.start_over(given_up) { place.enter(:workshop) }
 }
 
+view Label(title: Str, shade: Shade, paid: Int) {
+  <div>
+    <b>{title}</b>
+    <p class="muted">
+      "depth {words.tenths(shade.depth)}, purity {words.tenths(shade.purity)}, {words.soldi(paid)}"
+    </p>
+  </div>
+}
+
 view Sample(sale: Sale) {
   shade = sale.jar.shade() else return
 
   <li class="sample">
     <span class="swatch" style.background-color="{color_of(shade)}"></span>
-    <div>
-      <b>{words.order_title(sale.order)}</b>
-      <p class="muted">
-        "depth {words.tenths(shade.depth)}, purity {words.tenths(shade.purity)}, {words.soldi(sale.paid)}"
-      </p>
-    </div>
+    <Label title={words.order_title(sale.order)} shade={shade} paid={sale.paid}/>
+  </li>
+}
+
+view Delivered(deal: Deal) {
+  :delivered(jar) = deal.stage else return
+  shade = jar.shade() else return
+  kept = deal.commission
+
+  <li class="work">
+    <TownWork commission={kept} shade={shade} aria-hidden="true"/>
+    <Label
+      title={words.commission_title(kept)}
+      shade={shade}
+      paid={kept.advance() + kept.payment(jar)}
+    />
   </li>
 }
 
@@ -89,5 +111,11 @@ pub view Chapel() {
   <ul>
     for sale in game.now.sales { <Sample sale={sale}/> }
   </ul>
+  if not game.now.commissions(:kept).is_empty() {
+    <h2>"About the town"</h2>
+    <ul>
+      for deal in game.now.deals key deal.commission.work { <Delivered deal={deal}/> }
+    </ul>
+  }
   <button on.click={start_over()}>"New game"</button>
 }

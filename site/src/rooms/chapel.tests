@@ -1,6 +1,11 @@
 import test_tabs { BrowserTab, css, open_tab }
 import ../rules/player { played }
-import ../helpers { nearly_finished, open_game, purse_and_day, stocked, taddeos_sky, with_deals }
+import ../helpers {
+  fill_of, jars_of, nearly_finished, open_game, purse_and_day, staged, stocked, taddeos_sky,
+  with_deals,
+}
+import ../rules/commissions { Commission, Work }
+import ../rules/judging { Part, Terms }
 import ../rules/shelf { Scoop }
 
 with test_tabs
@@ -166,4 +171,34 @@ test "a forfeit shows beside the purse, until the ending says what the town real
   expect ending(tab)[0] == "You retire with {fortune} soldi, as {title}."
   expect ending(tab)[2] == "You kept 0 promises and broke 1. {settled}"
   expect purse_and_day(tab) == ["{fortune} soldi", "Day {day}"]
+}
+
+test "each of the town's works shows once it's delivered, apart from the wall, in its own blue" {
+  set_time_limit(120s)
+
+  (part, kept) = each((Part.sky, 0), (Part.sky, 2), (Part.sky, 7), (Part.robe, 7))
+  terms = Terms { ..taddeos_sky().terms, part }
+  promises = Work.all.map(work => Commission { work, terms, offered_on: 40 })
+  jars =
+    jars_of(Work.all.map(work => (Size(150), pigment.Percent(50 + Int(work)), pigment.Percent(51))))
+  var books = with_deals(staged(:madonna_robe, jars), accepted: promises)
+  for at in 0..kept {
+    books.deliver(promises[at], [Scoop { jar: at + 1, grains: 150 }])
+  }
+
+  tab = open_game(books)
+  tab.click("Chapel")
+  expect tab.is_visible("About the town") == (kept > 0)
+  expect tab.count(css(".work .painted")) == kept and tab.count(css(".wall .painted")) == 13
+  for at, work in Work.all[..kept] {
+    expect tab.attribute(css(".work [data-work={work.name}] .{part.name}"), "fill")
+      == fill_of(pigment.shade(50 + at, 51))
+  }
+
+  if kept == 2 {
+    expect tab.texts(css(".work")) == [
+      "Sky for the inn's sign depth 50.0, purity 51.0, 149 soldi",
+      "Sky for the dyers' banner depth 51.0, purity 51.0, 149 soldi",
+    ]
+  }
 }
