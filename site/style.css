@@ -21,6 +21,7 @@ h3 { font-size: 1.02rem }
 ul, ol { margin: 0; padding: 0; list-style: none }
 li { margin: 0 }
 .wall, .rock, .portrait { display: block; width: 100%; height: auto }
+.artwork > svg { display: block; width: 100%; height: 100% }
 .wall { border-radius: var(--radius) }
 .portrait { border-radius: 50% }
 
@@ -40,6 +41,7 @@ li { margin: 0 }
 .ribbon-2 { --ribbon: #8fdc74 }
 .ribbon-3 { --ribbon: #ffa9dd }
 .ribbon-4 { --ribbon: #fff6d8 }
+.ribbon-5 { --ribbon: #7fe9dc }
 
 /* Strokes that all the drawings share. */
 .line, .fold { fill: none; stroke-linecap: round; stroke-linejoin: round }

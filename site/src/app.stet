@@ -75,7 +75,7 @@ view Rooms() {
     <tabs.Panel id="rooms" class="stage">
       match place.room {
         :workshop => <Workshop/>
-        :blending => if place.order is some(order) { <Blending key={order} order={order}/> }
+        :blending => if place.job is some(job) { <Blending key={job.name()} job={job}/> }
         :outfitter => <Outfitter/>
         :ledger => <Ledger/>
         :chapel => <Chapel/>
@@ -106,7 +106,9 @@ view Page() {
         </aside>
       }
     </div>
-    if game.unveiled is some(sale) { <Unveiling sale={sale} on.close={game.end_unveiling()}/> }
+    if game.unveiled is some((job, jar)) {
+      <Unveiling job={job} jar={jar} on.close={game.end_unveiling()}/>
+    }
     <dialog.ConfirmDialog/>
     <toasts.ToastList/>
   </div>

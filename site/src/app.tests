@@ -27,7 +27,7 @@ fn click_through(tab: BrowserTab, move: Move) {
     :wash => tab.click("Wash the dough")
     :clear_bench => tab.click("Throw out the rest")
     :sell(order, scoops) => {
-      tab.click(css(".order", showing: words.order_title(order)))
+      tab.click(css(".order", showing: words.title(:chapel(order))))
       for scoop in scoops { tab.type("Grains from jar {scoop.jar}", "{scoop.grains}") }
       tab.click(css(".counter button"))
       tab.click("Take the money")

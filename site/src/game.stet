@@ -2,9 +2,11 @@
 import storage
 import widgets/dialog
 import widgets/toasts
-import ./rules/orders { Order }
+import ./rules/commissions { Commission }
+import ./rules/jobs { Job }
+import ./rules/pigment { Blend }
 import ./rules/shelf { Jar, Scoop }
-import ./rules/shop { Refusal, Sale, Shop }
+import ./rules/shop { Refusal, Shop }
 import ./rules/stones { Outside }
 import ./rules/tools { Tool }
 import ./rules/warnings { RiskyMove }
@@ -21,8 +23,8 @@ live saved = storage.slot("shop", unsaved_game(@first_seed))
 pub live now = @saved.value
 pub live was_save_unreadable = @saved.is_unreadable
 
-// The sale that was just made, for as long as its picture is being shown.
-pub var unveiled: Sale? = none
+// The jar that was just sold, for as long as its picture is being shown.
+pub var unveiled: (Job, Blend)? = none
 
 // A move that would be refused has its button disabled, but another tab may have moved first.
 fn explain(refusal: Refusal) { toasts.show(refusal.reason) }
@@ -36,7 +38,9 @@ fn make(move: RiskyMove, asked: Shop?) {
     return explain(refusal)
   }
 
-  if move is :sell(order, _) { @unveiled = @now.sale_of(order) }
+  if move is :sell(order, _) and @now.sale_of(order) is some(sale) {
+    @unveiled = (Job.chapel(order), sale.jar)
+  }
 }
 
 action attempt(move: RiskyMove) {
@@ -59,7 +63,18 @@ action attempt(move: RiskyMove) {
 pub fn buy_stone(chosen: Outside) { attempt(:buy_stone(chosen)) }
 pub fn wait_for_stones() { attempt(:wait_for_stones) }
 pub fn wash() { attempt(:wash) }
-pub fn sell(order: Order, scoops: [Scoop]) { attempt(:sell(order, scoops)) }
+
+fn deliver(promise: Commission, scoops: [Scoop]) {
+  jar = @saved.change(it => it.deliver(promise, scoops)) catch refusal { return explain(refusal) }
+  @unveiled = (Job.town(promise), jar)
+}
+
+pub fn sell(job: Job, scoops: [Scoop]) {
+  match job {
+    :chapel(order) => attempt(:sell(order, scoops))
+    :town(promise) => deliver(promise, scoops)
+  }
+}
 
 pub fn grind() { @saved.change(it => it.grind()) }
 pub fn knead() { @saved.change(it => it.knead()) }

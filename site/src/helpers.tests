@@ -100,15 +100,13 @@ pub fn caterinas_robe(offered_on: Size = 20) -> Commission {
 }
 
 // The same game, with these in place of any commissions that it drew.
-pub fn with_deals(
-  books: Shop,
-  accepted: [Commission] = [],
-  unanswered: [Commission] = [],
-) -> Shop {
+pub fn with_deals(books: Shop, accepted: [Commission] = [], unanswered: [Commission] = []) -> Shop {
   deals = accepted.map(commission => Deal { commission, stage: :accepted })
     + unanswered.map(commission => Deal { commission, stage: :unanswered })
   field = `"deals":`
-  json.decode<Shop>(json.encode(books).replace(field + json.encode(books.deals), field + json.encode(deals)))
+  json.decode<Shop>(
+    json.encode(books).replace(field + json.encode(books.deals), field + json.encode(deals))
+  )
 }
 
 // On this day, with 300 soldi and these jars, two pictures are done and a dough is ready to wash.

@@ -1,6 +1,6 @@
-// Which room the player is in, and which order they're blending for.
+// Which room the player is in, and which job they're blending for.
 import ./game
-import ./rules/orders { Order }
+import ./rules/jobs { Job }
 
 pub table Room | title: Str {
   workshop     | "Workshop"
@@ -11,7 +11,7 @@ pub table Room | title: Str {
 }
 
 var entered = Room.workshop
-var picked: Order? = none
+var picked: Job? = none
 
 // The shop closes when the chapel is finished, so that the final fortune and day stand.
 pub live rooms = if game.now.is_finished() {
@@ -22,9 +22,10 @@ pub live rooms = if game.now.is_finished() {
 
 pub live room = if @rooms.has(@entered) { @entered } else { Room.chapel }
 
-// Once the order that was picked has been filled, the oldest open one takes its place.
-pub live order =
-  game.now.open_orders().first_where(open => open == @picked) else game.now.open_orders().first()
+pub live open_jobs = jobs.open(game.now)
+
+// Once the job that was picked is done or gone, the oldest open order takes its place.
+pub live job = @open_jobs.first_where(open => open == @picked) else @open_jobs.first()
 
 pub fn enter(next: Room) {
   @entered = next
@@ -33,7 +34,7 @@ pub fn enter(next: Room) {
   Window.scroll_into_view("rooms-top")
 }
 
-pub fn blend_for(chosen: Order) {
+pub fn blend_for(chosen: Job) {
   @picked = chosen
   enter(:blending)
 }

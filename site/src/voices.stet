@@ -1,8 +1,10 @@
 // What the painters say.
+import ./rules/commissions { Work }
+import ./rules/jobs { Job }
 import ./rules/judging { Painter }
 import ./rules/orders { Order }
 
-pub table request(order: Order) -> Str {
+table for_chapel(order: Order) -> Str {
   :shepherd_sky      => "Any honest blue will do, my child. At my age they all look like heaven."
   :shepherd_robe     => "A little better than the sky, they tell me. I'll take your word for it."
   :noah_sky          => "It's the morning after the flood, so I want it pale. Grind it long!"
@@ -17,6 +19,23 @@ pub table request(order: Order) -> Str {
   :vault_sky         => "A whole ceiling! Bring me every decent jar that you have."
   :annunciation_robe => "First washings only, I think. I can see the second from across the nave."
   :madonna_robe      => "I have waited forty years to paint this. Bring me the best blue."
+}
+
+table for_town(work: Work) -> Str {
+  :inn_sign => "The host of the Star wants it hung before the pilgrims come through."
+  :banner   => "They're dyers. Every man in the procession will have an opinion."
+  :chest    => "The wedding won't wait, and the bride's mother has told me so twice."
+  :shrine   => "The whole street has put in a coin. They want her back for her feast."
+  :tray     => "The midwife gives it eight days, and she's never wrong."
+  :book     => "It's one small page, but the notary's wife will look at it every morning."
+  :shield   => "Nobody will ever strike it. It only has to look brave at the joust."
+}
+
+pub fn request(job: Job) -> Text {
+  match job {
+    :chapel(order) => for_chapel(order)
+    :town(commission) => for_town(commission.work)
+  }
 }
 
 pub table thanks(painter: Painter, is_impressed: Bool) -> Str {

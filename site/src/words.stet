@@ -1,7 +1,8 @@
 // How the page writes its quantities and labels.
 import ./rules/batch { Washing }
 import ./rules/commissions { Commission }
-import ./rules/judging { Part, Terms }
+import ./rules/jobs { Job }
+import ./rules/judging { Terms }
 import ./rules/orders { Order }
 
 pub fn soldi(amount: Int) -> Text {
@@ -17,16 +18,30 @@ pub fn tenths(reading: Int?) -> Text {
   "{count / 10}.{count % 10}"
 }
 
-// The letter that ties an order's card to its frame on the chart.
-pub fn letter(order: Order) -> Text { "{Char(u8('A') + u8(Int(order)))}" }
-
-fn part_for(part: Part, title: Str) -> Text {
-  if part == :sky { "Sky for {title}" } else { "Robe for {title}" }
+// The letter that ties a job's card to its frame on the chart. The town's run from T to Z.
+pub fn letter(job: Job) -> Text {
+  match job {
+    :chapel(order) => "{Char(u8('A') + u8(Int(order)))}"
+    :town(commission) => "{Char(u8('T') + u8(Int(commission.work)))}"
+  }
 }
 
-pub fn order_title(order: Order) -> Text { part_for(order.part, order.picture.title) }
+// They share a color too. The chapel's orders take five in turn, and the town has a sixth.
+pub fn ribbon(job: Job) -> Int {
+  if job is :chapel(order) { Int(order) % 5 } else { 5 }
+}
 
-pub fn commission_title(commission: Commission) -> Text { part_for(commission.terms.part, commission.work.title) }
+fn subject(job: Job) -> Text {
+  match job {
+    :chapel(order) => order.picture.title
+    :town(commission) => commission.work.title
+  }
+}
+
+pub fn title(job: Job) -> Text {
+  part = if job.terms().part == :sky { "Sky" } else { "Robe" }
+  "{part} for {subject(job)}"
+}
 
 pub fn depth_wanted(terms: Terms) -> Text {
   match terms.part {
@@ -40,8 +55,15 @@ pub fn order_terms(terms: Terms) -> Text {
 }
 
 pub fn warning(at_stake: [Commission], is_last_sale: Bool = false) -> Text {
-  cause = if is_last_sale { "This sale finishes the chapel, and closes the shop." } else { "After this it will be too late to deliver." }
-  forfeits = at_stake.map(promise => "The {promise.terms.part.name} for {promise.work.title} is due on day {promise.due_day()}, and its forfeit is {soldi(promise.forfeit())}.")
+  cause = if is_last_sale {
+    "This sale finishes the chapel, and closes the shop."
+  } else {
+    "After this it will be too late to deliver."
+  }
+
+  forfeits = at_stake.map(
+    promise => "The {promise.terms.part.name} for {promise.work.title} is due on day {promise.due_day()}, and its forfeit is {soldi(promise.forfeit())}."
+  )
   "{cause} {forfeits.join(" ")}"
 }
 

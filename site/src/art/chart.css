@@ -1,6 +1,7 @@
 .chart { display: block; width: 100% }
 .axis { fill: #65573f; font-size: 13px }
 .frame rect { fill: none; stroke: var(--ribbon); stroke-width: 2.2; filter: drop-shadow(0 0 0.7px #3a2c22) }
+.town rect { stroke-dasharray: 7 3 }
 .frame circle { fill: var(--ribbon); stroke: rgb(0 0 0 / 0.45) }
 .frame text, .dot text { font-size: 11.5px; font-weight: bold; text-anchor: middle; dominant-baseline: central }
 .dot { transition: translate 0.5s, opacity 0.3s }

@@ -1,6 +1,6 @@
 // A map of every blue, with depth across and purity up. An order is a frame on it, and a pigment
 // is a dot.
-import ../rules/orders { Order }
+import ../rules/jobs { Job }
 import ../rules/pigment { Shade }
 import ../words
 import ./color { color_of }
@@ -42,16 +42,16 @@ pub view Chart(label: Str, children: view()) {
   </svg>
 }
 
-pub view Frame(order: Order) {
-  terms = order.terms()
+pub view Frame(job: Job) {
+  terms = job.terms()
   corner = pigment.shade(terms.least_depth(), terms.purity)
   width = x_of(pigment.shade(terms.most_depth() - terms.least_depth(), 0))
 
-  <g class="frame ribbon-{Int(order) % 5}">
+  <g class="frame ribbon-{words.ribbon(job)}" class.town={job is :town(_)}>
     <rect x={x_of(corner)} width={width} height={y_of(corner)} rx="2"/>
     <g transform="translate({x_of(corner) - 5.0} {y_of(corner) + 5.0})">
       <circle r="9"/>
-      <text>{words.letter(order)}</text>
+      <text>{words.letter(job)}</text>
     </g>
   </g>
 }

@@ -11,7 +11,9 @@ view Area(part: Part, paint: Paint, children: view()) {
   if part == paint.part {
     <Blue part={part} shade={paint.shade}>children()</Blue>
   } else {
-    <g fill={if part == :sky { "#f0d9a0" } else { "#5e7d49" }}>children()</g>
+    <g fill={if part == :sky { "#f0d9a0" } else { "#5e7d49" }}>
+      children()
+    </g>
   }
 }
 
@@ -22,7 +24,12 @@ view Robed(face: Face, paint: Paint, ...g) {
 view InnSign(paint: Paint) {
   <path d="M0 0H22V180H0Z" fill="#b9774f"/>
   <path d="M0 30H22M0 60H22M0 90H22M0 120H22M0 150H22" class="fold"/>
-  <path d="M22 18H208q14 0 12-9q-4-6-9 0M22 62Q50 54 54 18M84 18V36M180 18V36" class="line" stroke="#3a2c22" stroke-width="4"/>
+  <path
+    d="M22 18H208q14 0 12-9q-4-6-9 0M22 62Q50 54 54 18M84 18V36M180 18V36"
+    class="line"
+    stroke="#3a2c22"
+    stroke-width="4"
+  />
   <rect x="60" y="34" width="144" height="136" rx="10" fill="#6b4226"/>
   <Area part={:sky} paint={paint}><rect x="68" y="42" width="128" height="120" rx="5"/></Area>
   <path d="M68 144Q130 128 196 146V162H68Z" fill="#a98b5e"/>
@@ -33,7 +40,12 @@ view InnSign(paint: Paint) {
 
 view Banner(paint: Paint) {
   <path d="M120 4V180M56 22H184" class="line" stroke="#6b4226" stroke-width="5"/>
-  <path d="M56 22L120 5 184 22M56 22V92M184 22V92" class="line" stroke="#a87a1e" stroke-width="1.5"/>
+  <path
+    d="M56 22L120 5 184 22M56 22V92M184 22V92"
+    class="line"
+    stroke="#a87a1e"
+    stroke-width="1.5"
+  />
   <path d="M56 90l5 16H51ZM184 90l5 16H179Z" fill="#e6b949"/>
   <path d="M66 20H174V174L156 158 138 174 120 158 102 174 84 158 66 174Z" fill="#8f2f2a"/>
   <Area part={:sky} paint={paint}><rect x="74" y="29" width="92" height="120"/></Area>
@@ -53,8 +65,15 @@ view Chest(paint: Paint) {
   <Tree transform="translate(60 128) scale(0.8)"/>
   <Tree transform="translate(180 128) scale(0.8)"/>
   <Robed face={:lady} paint={paint} transform="translate(100 135) scale(0.68)"/>
-  <Figure face={:youth} transform="translate(140 135) scale(-0.68 0.68)"><g fill="#d79b3c"><Mantle/></g></Figure>
-  <path d="M40 61H200V139H40ZM29 64V136M211 64V136M16 45H224" class="line" stroke="#e6b949" stroke-width="2.5"/>
+  <Figure face={:youth} transform="translate(140 135) scale(-0.68 0.68)">
+    <g fill="#d79b3c"><Mantle/></g>
+  </Figure>
+  <path
+    d="M40 61H200V139H40ZM29 64V136M211 64V136M16 45H224"
+    class="line"
+    stroke="#e6b949"
+    stroke-width="2.5"
+  />
 }
 
 view Shrine(paint: Paint) {
@@ -69,7 +88,10 @@ view Shrine(paint: Paint) {
 }
 
 view Tray(paint: Paint) {
-  <path d="M142 7L181 29 203 68V112L181 151 142 173H98L59 151 37 112V68L59 29 98 7Z" fill="#b98a2a"/>
+  <path
+    d="M142 7L181 29 203 68V112L181 151 142 173H98L59 151 37 112V68L59 29 98 7Z"
+    fill="#b98a2a"
+  />
   <Area part={:sky} paint={paint}><circle cx="120" cy="90" r="73"/></Area>
   <path d="M58 128Q120 114 182 128A73 73 0 0 1 58 128Z" fill="#a3a565"/>
   <Dove transform="translate(154 62)"/>
@@ -90,18 +112,31 @@ view Book(paint: Paint) {
   <path d="M30 30H108V144H30Z" class="line" stroke="#b98a2a" stroke-width="2.5"/>
   <path d="M132 32h28v30H132ZM116 161h8v17l-4-5-4 5Z" fill="#b8493c"/>
   <path d="M140 38V56Q154 56 154 47T140 38" class="line" stroke="#e6b949" stroke-width="3"/>
-  <path d="M166 36h44M166 47h44M166 58h44M132 72h78M132 84h78M132 96h78M132 108h78M132 120h78M132 132h46" class="line" stroke="#54402f" stroke-width="3" stroke-dasharray="9 6 4 6 14 6"/>
+  <path
+    d="M166 36h44M166 47h44M166 58h44M132 72h78M132 84h78M132 96h78M132 108h78M132 120h78M132 132h46"
+    class="line"
+    stroke="#54402f"
+    stroke-width="3"
+    stroke-dasharray="9 6 4 6 14 6"
+  />
 }
 
 view Shield(paint: Paint) {
   <path d="M34 174L202 8M206 174L38 8" class="line" stroke="#6b4226" stroke-width="4"/>
   <path d="M198 12L234 34 212 34 220 54 182 28ZM42 12L6 34 28 34 20 54 58 28Z" fill="#b8493c"/>
-  <Area part={:sky} paint={paint}><path d="M62 22Q120 6 178 22V96Q178 146 120 172Q62 146 62 96Z"/></Area>
+  <Area part={:sky} paint={paint}>
+    <path d="M62 22Q120 6 178 22V96Q178 146 120 172Q62 146 62 96Z"/>
+  </Area>
   <Cloud transform="translate(152 42) scale(0.7)"/>
   <path d="M78 141Q120 124 162 141Q148 160 120 172Q92 160 78 141Z" fill="#a98b5e"/>
   <path d="M146 72V132M139 84h14" class="line" stroke="#7d7064" stroke-width="3"/>
   <Robed face={:youth} paint={paint} transform="translate(115 146) scale(1.05)"/>
-  <path d="M62 22Q120 6 178 22V96Q178 146 120 172Q62 146 62 96Z" class="line" stroke="#b98a2a" stroke-width="6"/>
+  <path
+    d="M62 22Q120 6 178 22V96Q178 146 120 172Q62 146 62 96Z"
+    class="line"
+    stroke="#b98a2a"
+    stroke-width="6"
+  />
 }
 
 // Like a fresco, it's a red underdrawing until it has its blue.

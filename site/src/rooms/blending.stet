@@ -1,14 +1,13 @@
-// Weighing out a blend for one order.
+// Weighing out a blend for one order or commission.
 import storage
+import ../art/artwork { Artwork }
 import ../art/chart { Chart, Dot, Frame, Marker, Thread }
 import ../art/flask { Flask }
 import ../art/portrait { Portrait }
-import ../art/wall { Fresco }
 import ../game
-import ../rules/orders { Order }
+import ../rules/jobs { Job }
 import ../rules/recipe { Draft, Recipe }
 import ../rules/shelf { Jar, Scoop }
-import ../rules/shop { Sale }
 import ../voices
 import ../words
 import ./judgment { Hint, Readings, tipping, verdict }
@@ -31,11 +30,11 @@ view JarSlider(jar: Jar, taken: Size, most: Size, on.ask: Size) {
   </li>
 }
 
-view BlendChart(order: Order, jars: [Jar], scoops: [Scoop]) {
+view BlendChart(job: Job, jars: [Jar], scoops: [Scoop]) {
   mixed = shelf.mix(jars, scoops).shade()
 
   <Chart label="Your jars, your blend and the order">
-    <Frame order={order}/>
+    <Frame job={job}/>
     if mixed is some(middle) {
       for jar in jars {
         if jar.taken_by(scoops) > 0 { <Thread from={jar.pigment.shade()} to={middle}/> }
@@ -46,62 +45,68 @@ view BlendChart(order: Order, jars: [Jar], scoops: [Scoop]) {
   </Chart>
 }
 
-// Its slot's name is read once, so it has to be drawn with the order as its key.
-pub view Blending(order: Order) {
-  live draft = storage.slot("blend/{order.name}", Draft(game.now.id(), Recipe()))
+// Its slot's name is read once, so it has to be drawn with the job's name as its key.
+pub view Blending(job: Job) {
+  live draft = storage.slot("blend/{job.name()}", Draft(game.now.id(), Recipe()))
   live weighing = @draft.value.recipe_in(game.now.id())
+  live terms = job.terms()
   live jars = game.now.jars
-  live scoops = @weighing.scoops(@jars, order.grains)
+  live scoops = @weighing.scoops(@jars, @terms.grains)
   live mixed = shelf.mix(@jars, @scoops)
-  live preview = game.now.sales + [Sale { order, jar: @mixed, paid: 0 }]
+  live is_unanswered = job is :town(commission) and game.now.commissions(:on_offer).has(commission)
+  live price = if @terms.accepts(@mixed) { job.payment(@mixed) } else { job.fee() - job.advance() }
 
   fn ask(wish: Scoop) {
     var changed = copy @weighing
-    changed.ask(wish, @jars, order.grains)
+    changed.ask(wish, @jars, @terms.grains)
     @draft.set(Draft(game.now.id(), changed))
   }
 
   <header class="with-emblem">
-    <Portrait painter={order.picture.painter}/>
-    <div><h2>{words.order_title(order)}</h2><p>"“{voices.request(order)}”"</p></div>
+    <Portrait painter={@terms.painter}/>
+    <div><h2>{words.title(job)}</h2><p>"“{voices.request(job)}”"</p></div>
   </header>
   <div class="halves">
     <div>
-      <Hint terms={order.terms()} jars={@jars}/>
+      <Hint terms={@terms} jars={@jars}/>
       <ul>
         for jar in @jars {
           <JarSlider
             jar={jar}
             taken={jar.taken_by(@scoops)}
-            most={order.grains}
+            most={@terms.grains}
             on.ask={ask(Scoop { jar: jar.number, grains: value })}
           />
         }
       </ul>
     </div>
     <figure>
-      <BlendChart order={order} jars={@jars} scoops={@scoops}/>
-      <figcaption>{tipping(order.terms(), order.fee)}</figcaption>
+      <BlendChart job={job} jars={@jars} scoops={@scoops}/>
+      <figcaption>{tipping(job)}</figcaption>
     </figure>
   </div>
   <footer class="counter">
-    <Fresco
+    <Artwork
       class="preview"
-      picture={order.picture}
-      sales={@preview}
+      job={job}
+      jar={@mixed}
+      sales={game.now.sales}
       role="img"
       aria-label="The picture in this blend"
     />
     <div class="judgment">
-      <Readings terms={order.terms()} jar={@mixed}/>
-      <p role="status" class="advice">{verdict(order.terms(), @mixed)}</p>
+      <Readings terms={@terms} jar={@mixed}/>
+      <p role="status" class="advice">
+        {verdict(@terms, @mixed)}
+        if @is_unanswered and @terms.accepts(@mixed) { " Accept the offer first." }
+      </p>
     </div>
     <button
       class="primary"
-      disabled={not order.terms().accepts(@mixed)}
-      on.click={game.sell(order, @scoops)}
+      disabled={@is_unanswered or not @terms.accepts(@mixed)}
+      on.click={game.sell(job, @scoops)}
     >
-      "Sell for {words.soldi(if order.terms().accepts(@mixed) { order.payment(@mixed) } else { order.fee })}"
+      "{if job is :town(_) { "Deliver" } else { "Sell" }} for {words.soldi(@price)}"
     </button>
   </footer>
 }

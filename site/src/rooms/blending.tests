@@ -1,6 +1,9 @@
 import random
 import test_tabs { BrowserTab, css, open_tab }
-import ../helpers { fill_of, fully_stocked, kneaded, open_game, purse_and_day, stocked }
+import ../helpers {
+  caterinas_robe, fill_of, fully_stocked, kneaded, midway, open_game, purse_and_day, stocked,
+  taddeos_sky, with_deals,
+}
 import ../rules/orders { Order }
 import ../rules/pigment { Shade }
 import ../words
@@ -118,7 +121,7 @@ test "a half-made blend is still there after a trip to the workshop for another 
 }
 
 fn open_blend(tab: BrowserTab, order: Order) -> List<Text> {
-  tab.click(css(".order", showing: words.order_title(order)))
+  tab.click(css(".order", showing: words.title(:chapel(order))))
   tab.texts(css(".taken b"))
 }
 
@@ -201,4 +204,57 @@ test "the tenth jar's slider isn't left under the counter when Tab reaches it" {
   tab.press_in("Grains from jar 9", "tab")
   expect tab.is_focused("Grains from jar 10")
   expect not tab.bounding_box("Grains from jar 10").overlaps(tab.bounding_box(css(".counter")))
+}
+
+test "a commission is blended, kept over a reload, and delivered once" {
+  tab = open_game(with_deals(midway(28), accepted: [taddeos_sky()]))
+  tab.click(css(".order.town"))
+  pour(tab, 1, 90)
+  pour(tab, 2, 60)
+  tab.reload()
+  expect open_blend(tab, :jonah_sky) == ["0", "0"]
+  other = open_tab("/")
+  for either in [tab, other] { either.click(css(".order.town")) }
+  expect judgment(tab)
+    == ["150 ✓", "50.0 ✓", "51.2 ✓", "Master Taddeo can see that it's 1 step better."]
+  expect tab.has_text(
+    css("figcaption"),
+    "tips 7 soldi for each extra 6 points of purity, for 4 steps at most,",
+  )
+
+  tab.click("Deliver for 102 soldi")
+  expect tab.is_visible("Master Taddeo pays the remaining 95 soldi, and a tip of 7.")
+  expect tab.attribute(css("dialog [data-work] .sky"), "fill")
+    == fill_of(Shade { depth: 500, purity: 512 })
+  tab.click("Take the money")
+  for either in [tab, other] {
+    expect purse_and_day(either) == ["402 soldi", "Day 28"]
+    expect either.texts(css(".letter")) == ["E", "F", "G"]
+    expect not either.is_visible("Deliver for 102 soldi")
+  }
+}
+
+test "the town's painters see every step, but pay for four" {
+  tab = open_game(with_deals(midway(20, held: [(150, 50, 99), (100, 66, 54)]), accepted: [
+    taddeos_sky(), caterinas_robe(),
+  ]))
+  tab.click(css(".order", showing: "inn's sign"))
+  pour(tab, 1, 150)
+  expect tab.is_visible("Master Taddeo can see that it's 9 steps better.")
+  for step in ["Deliver for 123 soldi", "Take the money", css(".order.town")] { tab.click(step) }
+  pour(tab, 2, 100)
+  expect tab.is_visible("Suor Caterina can see that it's 5 steps better.")
+  tab.click("Deliver for 94 soldi")
+  expect purse_and_day(tab) == ["517 soldi", "Day 20"]
+}
+
+test "a commission that's one grain too gray is refused, and hinted at" {
+  tab = open_game(with_deals(midway(20, held: [(149, 50, 45), (1, 50, 44)]), accepted: [
+    taddeos_sky(),
+  ]))
+  tab.click(css(".order.town"))
+  pour(tab, 1, 149)
+  pour(tab, 2, 1)
+  expect tab.is_visible("It's too gray.") and tab.is_disabled("Deliver for 95 soldi")
+  expect tab.has_text(css(".stuck"), "Your jars are too gray for this.")
 }

@@ -17,6 +17,7 @@ li { animation: arrive 0.5s }
   text-align: start;
 }
 
+.town { row-gap: 0.4rem; overflow: hidden; border: 1px dashed #2d6b63; background: #eef6ee }
 .order:hover { border-color: var(--primary) }
 .order[aria-current="true"] { border-color: var(--primary); box-shadow: 0 0 0 1px var(--primary) }
 
@@ -36,3 +37,5 @@ li { animation: arrive 0.5s }
 .terms { display: grid; font-size: 0.92rem; line-height: 1.3 }
 .eye { display: grid; grid-template-columns: 1fr 6.6rem; align-items: center; gap: 0.5rem; font-size: 0.85rem }
 .eye :global(.eyesight) { width: 100%; height: 0.6rem; border-radius: 2px }
+.countdown { grid-column: 1 / -1; display: flex; justify-content: space-between; margin: 0 -0.6rem -0.5rem; padding: 0.2rem 0.6rem; background: #2d6b63; color: white; font-size: 0.9rem }
+.urgent { background: #a8452f }

@@ -1,4 +1,5 @@
 import test_tabs { css, open_tab }
+import ../helpers { caterinas_robe, midway, open_game, taddeos_sky, with_deals }
 
 test "each card states its order, and shows how finely its painter sees" with test_tabs {
   tab = open_tab("/")
@@ -18,4 +19,28 @@ test "each card states its order, and shows how finely its painter sees" with te
   ]
   expect tab.count(css("li:first-child .eyesight rect")) == 7
   expect tab.count(css("li:last-child .eyesight rect")) == 10
+}
+
+test "the town's cards count the days left, beside the chapel's three" with test_tabs {
+  (day, left) = each((20, "8 days left"), (27, "1 day left"), (28, "Due today"))
+  tab = open_game(with_deals(midway(day), accepted: [taddeos_sky()], unanswered: [
+    caterinas_robe(offered_on: day),
+  ]))
+  expect tab.texts(css(".town .terms > *"))[..4] == [
+    "Sky for the inn's sign",
+    "150 grains, depth 44–56, purity 45+",
+    "Master Taddeo pays 142 soldi",
+    "sees steps of 6",
+  ]
+  expect tab.texts(css(".countdown > *"))
+    == [left, "Forfeit 94 soldi", "8 days left", "On offer today only"]
+  expect tab.texts(css(".letter")) == ["T", "U", "E", "F", "G"]
+  expect tab.texts(css(".frame")) == ["E", "F", "G", "T", "U"]
+}
+
+test "a broken promise has no card, and nor has yesterday's offer" with test_tabs {
+  tab = open_game(with_deals(midway(29), accepted: [taddeos_sky()], unanswered: [
+    caterinas_robe(offered_on: 28),
+  ]))
+  expect tab.texts(css(".letter")) == ["E", "F", "G"]
 }

@@ -74,7 +74,7 @@ view Sample(sale: Sale) {
 
   <li class="sample">
     <span class="swatch" style.background-color="{color_of(shade)}"></span>
-    <Label title={words.order_title(sale.order)} shade={shade} paid={sale.paid}/>
+    <Label title={words.title(:chapel(sale.order))} shade={shade} paid={sale.paid}/>
   </li>
 }
 
@@ -86,7 +86,7 @@ view Delivered(deal: Deal) {
   <li class="work">
     <TownWork commission={kept} shade={shade} aria-hidden="true"/>
     <Label
-      title={words.commission_title(kept)}
+      title={words.title(:town(kept))}
       shade={shade}
       paid={kept.advance() + kept.payment(jar)}
     />

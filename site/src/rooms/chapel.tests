@@ -183,7 +183,7 @@ test "each of the town's works shows once it's delivered, apart from the wall, i
     jars_of(Work.all.map(work => (Size(150), pigment.Percent(50 + Int(work)), pigment.Percent(51))))
   var books = with_deals(staged(:madonna_robe, jars), accepted: promises)
   for at in 0..kept {
-    books.deliver(promises[at], [Scoop { jar: at + 1, grains: 150 }])
+    _ = books.deliver(promises[at], [Scoop { jar: at + 1, grains: 150 }])
   }
 
   tab = open_game(books)

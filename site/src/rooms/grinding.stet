@@ -3,13 +3,14 @@ import ../art/chart { Chart, Dot, Frame }
 import ../art/mortar { Mortar }
 import ../art/rock { Rock }
 import ../game
+import ../place
 import ../rules/batch { Batch, Powder, Washing, most_turns }
 import ../words
 
 // Where the five washings of this powder fall among the open orders.
 pub view Prospects(powder: Powder, washings_done: Size = 0) {
   <Chart label="The washings of this powder, and the open orders">
-    for order in game.now.open_orders() { <Frame order={order}/> }
+    for job in place.open_jobs key job.name() { <Frame job={job}/> }
     for washing in Washing.all {
       <Dot
         shade={powder.yield_of(washing).shade()}

@@ -1,6 +1,8 @@
 // What the blending room tells the player about a blend, and about the jars behind it.
-import ../rules/obstacles { Obstacle, obstacle }
+import ../rules/commissions { most_steps_tipped }
+import ../rules/jobs { Job }
 import ../rules/judging { Fault, Terms }
+import ../rules/obstacles { Obstacle, obstacle }
 import ../rules/pigment { Blend }
 import ../rules/shelf { Jar }
 import ../words
@@ -87,7 +89,9 @@ pub view Hint(terms: Terms, jars: [Jar]) {
   }
 }
 
-pub fn tipping(terms: Terms, fee: Size) -> Text {
+pub fn tipping(job: Job) -> Text {
+  terms = job.terms()
   quality = if terms.part == :sky { "purity" } else { "purity or of depth" }
-  "{terms.painter.title} tips {words.soldi(judging.tip_per_step(fee))} for each extra {terms.eye()} points of {quality}, and can't see less."
+  limit = if job is :town(_) { ", for {most_steps_tipped} steps at most" } else { "" }
+  "{terms.painter.title} tips {words.soldi(judging.tip_per_step(job.fee()))} for each extra {terms.eye()} points of {quality}{limit}, and can't see less."
 }

@@ -32,7 +32,7 @@ test "a new ledger says what it's for" {
 
 test "the town's grains are counted apart from the chapel's" {
   var books = with_deals(midway(28, held: [(160, 50, 45)]), accepted: [taddeos_sky()])
-  books.deliver(taddeos_sky(), [Scoop { jar: 1, grains: 150 }])
+  _ = books.deliver(taddeos_sky(), [Scoop { jar: 1, grains: 150 }])
   tab = open_game(books)
   tab.click("Ledger")
   expect tab.texts(css(".readings div"))[..3]

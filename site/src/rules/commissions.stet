@@ -82,7 +82,9 @@ pub Stage is Json
 
 pub data Deal is Json { commission: Commission, stage: Stage }
 
-pub fn Deal.grains_delivered(self) -> Size { if @stage is :delivered(jar) { jar.grains } else { 0 } }
+pub fn Deal.grains_delivered(self) -> Size {
+  if @stage is :delivered(jar) { jar.grains } else { 0 }
+}
 
 // This is worked out from the day, and isn't saved, so no move can forget to end a deal.
 pub type Standing = on_offer | gone | promised | kept | broken

@@ -19,7 +19,13 @@ pub type Part = sky | robe
 pub Part is Json
 
 // There's always some depth to spare, and all of it is on the chart.
-pub data Terms is Json { painter: Painter, part: Part, grains: Size, depth: Percent, purity: Percent }
+pub data Terms is Json {
+  painter: Painter,
+  part: Part,
+  grains: Size,
+  depth: Percent,
+  purity: Percent,
+}
   where grains > 0
     and if part == :sky { painter.eye < depth <= 100 - painter.eye } else { 0 < depth < 100 }
 

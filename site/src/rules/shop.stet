@@ -99,7 +99,9 @@ pub type Shop {
   }
   // Nobody is fined before the chapel is finished, or again afterward.
   claim every method {
-    if old @is_finished() or not @is_finished() { @fine_taken == old @fine_taken and @forfeits_taken == old @forfeits_taken }
+    if old @is_finished() or not @is_finished() {
+      @fine_taken == old @fine_taken and @forfeits_taken == old @forfeits_taken
+    }
   }
   // The luck of the stall changes only on a trip to market.
   claim every method { @seed == old @seed }
@@ -365,7 +367,8 @@ pub fn Shop.sell(edit self, order: Order, scoops: [Scoop]) {
   // than is there.
   claim if succeeds and @is_finished() {
     @fine_taken == min(@fine(), old @purse + order.payment(offered))
-      and @forfeits_taken == min(@owed(), old @purse + order.payment(offered) + @reward() - @fine_taken)
+      and @forfeits_taken
+        == min(@owed(), old @purse + order.payment(offered) + @reward() - @fine_taken)
       and @purse == old @purse + order.payment(offered) + @reward() - @fine_taken - @forfeits_taken
       and @purse >= 0
   }
@@ -418,7 +421,8 @@ pub fn Shop.commissions(self, standing: Standing) -> List<Commission> {
 
 pub fn Shop.owed(self) -> Int {
   claim result >= 0
-  claim result == @deals.sum(deal => if @standing_of(deal) == :broken { deal.commission.forfeit() } else { 0 })
+  claim result
+    == @deals.sum(deal => if @standing_of(deal) == :broken { deal.commission.forfeit() } else { 0 })
 
   @commissions(:broken).sum(promise => promise.forfeit())
 }
@@ -457,7 +461,7 @@ pub fn Shop.decline(edit self, chosen: Commission) {
   @deals[at].stage = :declined
 }
 
-pub fn Shop.deliver(edit self, chosen: Commission, scoops: [Scoop]) {
+pub fn Shop.deliver(edit self, chosen: Commission, scoops: [Scoop]) -> Blend {
   spec offered = shelf.mix(old @jars, scoops)
   claim succeeds == (old @commissions(:promised).has(chosen) and meets(offered, chosen.terms))
   claim identical(self, Shop { ..old self, jars: @jars, deals: @deals, purse: @purse })
@@ -467,7 +471,9 @@ pub fn Shop.deliver(edit self, chosen: Commission, scoops: [Scoop]) {
     has_moved_to(@deals, old @deals, chosen, :delivered(offered))
   }
 
-  claim if succeeds { @purse == old @purse + chosen.payment(offered) }
+  claim if succeeds {
+    result == offered and @purse == old @purse + chosen.payment(offered)
+  }
 
   at = @find_deal(chosen, :promised) else fail Refusal.not_promised
   jar = shelf.mix(@jars, scoops)
@@ -475,6 +481,7 @@ pub fn Shop.deliver(edit self, chosen: Commission, scoops: [Scoop]) {
   @jars = shelf.remains(@jars, scoops)
   @deals[at].stage = :delivered(jar)
   @purse += chosen.payment(jar)
+  jar
 }
 
 // The apothecary takes any jar, at a soldo and a half for a grain of perfect blue. He always pays

@@ -92,7 +92,7 @@ const both_jars = [Scoop { jar: 1, grains: 200 }, Scoop { jar: 2, grains: 200 }]
 
 test "a promise can be delivered on its due day, once, and leaves the chapel as it was" {
   var books = with_deals(midway(28), accepted: [taddeos_sky()])
-  books.deliver(taddeos_sky(), both_jars)
+  _ = books.deliver(taddeos_sky(), both_jars)
   expect books.deliver(taddeos_sky(), both_jars) fails Refusal.not_promised
   expect (books.day, books.purse, books.weight_of(:town)) == (28, 402, 150)
   expect books.jars.is_empty() and books.sales == midway(28).sales

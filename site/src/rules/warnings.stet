@@ -43,7 +43,8 @@ pub fn make_as_agreed(edit books: Shop, move: RiskyMove, asked: Shop) {
   claim if succeeds and broken_by(old books, move) returns named {
     every promise: Commission {
       named.has(promise)
-        == (books.commissions(:broken).has(promise) and not old books.commissions(:broken).has(promise))
+        == (books.commissions(:broken).has(promise)
+          and not old books.commissions(:broken).has(promise))
     }
   }
 
