@@ -9,6 +9,7 @@ import ./rooms/cards { Cards }
 import ./rooms/chapel { Chapel }
 import ./rooms/jars { Shelf }
 import ./rooms/ledger { Ledger }
+import ./rooms/offer { Announcement }
 import ./rooms/outfitter { Outfitter }
 import ./rooms/unveiling { Unveiling }
 import ./rooms/workshop { Workshop }
@@ -108,6 +109,8 @@ view Page() {
     </div>
     if game.unveiled is some((job, jar)) {
       <Unveiling job={job} jar={jar} on.close={game.end_unveiling()}/>
+    } else if game.announced is some(offer) {
+      <Announcement key={offer.work} offer={offer}/>
     }
     <dialog.ConfirmDialog/>
     <toasts.ToastList/>

@@ -1,7 +1,8 @@
 import json
 import test_tabs { BrowserTab, css, open_tab }
 import ./helpers {
-  fill_of, fully_stocked, kneaded, nearly_finished, open_game, purse_and_day, stocked,
+  fill_of, fully_stocked, kneaded, nearly_finished, open_game, purse_and_day, put_offers_aside,
+  stocked,
 }
 import ./rules/player { Move, played }
 import ./rules/shop { Shop }
@@ -31,6 +32,7 @@ fn click_through(tab: BrowserTab, move: Move) {
       for scoop in scoops { tab.type("Grains from jar {scoop.jar}", "{scoop.grains}") }
       tab.click(css(".counter button"))
       tab.click("Take the money")
+      put_offers_aside(tab)
     }
     :sell_off(jar) => {
       tab.click(css("[aria-label^='Jar {jar.number}:']"))
@@ -91,6 +93,7 @@ test "a yes gives up just what the question was about, whatever another tab does
   jar = asked.jars[0]
 
   tab = open_game(asked)
+  put_offers_aside(tab)
   if is_about_jar {
     tab.click(css("[aria-label^='Jar {jar.number}:']"))
   } else {
@@ -115,6 +118,7 @@ test "every room fits a phone" {
   set_time_limit(120s)
 
   tab = open_game(played(2, sales: 9))
+  put_offers_aside(tab)
   tab.resize(360, 740)
   for room in ["Workshop", "Blending", "Outfitter", "Ledger", "Chapel"] {
     tab.click(room)

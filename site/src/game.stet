@@ -26,11 +26,18 @@ pub live was_save_unreadable = @saved.is_unreadable
 // The jar that was just sold, for as long as its picture is being shown.
 pub var unveiled: (Job, Blend)? = none
 
+// The offers that this tab has yet to put to the player: those that its own sales bring, and any
+// that were waiting when it loaded. Another tab's sale doesn't interrupt it.
+var to_announce = @now.commissions(:on_offer)
+
+pub live announced = @now.commissions(:on_offer).first_where(offer => @to_announce.has(offer))
+
 // A move that would be refused has its button disabled, but another tab may have moved first.
 fn explain(refusal: Refusal) { toasts.show(refusal.reason) }
 
 // `asked` is the game as it was when the player agreed to break a promise, if they had to.
 fn make(move: RiskyMove, asked: Shop?) {
+  known = @now.commissions(:on_offer)
   @saved.change(it => match asked {
     some(seen) => warnings.make_as_agreed(edit it, move, seen)
     none => warnings.make_unasked(edit it, move)
@@ -40,6 +47,7 @@ fn make(move: RiskyMove, asked: Shop?) {
 
   if move is :sell(order, _) and @now.sale_of(order) is some(sale) {
     @unveiled = (Job.chapel(order), sale.jar)
+    @to_announce = @now.commissions(:on_offer).filter(offer => not known.has(offer))
   }
 }
 
@@ -85,6 +93,16 @@ pub fn sell_off(chosen: Jar) {
 }
 
 pub fn end_unveiling() { @unveiled = none }
+
+pub fn put_aside(offer: Commission) { @to_announce.retain(other => other != offer) }
+
+pub fn accept(offer: Commission) {
+  @saved.change(it => it.accept(offer)) catch refusal { explain(refusal) }
+}
+
+pub fn decline(offer: Commission) {
+  @saved.change(it => it.decline(offer)) catch refusal { explain(refusal) }
+}
 
 pub fn buy_tool(tool: Tool) {
   @saved.change(it => it.buy_tool(tool)) catch refusal { explain(refusal) }

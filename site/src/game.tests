@@ -1,7 +1,8 @@
 import json
 import test_tabs { BrowserTab, css, open_tab }
 import ./helpers {
-  caterinas_robe, midway, nearly_finished, open_game, purse_and_day, taddeos_sky, with_deals,
+  caterinas_robe, midway, nearly_finished, open_game, purse_and_day, put_offers_aside, taddeos_sky,
+  with_deals,
 }
 
 with test_tabs
@@ -63,6 +64,7 @@ test "nothing is asked about an unanswered offer, or a promise that's broken alr
     (at_basin(39), "300 soldi, 94 soldi, Day 40"),
   )
   tab = open_game(books)
+  put_offers_aside(tab)
   tab.click("Wash the dough")
   expect tab.count(css("dialog")) == 0 and purse_and_day(tab).join(", ") == shown
 }

@@ -16,6 +16,10 @@ pub fn open_game(saved: Shop) -> BrowserTab {
   tab
 }
 
+pub fn put_offers_aside(tab: BrowserTab) {
+  while tab.is_visible("Try blends first") { tab.press("escape") }
+}
+
 // Markup writes a color with its alpha channel.
 pub fn fill_of(shade: Shade) -> Text { "{color_of(shade)}ff" }
 

@@ -11,6 +11,7 @@ import ../rules/shelf { Jar, Scoop }
 import ../voices
 import ../words
 import ./judgment { Hint, Readings, tipping, verdict }
+import ./offer { Bargain }
 
 view JarSlider(jar: Jar, taken: Size, most: Size, on.ask: Size) {
   held = jar.pigment
@@ -66,6 +67,9 @@ pub view Blending(job: Job) {
     <Portrait painter={@terms.painter}/>
     <div><h2>{words.title(job)}</h2><p>"“{voices.request(job)}”"</p></div>
   </header>
+  if @is_unanswered and job is :town(offer) {
+    <div class="unanswered"><Bargain offer={offer}/></div>
+  }
   <div class="halves">
     <div>
       <Hint terms={@terms} jars={@jars}/>

@@ -1,8 +1,8 @@
 import test_tabs { BrowserTab, css, open_tab }
 import ../rules/player { played }
 import ../helpers {
-  fill_of, jars_of, nearly_finished, open_game, purse_and_day, staged, stocked, taddeos_sky,
-  with_deals,
+  fill_of, jars_of, nearly_finished, open_game, purse_and_day, put_offers_aside, staged, stocked,
+  taddeos_sky, with_deals,
 }
 import ../rules/commissions { Commission, Work }
 import ../rules/judging { Part, Terms }
@@ -126,6 +126,7 @@ test "a new game has to be confirmed" {
 test "each sample is the color of its own sale" {
   books = played(1, sales: 4)
   tab = open_game(books)
+  put_offers_aside(tab)
   tab.click("Chapel")
   for i, sale in books.sales {
     blue = color_of(sale.jar.shade() else panic("no jar is sold empty"))

@@ -1,5 +1,5 @@
 import test_tabs { css }
-import ../helpers { open_game, purse_and_day }
+import ../helpers { open_game, purse_and_day, put_offers_aside }
 import ../rules/player { played }
 import ../rules/shop { Shop }
 
@@ -31,6 +31,7 @@ test "a sieve is paid for once, and sifts the next stone" {
 
 test "a letter to Venice brings its stone to the stall" {
   tab = open_game(played(1, sales: 2))
+  put_offers_aside(tab)
   tab.click("Outfitter")
   tab.click("Buy for 110 soldi, Letter to Venice")
   tab.click("Workshop")
