@@ -91,6 +91,14 @@ pub fn nearly_finished(day: Size, purse: Size = 2000) -> Shop {
   staged(:madonna_robe, jars_of([(90, 91, 93)]), day: day, purse: purse)
 }
 
+// Only the Madonna's robe is left, and ten jars crowd around its frame.
+pub fn crowded(day: Size = 60) -> Shop {
+  jars = jars_of([
+    (60, 94, 96), (55, 90, 95), (48, 92, 92), (70, 88, 93), (80, 86, 81), (66, 80, 78), (40, 72, 61), (90, 49, 95), (36, 43, 58), (14, 34, 17),
+  ])
+  staged(:madonna_robe, jars, day: day)
+}
+
 // Its fee is 142, its advance 47 and its forfeit 94.
 pub fn taddeos_sky(offered_on: Size = 20) -> Commission {
   terms = Terms { painter: :taddeo, part: :sky, grains: 150, depth: 50, purity: 45 }

@@ -4,16 +4,16 @@ import ../rules/jobs { Job }
 import ../rules/pigment { Shade }
 import ../words
 import ./color { color_of }
+import ./lens { Lens }
 
-fn x_of(shade: Shade) -> F64 { F64(shade.depth * 36) / 100.0 }
-fn y_of(shade: Shade) -> F64 { F64(1000 - shade.purity) / 4.0 }
-
-view Tiles() {
+view Tiles(through: Lens) {
   <g shape-rendering="crispEdges">
     for column in 0..20 {
+      (left, right) = (through.x(column * 50), through.x(column * 50 + 50))
       for row in 0..10 {
+        (top, bottom) = (through.y(1000 - row * 100), through.y(900 - row * 100))
         middle = Shade { depth: column * 50 + 25, purity: 950 - row * 100 }
-        <rect x={column * 18} y={row * 25} width="18" height="25" fill="{color_of(middle)}"/>
+        <rect x={left} y={top} width={right - left} height={bottom - top} fill="{color_of(middle)}"/>
       }
     }
   </g>
@@ -27,9 +27,9 @@ view Axis(low: Str, name: Str, high: Str, length: Int, ...g) {
   </g>
 }
 
-pub view Chart(label: Str, children: view()) {
+pub view Chart(label: Str, children: view(), through: Lens = lens.plain) {
   <svg class="chart" viewBox="-24 -16 400 290" role="img" aria-label={label}>
-    <Tiles/>
+    <Tiles through={through}/>
     <Axis low="pale" name="Depth" high="deep" length={360} transform="translate(0 268)"/>
     <Axis
       low="gray"
@@ -42,35 +42,43 @@ pub view Chart(label: Str, children: view()) {
   </svg>
 }
 
-pub view Frame(job: Job) {
+pub view Frame(job: Job, through: Lens = lens.plain, is_lettered: Bool = true) {
   terms = job.terms()
-  corner = pigment.shade(terms.least_depth(), terms.purity)
-  width = x_of(pigment.shade(terms.most_depth() - terms.least_depth(), 0))
+  (left, right) = (through.x(terms.least_depth() * 10), through.x(terms.most_depth() * 10))
+  bottom = through.y(terms.purity * 10)
 
   <g class="frame ribbon-{words.ribbon(job)}" class.town={job is :town(_)}>
-    <rect x={x_of(corner)} width={width} height={y_of(corner)} rx="2"/>
-    <g transform="translate({x_of(corner) - 5.0} {y_of(corner) + 5.0})">
-      <circle r="9"/>
-      <text>{words.letter(job)}</text>
-    </g>
+    <rect x={left} width={right - left} height={bottom} rx="2"/>
+    if is_lettered {
+      <g transform="translate({left - 5.0} {bottom + 5.0})">
+        <circle r="9"/>
+        <text>{words.letter(job)}</text>
+      </g>
+    }
   </g>
 }
 
-pub view Dot(shade: Shade, label: Str, is_faint: Bool = false) {
-  <g class="dot" class.faint={is_faint} style.translate="{x_of(shade)}px {y_of(shade)}px">
+pub view Dot(shade: Shade, label: Str, is_faint: Bool = false, through: Lens = lens.plain) {
+  <g class="dot" class.faint={is_faint} style.translate="{through.x(shade.depth)}px {through.y(shade.purity)}px">
     <circle r="11" fill="{color_of(shade)}"/>
     <text class.on-pale={shade.depth < 520}>{label}</text>
   </g>
 }
 
 // Joins an ingredient to the blend that it's in.
-pub view Thread(from: Shade, to: Shade) {
-  <line class="thread" x1={x_of(from)} y1={y_of(from)} x2={x_of(to)} y2={y_of(to)}/>
+pub view Thread(from: Shade, to: Shade, through: Lens) {
+  <line class="thread" x1={through.x(from.depth)} y1={through.y(from.purity)} x2={through.x(to.depth)} y2={through.y(to.purity)}/>
 }
 
-pub view Marker(shade: Shade) {
-  <g class="marker" transform="translate({x_of(shade)} {y_of(shade)})">
-    <circle r="7" fill="{color_of(shade)}"/>
-    <path d="M-15 0h7M8 0h7M0-15v7M0 8v7"/>
+// No lens can show a miss of one grain, so the ring also says which side of the frame it's on.
+pub view Marker(shade: Shade, through: Lens, is_inside: Bool) {
+  <g class="marker" class.inside={is_inside} transform="translate({through.x(shade.depth)} {through.y(shade.purity)})">
+    if is_inside {
+      <circle r="9"/>
+      <path class="line" d="M-4 0l3 3.5 5-7"/>
+    } else {
+      <circle r="7" fill="{color_of(shade)}"/>
+      <path d="M-15 0h7M8 0h7M0-15v7M0 8v7"/>
+    }
   </g>
 }

@@ -3,9 +3,11 @@ import storage
 import ../art/artwork { Artwork }
 import ../art/chart { Chart, Dot, Frame, Marker, Thread }
 import ../art/flask { Flask }
+import ../art/lens
 import ../art/portrait { Portrait }
 import ../game
 import ../rules/jobs { Job }
+import ../rules/judging { Fault }
 import ../rules/recipe { Draft, Recipe }
 import ../rules/shelf { Jar, Scoop }
 import ../voices
@@ -32,17 +34,30 @@ view JarSlider(jar: Jar, taken: Size, most: Size, on.ask: Size) {
 }
 
 view BlendChart(job: Job, jars: [Jar], scoops: [Scoop]) {
-  mixed = shelf.mix(jars, scoops).shade()
+  live through = lens.around(job.terms())
 
-  <Chart label="Your jars, your blend and the order">
-    <Frame job={job}/>
+  blended = shelf.mix(jars, scoops)
+  mixed = blended.shade()
+  is_inside =
+    Fault.all.all(fault => fault == :wrong_weight or not job.terms().finds(fault, blended))
+
+  <Chart label="Your jars, your blend and the order" through={@through}>
     if mixed is some(middle) {
       for jar in jars {
-        if jar.taken_by(scoops) > 0 { <Thread from={jar.pigment.shade()} to={middle}/> }
+        if jar.taken_by(scoops) > 0 {
+          <Thread from={jar.pigment.shade()} to={middle} through={@through}/>
+        }
       }
     }
-    for jar in jars { <Dot shade={jar.pigment.shade()} label="{jar.number}"/> }
-    if mixed is some(middle) { <Marker shade={middle}/> }
+    for jar in jars {
+      <Dot shade={jar.pigment.shade()} label="{jar.number}" through={@through}/>
+    }
+
+    // It's drawn over the dots, and as the only frame here it needs no letter.
+    <Frame job={job} through={@through} is_lettered={false}/>
+    if mixed is some(middle) {
+      <Marker shade={middle} through={@through} is_inside={is_inside}/>
+    }
   </Chart>
 }
 

@@ -1,8 +1,8 @@
 import random
 import test_tabs { BrowserTab, css, open_tab }
 import ../helpers {
-  caterinas_robe, fill_of, fully_stocked, kneaded, midway, open_game, purse_and_day, stocked,
-  taddeos_sky, with_deals,
+  caterinas_robe, crowded, fill_of, fully_stocked, jars_of, kneaded, midway, open_game,
+  purse_and_day, staged, stocked, taddeos_sky, with_deals,
 }
 import ../rules/orders { Order }
 import ../rules/pigment { Shade }
@@ -257,4 +257,18 @@ test "a commission that's one grain too gray is refused, and hinted at" {
   pour(tab, 2, 1)
   expect tab.is_visible("It's too gray.") and tab.is_disabled("Deliver for 95 soldi")
   expect tab.has_text(css(".stuck"), "Your jars are too gray for this.")
+}
+
+test "the last order's frame is enlarged, and the ring is checked just when it's inside" {
+  jars = jars_of([(90, 91, 93), each((1, 90, 93), (1, 91, 92))])
+  tab = open_game(staged(:madonna_robe, jars))
+  tab.click("Blending")
+  pour(tab, 1, 89)
+  expect tab.count(css(".marker.inside")) == 1
+  pour(tab, 2, 1)
+  expect tab.count(css(".marker.inside")) == 0
+
+  (frame, ring) = (tab.bounding_box(css(".frame")), tab.bounding_box(css(".marker circle")))
+  expect min(frame.width, frame.height) > 4.0 * ring.width
+  expect tab.count(css(".frame text, .frame ~ .dot")) == 0
 }

@@ -84,7 +84,7 @@ pub view Hint(terms: Terms, jars: [Jar]) {
     <p class="hint stuck">{remedy(reason)}</p>
   } else {
     <p class="hint">
-      "Slide in grains to bring the gold ring inside the frame. Once the weight is made up, more of one jar pushes out another. If the ring can't get there, wash another stone."
+      "Slide in grains to bring the gold ring inside the frame, where it gets a ✓. Once the weight is made up, more of one jar pushes out another. If the ring can't get there, wash another stone."
     </p>
   }
 }
