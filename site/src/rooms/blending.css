@@ -1,18 +1,43 @@
+.bench { display: flex; flex-wrap: wrap; align-items: start; gap: 0.75rem 1.25rem }
+.ingredients { flex: 1 1 0; min-width: min(18rem, 60%) }
+.scales { display: contents }
+figure { flex: 1 1 0; min-width: 0 }
+figcaption { margin-top: 0.4rem; padding-inline: 6% 4% }
+.tips { display: none; margin-block: 0.4rem; font-size: 0.88rem }
 .ingredient { display: grid; grid-template-columns: 1.8rem 4.1rem 1fr 4.6rem; align-items: center; gap: 0.5rem; height: 2.5rem }
 .ingredient input { width: 100%; min-width: 0 }
 .grade { display: grid; font-size: 0.85rem; line-height: 1.1; color: var(--muted-foreground) }
 .taken { font-size: 0.92rem; text-align: end; white-space: nowrap }
 .unanswered { margin-bottom: 0.75rem }
-.counter { display: flex; flex-wrap: wrap; align-items: center; justify-content: center; gap: 0.5rem 1.5rem; padding-top: 0.75rem; border-top: 1px solid var(--border) }
+.counter { display: flex; flex-basis: 100%; flex-wrap: wrap; align-items: center; justify-content: center; gap: 0.5rem 1.5rem; padding-top: 0.75rem; border-top: 1px solid var(--border) }
 .preview { width: 11rem; height: 8.25rem }
 .judgment { flex: 1 1 16rem }
 
-/* The readings stay in view while the sliders move, however many jars there are. */
+/* The chart and the readings stay in view while the sliders move, however many jars there are. */
+figure { position: sticky; top: 0 }
 .counter { position: sticky; bottom: 0; padding-bottom: 0.5rem; background: var(--paper) }
 
 /* A slider that takes the focus is scrolled clear of the counter. */
 .ingredient input { scroll-margin-bottom: 12rem }
 
 @media (max-width: 44rem), (max-height: 36rem) {
-  .preview { display: none }
+  .preview, figcaption { display: none }
+  .tips { display: block }
+  figure :global(.chart) { max-height: calc(100dvh - 7rem) }
+}
+
+/* On an upright phone there's no room beside the sliders, so the chart rides on the counter. */
+@media (max-width: 44rem) and (orientation: portrait) {
+  .bench { display: block }
+  .scales { display: block; position: sticky; bottom: 0; border-top: 1px solid var(--border); background: var(--paper) }
+  figure, .counter { position: static }
+  figure :global(.chart) { max-height: 30svh }
+  .ingredient input { scroll-margin-bottom: calc(30svh + 10rem) }
+
+  .counter { display: grid; grid-template-columns: 1fr auto; gap: 0 0.5rem; padding-top: 0; border-top: none }
+  .judgment { display: contents }
+  .judgment :global(.readings) { grid-column: 1 / -1 }
+
+  /* It has room for three lines, so the chart doesn't jump as the verdict changes. */
+  .advice { align-content: center; min-height: 3.45em; font-size: 0.88rem; line-height: 1.15 }
 }

@@ -85,8 +85,8 @@ pub view Blending(job: Job) {
   if @is_unanswered and job is :town(offer) {
     <div class="unanswered"><Bargain offer={offer}/></div>
   }
-  <div class="halves">
-    <div>
+  <div class="bench">
+    <div class="ingredients">
       <Hint terms={@terms} jars={@jars}/>
       <ul>
         for jar in @jars {
@@ -98,34 +98,37 @@ pub view Blending(job: Job) {
           />
         }
       </ul>
+      <p class="tips muted">{tipping(job)}</p>
     </div>
-    <figure>
-      <BlendChart job={job} jars={@jars} scoops={@scoops}/>
-      <figcaption>{tipping(job)}</figcaption>
-    </figure>
+    <div class="scales">
+      <figure>
+        <BlendChart job={job} jars={@jars} scoops={@scoops}/>
+        <figcaption>{tipping(job)}</figcaption>
+      </figure>
+      <footer class="counter">
+        <Artwork
+          class="preview"
+          job={job}
+          jar={@mixed}
+          sales={game.now.sales}
+          role="img"
+          aria-label="The picture in this blend"
+        />
+        <div class="judgment">
+          <Readings terms={@terms} jar={@mixed}/>
+          <p role="status" class="advice">
+            {verdict(@terms, @mixed)}
+            if @is_unanswered and @terms.accepts(@mixed) { " Accept the offer first." }
+          </p>
+        </div>
+        <button
+          class="primary"
+          disabled={@is_unanswered or not @terms.accepts(@mixed)}
+          on.click={game.sell(job, @scoops)}
+        >
+          "{if job is :town(_) { "Deliver" } else { "Sell" }} for {words.soldi(@price)}"
+        </button>
+      </footer>
+    </div>
   </div>
-  <footer class="counter">
-    <Artwork
-      class="preview"
-      job={job}
-      jar={@mixed}
-      sales={game.now.sales}
-      role="img"
-      aria-label="The picture in this blend"
-    />
-    <div class="judgment">
-      <Readings terms={@terms} jar={@mixed}/>
-      <p role="status" class="advice">
-        {verdict(@terms, @mixed)}
-        if @is_unanswered and @terms.accepts(@mixed) { " Accept the offer first." }
-      </p>
-    </div>
-    <button
-      class="primary"
-      disabled={@is_unanswered or not @terms.accepts(@mixed)}
-      on.click={game.sell(job, @scoops)}
-    >
-      "{if job is :town(_) { "Deliver" } else { "Sell" }} for {words.soldi(@price)}"
-    </button>
-  </footer>
 }

@@ -272,3 +272,27 @@ test "the last order's frame is enlarged, and the ring is checked just when it's
   expect min(frame.width, frame.height) > 4.0 * ring.width
   expect tab.count(css(".frame text, .frame ~ .dot")) == 0
 }
+
+test "the ring, the frame and the slider in use can all be seen, for each of ten jars" {
+  set_time_limit(120s)
+
+  (width, height) = each((360, 740), (320, 640), (740, 360), (1366, 650))
+  tab = open_game(crowded())
+  tab.resize(width, height)
+  tab.click("Blending")
+  tab.focus("Grains from jar 1")
+  for jar in 1..=10 {
+    expect tab.is_focused("Grains from jar {jar}")
+    tab.press("end")
+    [slider, chart, frame, ring, counter] = tab.bounding_boxes(
+      css(":focus, .chart, .frame, .marker, .counter")
+    )[..] else panic("one of them is hidden")
+    for seen in [slider, frame, ring] {
+      expect 0.0 <= seen.y and seen.y + seen.height <= F64(height)
+      expect not seen.overlaps(counter)
+    }
+
+    expect not slider.overlaps(chart)
+    tab.press("tab")
+  }
+}
