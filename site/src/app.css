@@ -43,7 +43,10 @@ aside { display: flex; flex-direction: column }
   .stage { padding-inline: 0.85rem }
 }
 
-/* Four figures don't fit in one row on a phone, so the day and its fine go under the purse. */
 @media (max-width: 30rem) {
+  main :global([role="tablist"]) { flex-wrap: wrap; justify-content: space-between; gap: 0 0.25rem }
+  main :global([role="tab"]) { padding-inline: 0; font-size: 0.92rem }
+
+  /* Four figures don't fit in one row, so the day and its fine go under the purse. */
   dl:has(.owed):has(.fine) { display: grid; grid-template-columns: auto auto; row-gap: 0.2rem }
 }

@@ -1,8 +1,8 @@
 import json
 import test_tabs { BrowserTab, css, open_tab }
 import ./helpers {
-  fill_of, fully_stocked, kneaded, nearly_finished, open_game, purse_and_day, put_offers_aside,
-  stocked,
+  caterinas_robe, crowded, fill_of, fully_stocked, kneaded, nearly_finished, open_game,
+  purse_and_day, put_offers_aside, stocked, taddeos_sky, with_deals,
 }
 import ./rules/player { Move, played }
 import ./rules/shop { Shop }
@@ -138,6 +138,27 @@ test "on a phone, the fine is beside the day and in view, in every room" {
     expect fine.y == day.y and fine.height == day.height and fine.y > 0.0
     expect day.x + day.width < fine.x and fine.x + fine.width < 320.0
   }
+}
+
+test "on a phone all five tabs can be read, and a fine and a forfeit fit together" {
+  set_time_limit(120s)
+
+  width = each(360, 320)
+  tab = open_game(with_deals(crowded(day: 139), accepted: [
+    taddeos_sky(),
+    caterinas_robe(offered_on: 135),
+  ]))
+  tab.resize(width, 740)
+  for room in ["Workshop", "Blending", "Outfitter", "Ledger", "Chapel"] {
+    tab.click(room)
+    expect not tab.overflows_horizontally(css("html, [role=tablist], [role=tab]"))
+  }
+
+  expect purse_and_day(tab) == ["2,000 soldi", "94 soldi", "Day 139", "2,950 soldi"]
+  expect tab.bounding_box(css(".owed dd")).y == tab.bounding_box(css(".purse")).y
+  boxes = tab.bounding_boxes(css("[role=tab]"))
+  expect boxes.size == 5
+    and boxes.all(box => box.y == boxes[0].y and box.x + box.width <= F64(width))
 }
 
 test "each control that Tab reaches on the way to a sale can be seen, in any shape of window" {
