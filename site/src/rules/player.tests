@@ -38,7 +38,7 @@ fn trade(terms: Terms, jars: [Jar], edit scoops: List<Scoop>, from: Int, to: Int
   has_helped
 }
 
-fn find_blend(terms: Terms, jars: [Jar]) -> List<Scoop>? {
+pub fn find_blend(terms: Terms, jars: [Jar]) -> List<Scoop>? {
   if shelf.grains_in(jars) < terms.grains { return none }
   var scoops = List<Scoop>()
   for jar in jars {

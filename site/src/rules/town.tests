@@ -1,9 +1,10 @@
 // The town's commissions, as the shop deals with them.
 import json
+import random
 import ../helpers {
   caterinas_robe, jars_of, midway, nearly_finished, staged, taddeos_sky, with_deals,
 }
-import ./commissions { Deal, Work }
+import ./commissions { Commission, Deal, Work }
 import ./pigment { Blend }
 import ./player { played }
 import ./shelf { Scoop }
@@ -156,4 +157,55 @@ test "finishing the chapel breaks a promise that isn't yet due" {
     with_deals(nearly_finished(70), accepted: [taddeos_sky(), caterinas_robe(offered_on: 65)])
   books.sell(:madonna_robe, from_first_jar(90))
   expect (books.commissions(:broken).size, books.forfeits_taken, books.purse) == (2, 166, 2934)
+}
+
+// The promises, kept on a slate by the ticket's words and none of the shop's own sums.
+data Slate { open: List<Commission> = [], kept: Int = 0, broken: Int = 0, owed: Int = 0 }
+
+fn fee_of(promise: Commission) -> Int {
+  promise.terms.grains * (promise.terms.depth + promise.terms.purity) / 100
+}
+
+fn Slate.cross_off(edit self, day: Int, is_finished: Bool) {
+  late = @open.filter(promise => is_finished or day > promise.offered_on + 8)
+  @open.retain(promise => not late.has(promise))
+  @broken += late.size
+  @owed += late.sum(promise => fee_of(promise) / 3 * 2)
+}
+
+test "a player who takes commissions finishes the chapel, and each promise ends once" {
+  set_time_limit(120s)
+
+  var all_kept = 0, all_broken = 0
+  for seed in 0..40 {
+    var books = Shop(seed), slate = Slate {}, rng = random.new(seed)
+    while not books.is_finished() and books.day < 365 {
+      for offer in copy books.commissions(:on_offer) {
+        if rng.below(5) == 0 { continue }
+        books.accept(offer)
+        slate.open.push(offer)
+      }
+
+      for promise in copy slate.open {
+        scoops = player.find_blend(promise.terms, books.jars) else continue
+        _ = books.deliver(promise, scoops)
+        slate.open.retain(other => other != promise)
+        slate.kept += 1
+      }
+
+      player.make(edit books, player.next_move(books))
+      slate.cross_off(books.day, books.is_finished())
+      expect Set.of(books.commissions(:promised)) == Set.of(slate.open)
+        and books.owed() == slate.owed
+    }
+
+    expect books.is_finished() and books.forfeits_taken == slate.owed
+    expect books.commissions(:kept).size == slate.kept
+      and books.commissions(:broken).size == slate.broken
+    expect json.try_decode<Shop>(json.encode(books)) == books
+    all_kept += slate.kept
+    all_broken += slate.broken
+  }
+
+  expect all_kept > 40 and all_broken > 40
 }
