@@ -94,7 +94,8 @@ pub fn nearly_finished(day: Size, purse: Size = 2000) -> Shop {
 // Only the Madonna's robe is left, and ten jars crowd around its frame.
 pub fn crowded(day: Size = 60) -> Shop {
   jars = jars_of([
-    (60, 94, 96), (55, 90, 95), (48, 92, 92), (70, 88, 93), (80, 86, 81), (66, 80, 78), (40, 72, 61), (90, 49, 95), (36, 43, 58), (14, 34, 17),
+    (60, 94, 96), (55, 90, 95), (48, 92, 92), (70, 88, 93), (80, 86, 81), (66, 80, 78),
+    (40, 72, 61), (90, 49, 95), (36, 43, 58), (14, 34, 17),
   ])
   staged(:madonna_robe, jars, day: day)
 }

@@ -13,7 +13,13 @@ view Tiles(through: Lens) {
       for row in 0..10 {
         (top, bottom) = (through.y(1000 - row * 100), through.y(900 - row * 100))
         middle = Shade { depth: column * 50 + 25, purity: 950 - row * 100 }
-        <rect x={left} y={top} width={right - left} height={bottom - top} fill="{color_of(middle)}"/>
+        <rect
+          x={left}
+          y={top}
+          width={right - left}
+          height={bottom - top}
+          fill="{color_of(middle)}"
+        />
       }
     }
   </g>
@@ -59,7 +65,11 @@ pub view Frame(job: Job, through: Lens = lens.plain, is_lettered: Bool = true) {
 }
 
 pub view Dot(shade: Shade, label: Str, is_faint: Bool = false, through: Lens = lens.plain) {
-  <g class="dot" class.faint={is_faint} style.translate="{through.x(shade.depth)}px {through.y(shade.purity)}px">
+  <g
+    class="dot"
+    class.faint={is_faint}
+    style.translate="{through.x(shade.depth)}px {through.y(shade.purity)}px"
+  >
     <circle r="11" fill="{color_of(shade)}"/>
     <text class.on-pale={shade.depth < 520}>{label}</text>
   </g>
@@ -67,12 +77,22 @@ pub view Dot(shade: Shade, label: Str, is_faint: Bool = false, through: Lens = l
 
 // Joins an ingredient to the blend that it's in.
 pub view Thread(from: Shade, to: Shade, through: Lens) {
-  <line class="thread" x1={through.x(from.depth)} y1={through.y(from.purity)} x2={through.x(to.depth)} y2={through.y(to.purity)}/>
+  <line
+    class="thread"
+    x1={through.x(from.depth)}
+    y1={through.y(from.purity)}
+    x2={through.x(to.depth)}
+    y2={through.y(to.purity)}
+  />
 }
 
 // No lens can show a miss of one grain, so the ring also says which side of the frame it's on.
 pub view Marker(shade: Shade, through: Lens, is_inside: Bool) {
-  <g class="marker" class.inside={is_inside} transform="translate({through.x(shade.depth)} {through.y(shade.purity)})">
+  <g
+    class="marker"
+    class.inside={is_inside}
+    transform="translate({through.x(shade.depth)} {through.y(shade.purity)})"
+  >
     if is_inside {
       <circle r="9"/>
       <path class="line" d="M-4 0l3 3.5 5-7"/>

@@ -98,3 +98,10 @@ pub fn Deal.standing(self, day: Size, is_chapel_finished: Bool) -> Standing {
     :delivered(_) => :kept
   }
 }
+
+// An offer is answered once, and a promise ends once.
+pub spec fn may_become(was: Standing, now: Standing) -> Bool {
+  now == was
+    or (was == :on_offer and now is :promised | :gone)
+    or (was == :promised and now is :kept | :broken)
+}

@@ -121,6 +121,14 @@ pub type Shop {
   claim every method except [wash, sell, sell_off, deliver] { @jars == old @jars }
   claim every method except [wash] { @jars_filled == old @jars_filled }
   claim every method except [sell, accept, decline, deliver] { @deals == old @deals }
+  // No commission is dropped, reworded or brought back, and a delivered blue stands.
+  claim every method {
+    @deals.size >= old @deals.size and every at, was in old @deals {
+      @deals[at].commission == was.commission
+        and commissions.may_become((old self).standing_of(was), @standing_of(@deals[at]))
+        and (was.stage is not :delivered(_) or @deals[at] == was)
+    }
+  }
 
 pub Shop is Json
 
@@ -313,6 +321,17 @@ fn is_painted(picture: Picture, sales: [Sale]) -> Bool {
 
 fn pictures_done(sales: [Sale]) -> Int { Picture.all.count(picture => is_painted(picture, sales)) }
 
+proof fn a_sale_paints_one_picture(was: [Sale], now: [Sale], sold: Sale) {
+  require now == was + [sold] and not was.any(sale => sale.order == sold.order)
+  claim pictures_done(now)
+    == pictures_done(was) + if is_painted(sold.order.picture, now) { 1 } else { 0 }
+
+  prove not is_painted(sold.order.picture, was)
+  prove every other: Picture {
+    other == sold.order.picture or is_painted(other, now) == is_painted(other, was)
+  }
+}
+
 pub fn Shop.days_to_spare(self) -> Size { max(0, feast_day - @day) }
 
 // What the prior would pay if the chapel were finished today.
@@ -401,6 +420,7 @@ pub fn Shop.sell(edit self, order: Order, scoops: [Scoop]) {
   done_before = pictures_done(@sales)
   @jars = shelf.remains(@jars, scoops)
   @sales.push(Sale { order, jar, paid })
+  proof a_sale_paints_one_picture(old @sales, @sales, Sale { order, jar, paid })
   @purse += paid
   if @is_finished() {
     @fine_taken = min(@fine(), @purse)
@@ -417,6 +437,23 @@ pub fn Shop.standing_of(self, deal: Deal) -> Standing { deal.standing(@day, @is_
 
 pub fn Shop.commissions(self, standing: Standing) -> List<Commission> {
   @deals.filter(deal => @standing_of(deal) == standing).map(deal => deal.commission)
+}
+
+pub proof fn every_promise_ends(books: Shop) {
+  claim every deal in books.deals {
+    if deal.stage == :accepted
+        and (books.is_finished() or books.day > deal.commission.offered_on + 8) {
+      books.standing_of(deal) == :broken
+    } else {
+      books.standing_of(deal) != :broken
+    }
+  }
+
+  claim if books.is_finished() {
+    books.commissions(:promised).is_empty() and books.commissions(:on_offer).is_empty()
+  }
+
+  claim every offer in books.commissions(:on_offer) { books.day <= offer.offered_on }
 }
 
 pub fn Shop.owed(self) -> Int {
@@ -446,6 +483,7 @@ pub fn Shop.accept(edit self, chosen: Commission) {
   claim identical(self, Shop { ..old self, deals: @deals, purse: @purse })
   claim if succeeds { @purse == old @purse + chosen.advance() }
   claim if succeeds { has_moved_to(@deals, old @deals, chosen, :accepted) }
+  claim if succeeds { @commissions(:promised).has(chosen) }
 
   at = @find_deal(chosen, :on_offer) else fail Refusal.not_on_offer
   @deals[at].stage = :accepted
