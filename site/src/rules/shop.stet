@@ -319,7 +319,15 @@ fn is_painted(picture: Picture, sales: [Sale]) -> Bool {
   Order.all.all(order => order.picture != picture or sales.any(sale => sale.order == order))
 }
 
-fn pictures_done(sales: [Sale]) -> Int { Picture.all.count(picture => is_painted(picture, sales)) }
+fn pictures_done(sales: [Sale]) -> Int {
+  claim every order: Order { sales.any(sale => sale.order == order) or result <= 7 }
+
+  prove every order: Order {
+    sales.any(sale => sale.order == order) or not is_painted(order.picture, sales)
+  }
+
+  Picture.all.count(picture => is_painted(picture, sales))
+}
 
 proof fn a_sale_paints_one_picture(was: [Sale], now: [Sale], sold: Sale) {
   require now == was + [sold] and not was.any(sale => sale.order == sold.order)
@@ -428,6 +436,8 @@ pub fn Shop.sell(edit self, order: Order, scoops: [Scoop]) {
     @forfeits_taken = min(@owed(), @purse)
     @purse -= @forfeits_taken
   } else if is_painted(order.picture, @sales) {
+    // There's always a work left to offer, so the town can't stop a sale with a panic.
+    prove done_before < Work.all.size
     commission = commissions.draw(@seed, Work.all[done_before], @day)
     @deals.push(Deal { commission, stage: :unanswered })
   }

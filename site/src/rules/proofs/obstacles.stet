@@ -161,6 +161,7 @@ proof fn moves_inward(old_x: Int, old_y: Int, new_x: Int, new_y: Int, x: Int, y:
   require old_x * x + old_y * y >= 0 and new_x * x + new_y * y < 0
   claim x < 0 and y >= 0
 
+  // This is new_y times the old cost.
   prove new_y * (old_x * x + old_y * y) >= 0
 
   // Taking that from old_y times the new cost leaves only x.
