@@ -19,9 +19,19 @@ The game ends when all fourteen orders are filled, and your purse is your score.
 
 The game is saved in the browser after each move, and so is the unsold blend for each order and commission. New game is in the Chapel tab. A save needn't resist editing by hand, so it has only the checks that are listed below.
 
+### Clearing out the shop
+
+The sale that finishes the chapel leaves the shop bare. That takes no time, and needs no yes. Until then, no jar goes to the apothecary without one.
+
+The apothecary buys every jar that's left, including any that the last blend only partly used. Each is paid for exactly once, at the price that it would fetch by hand. He pays before the prior and the town settle up, so his money counts toward your fortune and title, and toward a fine or a forfeit, just as if you'd sold the jars yourself. Whatever is on the bench is thrown out, even a stone that was never washed. It fetches nothing, and the ledger enters it as waste.
+
+The blending room says that he'll buy what's left while you blend the one chapel order that remains, whichever that is. It doesn't for a commission. The ending says how many jars and grains he bought at the close, and what he paid. If no jar was left, it says nothing of him.
+
+A game that was saved before this rule comes under it if it's unfinished. If it was finished, it keeps its fortune, its jars and its bench, and its ending says nothing of him.
+
 ### The prior's reward and fine
 
-When the last painter has paid, the prior adds 10 soldi for each day left before the feast on day 80, or fines you 50 for each day after it. Day 80 itself has neither. If your purse holds less than the fine, he takes what's there. Your title goes by what's left. Nothing is taken before then, so a late player can still buy, wash, sell and finish.
+When the last painter and the apothecary have paid, the prior adds 10 soldi for each day left before the feast on day 80, or fines you 50 for each day after it. Day 80 itself has neither. If your purse holds less than the fine, he takes what's there. Your title goes by what's left. Nothing is taken before then, so a late player can still buy, wash, sell and finish.
 
 Up to day 80, the Chapel tab names the fine beside the reward. From day 81, the fine so far shows beside the day in every room. Once it's taken it leaves that place, and the chapel says how many days late it was, and how much the prior took.
 
