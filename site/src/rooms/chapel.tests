@@ -115,6 +115,19 @@ test "a game that was finished late before there was a fine keeps its fortune" {
   expect purse_and_day(tab) == ["3,000 soldi", "Day 150"]
 }
 
+// The game wrote this before the last sale cleared out the shop. Don't regenerate it.
+const old_uncleared_save: [u8] = embed "old-uncleared-save.json"
+
+test "a game that was finished before the shop was cleared out keeps its fortune and its jars" {
+  tab = open_tab("/")
+  tab.store(:local, "shop", old_uncleared_save.utf8_lossy())
+  tab.reload()
+  expect ending(tab)
+    == ["You retire with 3,000 soldi, as the seller of the best blue in Italy.", unfined]
+  tab.click("Ledger")
+  expect tab.texts(css(".readings div"))[2..4] == ["On the shelf 95", "At the apothecary's 0"]
+}
+
 test "a new game has to be confirmed" {
   tab = open_game(stocked())
   for step in ["Chapel", "New game", "Cancel"] { tab.click(step) }
