@@ -61,7 +61,7 @@ test "a whole game can be played from the first stone to the last robe" {
   expect tab.texts(css(".day, .stage header > *")) == [
     "Day 56",
     "The chapel is finished",
-    "You retire with 2,390 soldi, as a master of the guild.",
+    "You retire with 2,856 soldi, as the envy of Florence.",
     "It was done with 24 days to spare, for which the prior paid 240 soldi.",
     "You kept 0 promises and broke 0. The town took nothing.",
   ]

@@ -91,6 +91,12 @@ pub fn nearly_finished(day: Size, purse: Size = 2000) -> Shop {
   staged(:madonna_robe, jars_of([(90, 91, 93)]), day: day, purse: purse)
 }
 
+// The same, but the robe leaves jars of 10, 80 and 5 grains, which are worth 12, 50 and 1 soldi.
+pub fn overstocked(day: Size = 80, purse: Size = 2000) -> Shop {
+  jars = jars_of([(100, 91, 93), (80, 70, 60), (5, 20, 10)])
+  staged(:madonna_robe, jars, day: day, purse: purse)
+}
+
 // Only the Madonna's robe is left, and ten jars crowd around its frame.
 pub fn crowded(day: Size = 60) -> Shop {
   jars = jars_of([

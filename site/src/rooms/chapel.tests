@@ -1,3 +1,4 @@
+import json
 import test_tabs { BrowserTab, css, open_tab }
 import ../rules/player { played }
 import ../helpers {
@@ -126,6 +127,9 @@ test "a game that was finished before the shop was cleared out keeps its fortune
     == ["You retire with 3,000 soldi, as the seller of the best blue in Italy.", unfined]
   tab.click("Ledger")
   expect tab.texts(css(".readings div"))[2..4] == ["On the shelf 95", "At the apothecary's 0"]
+
+  var books = json.decode<Shop>(old_uncleared_save.utf8_lossy())
+  expect books.sell_off(books.jars[0]) fails shop.Refusal.shop_closed
 }
 
 test "a new game has to be confirmed" {

@@ -134,6 +134,6 @@ test "a finished shop spends no more days or money" {
   expect shop.wait_for_stones() fails Refusal.shop_closed
   expect shop.buy_stone(shop.stall()[0]) fails Refusal.shop_closed
   expect shop.wash() fails Refusal.shop_closed
-  expect shop.sell_off(shop.jars[0]) fails Refusal.shop_closed
+  expect shop.sell_off(played(2, sales: 13).jars[0]) fails Refusal.shop_closed
   expect shop.buy_tool(:silk) fails Refusal.shop_closed
 }

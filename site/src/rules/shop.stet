@@ -19,6 +19,9 @@ const orders_at_once = 3
 
 pub data Sale is Json { key order: Order, jar: Blend, paid: Size }
 
+// What the apothecary bought when the shop closed.
+pub data Clearance is Json { jars: Size, grains: Size, paid: Size }
+
 pub table Refusal | reason: Str {
   too_poor        | "There isn't enough in your purse."
   bench_in_use    | "Finish the stone on your bench first."
@@ -48,6 +51,8 @@ pub type Shop {
   pub readonly fine_taken: Size = 0,
   pub readonly deals: List<Deal> = [],
   pub readonly forfeits_taken: Size = 0,
+  // A finished game has none if no jar was left, or if its save is older than this rule.
+  pub readonly clearance: Clearance? = none,
 }
   // Every grain that was bought is pigment, waste or still on the bench.
   claim @grains_bought
@@ -431,6 +436,11 @@ pub fn Shop.sell(edit self, order: Order, scoops: [Scoop]) {
   proof a_sale_paints_one_picture(old @sales, @sales, Sale { order, jar, paid })
   @purse += paid
   if @is_finished() {
+    // The apothecary pays first, so his money meets any debts as it would after a sale by hand.
+    @clearance = clearance_of(@jars)
+    @grains_to_apothecary += @clearance?.grains else 0
+    @purse += @clearance?.paid else 0
+    @jars.clear()
     @fine_taken = min(@fine(), @purse)
     @purse += @reward() - @fine_taken
     @forfeits_taken = min(@owed(), @purse)
@@ -538,6 +548,12 @@ pub fn apothecary_price(jar: Jar) -> Size {
   claim result >= 1
 
   max(1, jar.pigment.grains * jar.pigment.depth * jar.pigment.purity * 3 / 20_000)
+}
+
+// Each jar is priced by itself, so each is rounded by itself.
+fn clearance_of(left: [Jar]) -> Clearance? {
+  if left.is_empty() { return none }
+  Clearance { jars: left.size, grains: shelf.grains_in(left), paid: left.sum(apothecary_price) }
 }
 
 // It takes the jar as it was when its price was agreed, since another tab may have drawn on it.

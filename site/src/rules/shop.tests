@@ -139,7 +139,7 @@ test "a player who owes more than they have can still buy, wash and sell" {
   shop.sell_off(shop.jars[1])
   expect shop.fine_taken == 0
 
-  held = shop.purse
+  held = shop.purse + shop.jars[1..].sum(apothecary_price)
   shop.fill_last_order()
   expect shop.is_finished() and (shop.fine_taken, shop.purse) == (held + 1000, 0)
 }
