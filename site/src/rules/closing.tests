@@ -61,6 +61,32 @@ test "the apothecary's money goes toward the fine, and then the forfeits" {
   expect (books.fine_taken, books.forfeits_taken, books.purse) == (fine, forfeits, fortune)
 }
 
+test "whatever is on the bench is thrown out, and fetches nothing" {
+  (turns, is_kneaded, washings) =
+    each((0, false, 0), (5, false, 0), (5, true, 0), (5, true, 2), (5, true, 5))
+  var books = overstocked(day: 78 - washings)
+  books.buy_tool(:horsehair)
+  stone = books.stall()[3]
+  books.buy_stone(stone)
+  for _ in 0..turns { books.grind() }
+  if is_kneaded { books.knead() }
+  for _ in 0..washings { books.wash() }
+  washed = books.jars[3..].list()
+
+  fill_robe(edit books)
+  expect books.batch is none and books.accounts.size == 2
+  expect books.accounts[1].waste == stone.grains - shelf.grains_in(washed)
+  expect (books.day, books.purse) == (80, 3013 + washed.sum(shop.apothecary_price))
+}
+
+test "the bench is left alone until the last order" {
+  var books = staged(:annunciation_robe, overstocked().jars)
+  books.buy_stone(books.stall()[3])
+  work = copy books.batch
+  fill_robe(edit books)
+  expect books.batch == work
+}
+
 data Spare { grains: u8, depth: Percent, purity: Percent, is_sold_by_hand: Bool }
 
 test "selling jars by hand before the last order neither gains nor loses anything" (

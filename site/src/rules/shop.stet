@@ -436,6 +436,8 @@ pub fn Shop.sell(edit self, order: Order, scoops: [Scoop]) {
   proof a_sale_paints_one_picture(old @sales, @sales, Sale { order, jar, paid })
   @purse += paid
   if @is_finished() {
+    @clear_bench()
+
     // The apothecary pays first, so his money meets any debts as it would after a sale by hand.
     @clearance = clearance_of(@jars)
     @grains_to_apothecary += @clearance?.grains else 0
