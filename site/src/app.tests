@@ -64,6 +64,7 @@ test "a whole game can be played from the first stone to the last robe" {
     "You retire with 2,856 soldi, as the envy of Florence.",
     "It was done with 24 days to spare, for which the prior paid 240 soldi.",
     "You kept 0 promises and broke 0. The town took nothing.",
+    "As the shop closed, the apothecary bought 10 jars, holding 477 grains, for 466 soldi.",
   ]
 }
 

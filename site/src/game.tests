@@ -1,8 +1,8 @@
 import json
 import test_tabs { BrowserTab, css, open_tab }
 import ./helpers {
-  caterinas_robe, midway, nearly_finished, open_game, purse_and_day, put_offers_aside, taddeos_sky,
-  with_deals,
+  caterinas_robe, midway, nearly_finished, open_game, overstocked, purse_and_day, put_offers_aside,
+  taddeos_sky, with_deals,
 }
 
 with test_tabs
@@ -96,6 +96,34 @@ test "the last sale asks about a promise that isn't yet due" {
   for step in ["Sell for 1,000 soldi", "Break my word", "Take the money"] { tab.click(step) }
   expect tab.is_visible("You retire with 2,934 soldi, as the envy of Florence.")
   expect tab.is_visible("You kept 0 promises and broke 2. The town took 166 soldi.")
+}
+
+test "the shop isn't cleared out until the player agrees to break an open promise" {
+  books = with_deals(overstocked(), accepted: [taddeos_sky(offered_on: 75)])
+  tab = open_game(books)
+  tab.click("Blending")
+  tab.type("Grains from jar 1", "90")
+  for step in ["Sell for 1,000 soldi", "Go back"] { tab.click(step) }
+  expect is_saved(tab, books) and purse_and_day(tab) == ["2,000 soldi", "Day 80"]
+  expect tab.texts(css(".taken")) == ["90 of 100", "0 of 80", "0 of 5"]
+
+  for step in ["Sell for 1,000 soldi", "Break my word", "Take the money"] { tab.click(step) }
+  expect purse_and_day(tab) == ["2,969 soldi", "Day 80"]
+}
+
+test "a tab that missed the close isn't paid for any jar again" {
+  var closed = overstocked()
+  closed.sell(:madonna_robe, [Scoop { jar: 1, grains: 90 }])
+  tab = open_game(overstocked())
+  tab.click("Blending")
+  tab.type("Grains from jar 1", "90")
+  tab.store(:local, "shop", json.encode(closed), is_heard: false)
+  steps: List<Text> = each(
+    ["Sell for 1,000 soldi"],
+    ["Workshop", "Jar 2: 80 grains, depth 70, purity 60", "Sell for 50 soldi"],
+  )
+  for step in steps { tab.click(step) }
+  expect is_saved(tab, closed) and purse_and_day(tab) == ["3,063 soldi", "Day 80"]
 }
 
 test "the move is off if another tab moves while the question is open" {

@@ -8,7 +8,7 @@ import ../game
 import ../place
 import ../rules/commissions { Deal }
 import ../rules/pigment { Shade }
-import ../rules/shop { Sale, Shop, feast_day, fine_per_day, reward_per_day }
+import ../rules/shop { Clearance, Sale, Shop, feast_day, fine_per_day, reward_per_day }
 import ../words
 
 table reputation(fortune: Size) -> Str {
@@ -45,6 +45,11 @@ fn town_settled(books: Shop) -> Text {
   taken = if books.forfeits_taken == 0 { "nothing" } else { words.soldi(books.forfeits_taken) }
   if books.forfeits_taken == books.owed() { return "{record} The town took {taken}." }
   "{record} The town was owed {words.soldi(books.owed())}, and took {taken}."
+}
+
+fn apothecary_settled(bought: Clearance) -> Text {
+  jars = bought.jars.with_noun("jar", "jars")
+  "As the shop closed, the apothecary bought {jars}, holding {words.grains(bought.grains)}, for {words.soldi(bought.paid)}."
 }
 
 action start_over() {
@@ -102,6 +107,7 @@ pub view Chapel() {
       </div>
       <p>{prior_settled(game.now)}</p>
       if not game.now.deals.is_empty() { <p>{town_settled(game.now)}</p> }
+      if game.now.clearance is some(bought) { <p>{apothecary_settled(bought)}</p> }
     } else {
       <h2>"The chapel"</h2>
       <p>{prior_offers(game.now)}</p>

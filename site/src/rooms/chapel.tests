@@ -2,8 +2,8 @@ import json
 import test_tabs { BrowserTab, css, open_tab }
 import ../rules/player { played }
 import ../helpers {
-  fill_of, jars_of, nearly_finished, open_game, purse_and_day, put_offers_aside, staged, stocked,
-  taddeos_sky, with_deals,
+  fill_of, jars_of, nearly_finished, open_game, overstocked, purse_and_day, put_offers_aside,
+  staged, stocked, taddeos_sky, with_deals,
 }
 import ../rules/commissions { Commission, Work }
 import ../rules/judging { Part, Terms }
@@ -114,6 +114,61 @@ test "a game that was finished late before there was a fine keeps its fortune" {
   expect ending(tab)
     == ["You retire with 3,000 soldi, as the seller of the best blue in Italy.", unfined]
   expect purse_and_day(tab) == ["3,000 soldi", "Day 150"]
+}
+
+fn finish_chapel(tab: BrowserTab) {
+  weigh_out_robe(tab)
+  for step in ["Sell for 1,000 soldi", "Take the money"] { tab.click(step) }
+}
+
+test "the ending and the ledger show what the apothecary bought, in every tab and after a reload" {
+  set_time_limit(120s)
+
+  tabs = [open_game(overstocked()), open_tab("/")]
+  finish_chapel(tabs[0])
+  for tab in [tabs[0], tabs[1], tabs[0]] {
+    expect ending(tab) == [
+      "You retire with 3,063 soldi, as the seller of the best blue in Italy.",
+      unfined,
+      "As the shop closed, the apothecary bought 3 jars, holding 95 grains, for 63 soldi.",
+    ]
+    tab.click("Ledger")
+    expect tab.texts(css(".readings div"))[2..4] == ["On the shelf 0", "At the apothecary's 95"]
+    tab.reload()
+  }
+}
+
+test "the apothecary's money counts toward the title" {
+  (purse, retired) = each(
+    (1937, "3,000 soldi, as the seller of the best blue in Italy"),
+    (1936, "2,999 soldi, as the envy of Florence"),
+  )
+  tab = open_game(overstocked(purse: purse))
+  finish_chapel(tab)
+  expect ending(tab)[0] == "You retire with {retired}."
+}
+
+test "the ending leaves out a jar that was sold by hand" {
+  tab = open_game(overstocked())
+  for step in ["Jar 2: 80 grains, depth 70, purity 60", "Sell for 50 soldi"] { tab.click(step) }
+  finish_chapel(tab)
+  expect purse_and_day(tab) == ["3,063 soldi", "Day 80"]
+  expect ending(tab)[2]
+    == "As the shop closed, the apothecary bought 2 jars, holding 15 grains, for 13 soldi."
+}
+
+test "the ending names a last grain, and says nothing of the apothecary if that went by hand" {
+  var books = staged(:madonna_robe, jars_of([(90, 91, 93), (1, 20, 10)]), day: 80)
+  is_sold_by_hand = each(true, false)
+  if is_sold_by_hand { books.sell_off(books.jars[1]) }
+  tab = open_game(books)
+  finish_chapel(tab)
+  expect purse_and_day(tab) == ["3,001 soldi", "Day 80"]
+  if is_sold_by_hand {
+    expect not tab.screen().contains("apothecary")
+  } else {
+    expect ending(tab)[2].ends_with("bought 1 jar, holding 1 grain, for 1 soldo.")
+  }
 }
 
 // The game wrote this before the last sale cleared out the shop. Don't regenerate it.
