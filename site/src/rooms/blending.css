@@ -8,7 +8,7 @@ figcaption { margin-top: 0.4rem; padding-inline: 6% 4% }
 .ingredient input { width: 100%; min-width: 0 }
 .grade { display: grid; font-size: 0.85rem; line-height: 1.1; color: var(--muted-foreground) }
 .taken { font-size: 0.92rem; text-align: end; white-space: nowrap }
-.unanswered { margin-bottom: 0.75rem }
+.unanswered, .last-order { margin-bottom: 0.75rem }
 .counter { display: flex; flex-basis: 100%; flex-wrap: wrap; align-items: center; justify-content: center; gap: 0.5rem 1.5rem; padding-top: 0.75rem; border-top: 1px solid var(--border) }
 .preview { width: 11rem; height: 8.25rem }
 .judgment { flex: 1 1 16rem }

@@ -70,6 +70,7 @@ pub view Blending(job: Job) {
   live scoops = @weighing.scoops(@jars, @terms.grains)
   live mixed = shelf.mix(@jars, @scoops)
   live is_unanswered = job is :town(commission) and game.now.commissions(:on_offer).has(commission)
+  live is_last_order = job is :chapel(order) and game.now.open_orders() == [order]
   live price = if @terms.accepts(@mixed) { job.payment(@mixed) } else { job.fee() - job.advance() }
 
   fn ask(wish: Scoop) {
@@ -84,6 +85,11 @@ pub view Blending(job: Job) {
   </header>
   if @is_unanswered and job is :town(offer) {
     <div class="unanswered"><Bargain offer={offer}/></div>
+  }
+  if @is_last_order {
+    <p class="last-order">
+      "After this last order, the apothecary will buy what's left in your jars."
+    </p>
   }
   <div class="bench">
     <div class="ingredients">

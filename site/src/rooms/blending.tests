@@ -1,8 +1,8 @@
 import random
 import test_tabs { BrowserTab, css, open_tab }
 import ../helpers {
-  caterinas_robe, crowded, fill_of, fully_stocked, jars_of, kneaded, midway, open_game,
-  purse_and_day, staged, stocked, taddeos_sky, with_deals,
+  caterinas_robe, crowded, fill_of, fully_stocked, jars_of, kneaded, midway, open_game, overstocked,
+  purse_and_day, put_offers_aside, staged, stocked, taddeos_sky, with_deals,
 }
 import ../rules/orders { Order }
 import ../rules/pigment { Shade }
@@ -257,6 +257,28 @@ test "a commission that's one grain too gray is refused, and hinted at" {
   pour(tab, 2, 1)
   expect tab.is_visible("It's too gray.") and tab.is_disabled("Deliver for 95 soldi")
   expect tab.has_text(css(".stuck"), "Your jars are too gray for this.")
+}
+
+const last_order_notice = "After this last order, the apothecary will buy what's left in your jars."
+
+test "the room speaks of the apothecary once one order is left, whichever that is" {
+  tab = open_game(staged(:annunciation_robe, overstocked().jars, day: 80))
+  _ = open_blend(tab, each(Order.annunciation_robe, Order.madonna_robe))
+  tab.press_in("Grains from jar 1", "end")
+  expect not tab.screen().contains("apothecary")
+  for step in [css(".counter button"), "Take the money"] { tab.click(step) }
+  put_offers_aside(tab)
+  expect tab.count(css(".ingredient")) == 3 and tab.is_visible(last_order_notice)
+}
+
+test "a commission isn't the last order, and delivering it clears nothing out" {
+  jars = jars_of([(100, 91, 93), (160, 50, 45)])
+  tab = open_game(with_deals(staged(:madonna_robe, jars, day: 20), accepted: [taddeos_sky()]))
+  tab.click(css(".order.town"))
+  pour(tab, 2, 150)
+  expect not tab.screen().contains("apothecary")
+  for step in ["Deliver for 95 soldi", "Take the money"] { tab.click(step) }
+  expect tab.texts(css(".taken")) == ["0 of 100", "0 of 10"] and tab.is_visible(last_order_notice)
 }
 
 test "the last order's frame is enlarged, and the ring is checked just when it's inside" {
