@@ -108,20 +108,33 @@ pub type Shop {
       @fine_taken == old @fine_taken and @forfeits_taken == old @forfeits_taken
     }
   }
+  // Until the chapel is finished, the apothecary gets only what's sold to him by hand.
+  claim every method except [sell_off] {
+    if not @is_finished() { @grains_to_apothecary == old @grains_to_apothecary }
+  }
+  // Nor does he come back afterward, even for the jars in an old save.
+  claim every method {
+    if old @is_finished() {
+      @jars == old @jars and @grains_to_apothecary == old @grains_to_apothecary
+    }
+  }
+  claim every method {
+    if old @is_finished() or not @is_finished() { @clearance == old @clearance }
+  }
   // The luck of the stall changes only on a trip to market.
   claim every method { @seed == old @seed }
   claim every method except [wait_for_stones, buy_stone] { @stalls_seen == old @stalls_seen }
   // Only a purchase puts a stone on the bench, and it stays there until its account is written.
-  claim every method except [buy_stone, clear_bench] {
+  claim every method except [buy_stone, clear_bench, sell] {
     @batch?.powder.stone == (old @batch)?.powder.stone
   }
-  // Only working the stone, or buying a sieve for it, changes its powder or its dough.
-  claim every method except [buy_stone, grind, knead, wash, clear_bench, buy_tool] {
+  // Only working the stone, buying a sieve for it or closing the shop changes its powder or dough.
+  claim every method except [buy_stone, grind, knead, wash, clear_bench, buy_tool, sell] {
     @batch == old @batch
   }
   claim every method except [buy_stone] { @grains_bought == old @grains_bought }
-  // The accounts and the blues in the chapel stand. The two exceptions only add to them.
-  claim every method except [clear_bench] { @accounts == old @accounts }
+  // The accounts and the blues in the chapel stand. The exceptions only add to them.
+  claim every method except [clear_bench, sell] { @accounts == old @accounts }
   claim every method except [sell] { @sales == old @sales }
   claim every method except [wash, sell, sell_off, deliver] { @jars == old @jars }
   claim every method except [wash] { @jars_filled == old @jars_filled }
@@ -274,18 +287,19 @@ pub fn Shop.wash(edit self) {
   @day += 1
 }
 
+// The new account is of the stone that was on the bench. All that wasn't washed out is waste.
+spec fn is_written_off(bench: Batch?, now: [Account], was: [Account]) -> Bool {
+  thrown = bench else return now == was
+  now.last() is some(entered)
+    and now == was + [entered]
+    and entered.stone == thrown.powder.stone
+    and entered.pigment == thrown.pigment
+    and entered.waste == thrown.powder.stone.outside.grains - thrown.pigment
+}
+
 pub fn Shop.clear_bench(edit self) {
   claim identical(self, Shop { ..old self, batch: none, accounts: @accounts })
-  claim if old @batch is none { @accounts == old @accounts }
-
-  // The new account is of the stone that was on the bench. All that wasn't washed out is waste.
-  claim if old @batch is some(was) {
-    @accounts.last() is some(entered)
-      and @accounts == old @accounts + [entered]
-      and entered.stone == was.powder.stone
-      and entered.pigment == was.pigment
-      and entered.waste == was.powder.stone.outside.grains - was.pigment
-  }
+  claim is_written_off(old @batch, @accounts, old @accounts)
 
   if @batch.take() is some(batch) { @accounts.push(batch.finish()) }
 }
@@ -365,9 +379,10 @@ pub fn Shop.fine(self) -> Int {
 
 pub fn Shop.sell(edit self, order: Order, scoops: [Scoop]) {
   spec offered = shelf.mix(old @jars, scoops)
+  spec left = shelf.remains(old @jars, scoops)
   claim succeeds == (old @open_orders().has(order) and meets(offered, order.terms()))
   claim if fails { identical(self, old self) }
-  claim if succeeds { shelf.are_left_of(@jars, old @jars, scoops) }
+  claim if succeeds and not @is_finished() { shelf.are_left_of(@jars, old @jars, scoops) }
   claim identical(self, Shop {
     ..old self,
     jars: @jars,
@@ -376,6 +391,10 @@ pub fn Shop.sell(edit self, order: Order, scoops: [Scoop]) {
     fine_taken: @fine_taken,
     deals: @deals,
     forfeits_taken: @forfeits_taken,
+    batch: @batch,
+    accounts: @accounts,
+    grains_to_apothecary: @grains_to_apothecary,
+    clearance: @clearance,
   })
 
   claim if succeeds {
@@ -395,19 +414,46 @@ pub fn Shop.sell(edit self, order: Order, scoops: [Scoop]) {
     @deals == old @deals
   }
 
-  // The prior settles up after the last painter has paid, and then the town. Neither takes more
-  // than is there.
+  // The last sale leaves the shop bare, and no other takes more than its blend.
   claim if succeeds and @is_finished() {
-    @fine_taken == min(@fine(), old @purse + order.payment(offered))
-      and @forfeits_taken
-        == min(@owed(), old @purse + order.payment(offered) + @reward() - @fine_taken)
-      and @purse == old @purse + order.payment(offered) + @reward() - @fine_taken - @forfeits_taken
+    @jars.is_empty() and @batch is none and is_written_off(old @batch, @accounts, old @accounts)
+  }
+
+  claim if succeeds and not @is_finished() {
+    @jars == left and @batch == old @batch and @accounts == old @accounts
+  }
+
+  // The apothecary buys just the jars that the blend left, each at the price it fetches by hand.
+  claim if succeeds and @is_finished() {
+    @grains_to_apothecary == old @grains_to_apothecary + left.sum(jar => jar.pigment.grains)
+      and (@clearance is none) == left.is_empty()
+  }
+
+  claim if succeeds and @is_finished() and @clearance is some(bought) {
+    bought.jars == left.size
+      and bought.grains == left.sum(jar => jar.pigment.grains)
+      and bought.paid == left.sum(apothecary_price)
+  }
+
+  // The prior settles up after the last painter and the apothecary have paid, and then the town.
+  // Neither takes more than is there.
+  claim if succeeds and @is_finished() {
+    in_hand = old @purse + order.payment(offered) + left.sum(apothecary_price)
+    @fine_taken == min(@fine(), in_hand)
+      and @forfeits_taken == min(@owed(), in_hand + @reward() - @fine_taken)
+      and @purse == in_hand + @reward() - @fine_taken - @forfeits_taken
       and @purse >= 0
+  }
+
+  // Nobody retires with money while the prior or the town goes short.
+  claim if succeeds and @is_finished() and @purse > 0 {
+    @fine_taken == @fine() and @forfeits_taken == @owed()
   }
 
   // A player who's on time loses nothing to the prior, and one who's late always pays him.
   claim if succeeds and @is_finished() {
-    (@purse + @forfeits_taken < old @purse + order.payment(offered)) == (@day > 80)
+    (@purse + @forfeits_taken < old @purse + order.payment(offered) + left.sum(apothecary_price))
+      == (@day > 80)
   }
 
   // A player who kept every promise that they made loses nothing to the town.
@@ -418,12 +464,12 @@ pub fn Shop.sell(edit self, order: Order, scoops: [Scoop]) {
   // The painter gets the very blue that left the shelf, so blending can't make up any quality.
   claim if succeeds {
     (old @jars).sum(jar => jar.pigment.grains * jar.pigment.purity)
-      == @jars.sum(jar => jar.pigment.grains * jar.pigment.purity) + offered.total_purity
+      == left.sum(jar => jar.pigment.grains * jar.pigment.purity) + offered.total_purity
   }
 
   claim if succeeds {
     (old @jars).sum(jar => jar.pigment.grains * jar.pigment.depth)
-      == @jars.sum(jar => jar.pigment.grains * jar.pigment.depth) + offered.total_depth
+      == left.sum(jar => jar.pigment.grains * jar.pigment.depth) + offered.total_depth
   }
 
   if not @open_orders().has(order) { fail Refusal.not_on_offer }
@@ -480,6 +526,7 @@ pub proof fn every_promise_ends(books: Shop) {
 
 pub fn Shop.owed(self) -> Int {
   claim result >= 0
+  claim if @deals.all(deal => deal.stage != :accepted) { result == 0 }
   claim result
     == @deals.sum(deal => if @standing_of(deal) == :broken { deal.commission.forfeit() } else { 0 })
 
@@ -554,6 +601,9 @@ pub fn apothecary_price(jar: Jar) -> Size {
 
 // Each jar is priced by itself, so each is rounded by itself.
 fn clearance_of(left: [Jar]) -> Clearance? {
+  // No jar goes for nothing.
+  claim (result?.paid else 0) >= left.size
+
   if left.is_empty() { return none }
   Clearance { jars: left.size, grains: shelf.grains_in(left), paid: left.sum(apothecary_price) }
 }
