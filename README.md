@@ -10,12 +10,12 @@ A game for the browser, in HTML and SVG. You are a color seller who turns rough 
 
 1. **Buy a stone** by its outside. Fewer white veins promise more blue.
 2. **Grind it.** Each turn frees more pigment, and at a point that you can't foresee it begins to pale. Robes want a deep blue, and day skies a pale one.
-3. **Wash it,** up to five times. Each washing takes a day, and fills a grayer jar than the last. A dough has to be washed once before it's thrown out, unless it hasn't a grain to give.
+3. **Wash it,** up to five times. Each washing takes a day, and fills a grayer jar than the last. A dough has to be washed once before you can throw it out, unless it hasn't a grain to give.
 4. **Choose an order, and blend** your jars until the gold ring is inside the order's frame, where it gets a ✓. A painter with a sharp eye allows less leeway in a sky, but tips for smaller improvements.
 5. **Spend** on sieves and better stone at the outfitter's.
 6. **Weigh the town's offers.** They pay for middling blue, but only if it's on time.
 
-The game ends when all fourteen orders are filled, and your purse is your score. The shelf holds ten jars. Click one to sell it to the apothecary. There's always a free stone at the stall, so an empty purse is only a setback.
+The game ends when all fourteen orders are filled, and your purse is your score. The shelf holds ten jars. Click one to sell it to the apothecary, who also buys any that are left at the end. There's always a free stone at the stall, so an empty purse is only a setback.
 
 The game is saved in the browser after each move, and so is the unsold blend for each order and commission. New game is in the Chapel tab. A save needn't resist editing by hand, so it has only the checks that are listed below.
 
@@ -62,41 +62,43 @@ These are **proved**, for every move that runs to its end.
 - **No grain is lost or made up.** The stone that you choose stays on the bench until its account is written, and its pigment and waste there add up to its weight. Every grain ever bought is in the chapel, in the town, on the shelf, at the apothecary's, on the bench or in the waste.
 - **A blend's purity is the weighted average of its ingredients,** and so is its depth. It's never purer than the best of them, or grayer than the worst. Its reading is that average, rounded down to a tenth.
 - **A painter takes a jar if, and only if, the order or the promise is open and the jar has its weight, depth and purity.** That's judged on the exact averages. The three earliest unfilled orders are open, none is filled twice, and the game ends just when all are filled.
-- In a sale or a delivery, each jar loses just the grains that went into the blend, and keeps its depth and purity. A recipe takes no more from a jar than was asked of it.
+- In a sale or a delivery, each jar loses just the grains that went into the blend, and keeps its depth and purity. What's left stays on the shelf, unless that sale finishes the chapel. A recipe takes no more from a jar than was asked of it.
 - The shelf never has more than ten jars, an empty jar, or two with the same number.
 - A chapel sale pays at least the order's fee, and more just when the jar is better by a step that its painter can see. For a sky, only purity counts.
 - Grinding adds one turn to the same stone, until it's kneaded or has had ten. That never frees less pigment or deepens the color, and in the end it pales it.
 - Washing shelves one jar, with the yield of the dough's next washing. It's less pure than every earlier washing of that dough.
-- No move alters a finished account, or a blue that has been sold. Once the chapel is finished, none changes the purse or the day.
+- No move alters a finished account, or a blue that has been sold. Once the chapel is finished, none changes the purse, the day or the shelf.
 - A refused move changes nothing. A washing takes one day, a trip to market takes two, and nothing else takes any.
 - Each tool is sold once, the sieves in turn and the caravan only after the letter to Venice. A powder goes through the finest sieve that you own when it's kneaded. A finer sieve never grays a jar, and it makes the first washing purer if the stone is at most 90% blue.
 - The stall has Venetian or Badakhshan stone just when you've bought its trade, and always has a free one. A dearer source's typical stone is richer and deeper. Each stone's skin is within 11 points of that richness and 8 of that depth, and its heart is within 9 and 4 of its skin.
-- **The fine is 50 soldi for each day after day 80.** It's taken once, by the sale that finishes the chapel, out of the purse and that sale's payment. If those come to less, it takes them all and leaves 0.
+- **Each jar that the last blend leaves is paid for exactly once, at the price that it would fetch by hand.** The shop records just those jars, their grains and that sum, or nothing if there were none. The shelf and the bench are then bare, and whatever was on the bench is waste, and fetches nothing.
+- **Until the chapel is finished, no jar goes to the apothecary without a yes** in a dialog.
+- **The fine is 50 soldi for each day after day 80.** It's taken once, by the sale that finishes the chapel, out of the purse, that sale's payment and the apothecary's. If those come to less, it takes them all and leaves 0.
 - A sale brings an offer just when it completes a picture and leaves the chapel unfinished. It's the next of the seven works, with terms in the ranges above, and no work is offered twice. An offer can be answered once, and not after its day.
 - **An accepted commission ends exactly once, by the game's end at the latest.** Either it's delivered by its due day, and the advance and the payment come to exactly its fee and tips, or it's broken, for exactly one forfeit. Its terms never change.
-- **What's owed is taken once,** by the sale that finishes the chapel, after the prior's reward or fine and never below 0. A player who broke no promise pays nothing.
+- **What's owed is taken once,** by the sale that finishes the chapel, after the prior's reward or fine and never below 0. A player who broke no promise pays nothing. That sale never leaves money in the purse while the prior or the town goes short.
 - **No commission keeps the chapel from being finished.** Whether a stone can be bought, a dough washed or an order filled doesn't depend on any promise or debt, once you've said yes.
 - No promise is broken without a yes in a dialog. The move then goes ahead only if the game is as it was when the question was put, and it breaks just the promises that were listed for the question.
 - **An order is never called out of reach if some blend would fill it.** The fault that's named is in every blend of the order's weight, or for the fifth hint, in every one that's pure enough.
 - **An order that no blend would fill, even with split grains, is always called out of reach.** The search for the hint always ends. All of that holds for commissions too.
-- The page starts a new game, or sells off a jar, only after a yes in a dialog.
+- The page starts a new game only after a yes in a dialog.
 
 This is **where the proofs stop**.
 
 - Apart from the need for a yes, they're about the functions in rules/. That each control calls the right one, with the right stone, jar, order or commission, is only tested. The need for a yes rests on Stet's experimental model of a page, and wouldn't cover new code that wrote the save's text itself, or saved `game.unsaved_game` over it. That a yes gives up only what it was asked about is tested.
 - They don't rule out a panic, such as an overflow from a save with huge numbers written in by hand.
-- They take the tables of orders, stones and prices as given, and read the ten jars, ten turns and two days from the code's constants.
+- They take the tables of orders, stones and prices, and the apothecary's rate, as given, and read the ten jars, ten turns and two days from the code's constants.
 
-One thing is **checked at run time**. A save is refused as it's read if its grains don't add up, a sale or a delivery in it falls short or is repeated, a commission is out of range or comes before its picture, or its shelf breaks the rule above. The page then says so, and starts a new game. The purse, the day, the tools, the prices paid, the fine and forfeits taken, a commission's day and exact terms, and the quality of the stones and jars in a save are taken on trust.
+One thing is **checked at run time**. A save is refused as it's read if its grains don't add up, a sale or a delivery in it falls short or is repeated, a commission is out of range or comes before its picture, or its shelf breaks the rule above. The page then says so, and starts a new game. The purse, the day, the tools, the prices paid, the fine and forfeits taken, the record of what the apothecary bought at the close, a commission's day and exact terms, and the quality of the stones and jars in a save are taken on trust.
 
 These are **only tested**.
 
-- Everything that the page shows, including that a card states the terms that its order is judged by, and that each sky and robe has the color of the blend that was sold for it. That color comes from the blend's reading, as nearly as a screen can show it.
+- Everything that the page shows, including that a card states the terms that its order is judged by, when the blending room and the ending speak of the apothecary, and that each sky and robe has the color of the blend that was sold for it. That color comes from the blend's reading, as nearly as a screen can show it.
 - The amounts: what you start with, what a stone yields, and the size of prices, the chapel's tips and the prior's reward. So is the count of steps that a painter sees.
 - Which pictures count as complete, so that a game has seven offers. That the offers differ between games, and not with reloading or the way you play.
 - That the game can be won. A simple player finishes it on generated seeds, with and without commissions, and plays one whole game through the page.
 - Which hint is given when several are true, and that there's none if split grains would do. For every order, the hints are compared with a search of all the blends of three jars, and with a slow search of up to ten.
-- That a game which was saved before there was a fine, or commissions, still loads, and shows neither if it was finished.
+- That a game which was saved before there was a fine, commissions or a clearing out still loads, and shows none of them if it was finished.
 - Which jar gives way when a full blend gets more of another.
 - That the stall shows only a stone's outside, saving the game and its blends, two tabs at once, fitting a phone, and keeping the focused control and the blending chart in view.
 
