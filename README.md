@@ -57,43 +57,70 @@ The blending room says so, and what to do about it. Four hints are for jars that
 
 ## The rules that it keeps
 
-These are **proved**, for every move that runs to its end.
+### Proved
 
-- **No grain is lost or made up.** The stone that you choose stays on the bench until its account is written, and its pigment and waste there add up to its weight. Every grain ever bought is in the chapel, in the town, on the shelf, at the apothecary's, on the bench or in the waste.
-- **A blend's purity is the weighted average of its ingredients,** and so is its depth. It's never purer than the best of them, or grayer than the worst. Its reading is that average, rounded down to a tenth.
-- **A painter takes a jar if, and only if, the order or the promise is open and the jar has its weight, depth and purity.** That's judged on the exact averages. The three earliest unfilled orders are open, none is filled twice, and the game ends just when all are filled.
-- In a sale or a delivery, each jar loses just the grains that went into the blend, and keeps its depth and purity. What's left stays on the shelf, unless that sale finishes the chapel. A recipe takes no more from a jar than was asked of it.
-- The shelf never has more than ten jars, an empty jar, or two with the same number.
-- A chapel sale pays at least the order's fee, and more just when the jar is better by a step that its painter can see. For a sky, only purity counts.
+Where only part of a rule is proved, it says so. The limits that all of them share come after the list.
+
+Stones and tools:
+
+- **No grain is lost or made up.** The stone that you choose stays on the bench until it's entered in the ledger, where its pigment and waste add up to its weight. Every grain ever bought is in the chapel, in the town, on the shelf, at the apothecary's, on the bench or in the waste.
+- The stall always has a free stone. It has Venetian or Badakhshan stone if, and only if, you've bought that trade. A dearer source's typical stone is richer in blue, and deeper. A stone's outside is within 11 points of that richness and 8 of that depth, and its inside is within 9 and 4 of its outside.
 - Grinding adds one turn to the same stone, until it's kneaded or has had ten. That never frees less pigment or deepens the color, and in the end it pales it.
-- Washing shelves one jar, with the yield of the dough's next washing. It's less pure than every earlier washing of that dough.
-- No move alters a finished account, or a blue that has been sold. Once the chapel is finished, none changes the purse, the day or the shelf.
-- A refused move changes nothing. A washing takes one day, a trip to market takes two, and nothing else takes any.
+- Each washing puts one jar on the shelf, with the dough's next yield. It's less pure than every earlier washing of that dough.
+- The shelf never has more than ten jars, an empty jar, or two with the same number.
 - Each tool is sold once, the sieves in turn and the caravan only after the letter to Venice. A powder goes through the finest sieve that you own when it's kneaded. A finer sieve never grays a jar, and it makes the first washing purer if the stone is at most 90% blue.
-- The stall has Venetian or Badakhshan stone just when you've bought its trade, and always has a free one. A dearer source's typical stone is richer and deeper. Each stone's skin is within 11 points of that richness and 8 of that depth, and its heart is within 9 and 4 of its skin.
-- **Each jar that the last blend leaves is paid for exactly once, at the price that it would fetch by hand.** The shop records just those jars, their grains and that sum, or nothing if there were none. The shelf and the bench are then bare, and whatever was on the bench is waste, and fetches nothing.
-- **Until the chapel is finished, no jar goes to the apothecary without a yes** in a dialog.
-- **The fine is 50 soldi for each day after day 80.** It's taken once, by the sale that finishes the chapel, out of the purse, that sale's payment and the apothecary's. If those come to less, it takes them all and leaves 0.
-- A sale brings an offer just when it completes a picture and leaves the chapel unfinished. It's the next of the seven works, with terms in the ranges above, and no work is offered twice. An offer can be answered once, and not after its day.
+
+Blends and sales:
+
+- **A blend's purity is the weighted average of its ingredients,** and so is its depth. It's never purer than the best of them, or grayer than the worst. Its reading is that average, rounded down to a tenth.
+- **A painter takes a blend if, and only if, the order or the promise is open and the blend has its weight, depth and purity.** That's judged on the exact averages. The three earliest unfilled orders are open, none is filled twice, and the game ends when all are filled, and no sooner.
+- In a sale or a delivery, each jar loses just the grains that went into the blend, and keeps its depth and purity. What's left stays on the shelf, unless that sale finishes the chapel.
+- A blend takes no more from a jar than you last slid in from it. That amount can include grains that another jar has since pushed out, so it isn't proved that a blend stays as you left it. REVIEWS.md has a case where it doesn't.
+- A chapel sale pays at least the order's fee. It pays more if, and only if, the blend is better by a step that its painter can see. For a sky, only purity counts.
+- **An order or a commission is never called out of reach if some blend would fill it.** The fault that the hint names is in every blend of the right weight. If the hint says "not both at once", the fault is in every one that's pure enough.
+- **One that no blend would fill, even with split grains, is always called out of reach.** The search for the hint always ends.
+
+Commissions:
+
+- A sale brings an offer if, and only if, it completes a picture and leaves the chapel unfinished. It's the next of the seven works, with terms in the ranges above, and no work is offered twice.
+- An offer can be answered once, and not after its day. One part of that is only tested: that a declined offer can't be answered again the same day.
 - **An accepted commission ends exactly once, by the game's end at the latest.** Either it's delivered by its due day, and the advance and the payment come to exactly its fee and tips, or it's broken, for exactly one forfeit. Its terms never change.
-- **What's owed is taken once,** by the sale that finishes the chapel, after the prior's reward or fine and never below 0. A player who broke no promise pays nothing. That sale never leaves money in the purse while the prior or the town goes short.
-- **No commission keeps the chapel from being finished.** Whether a stone can be bought, a dough washed or an order filled doesn't depend on any promise or debt, once you've said yes.
-- No promise is broken without a yes in a dialog. The move then goes ahead only if the game is as it was when the question was put, and it breaks just the promises that were listed for the question.
-- **An order is never called out of reach if some blend would fill it.** The fault that's named is in every blend of the order's weight, or for the fifth hint, in every one that's pure enough.
-- **An order that no blend would fill, even with split grains, is always called out of reach.** The search for the hint always ends. All of that holds for commissions too.
-- The page starts a new game only after a yes in a dialog.
+- **No commission keeps the chapel from being finished.** It's proved that the shop never refuses a stone, a washing or a sale because of a promise or a debt. Those moves are first checked for promises that they'd break, and it's only tested that this check lets them through, after a yes if one is needed.
 
-This is **where the proofs stop**.
+The last sale, which finishes the chapel:
 
-- Apart from the need for a yes, they're about the functions in rules/. That each control calls the right one, with the right stone, jar, order or commission, is only tested. The need for a yes rests on Stet's experimental model of a page, and wouldn't cover new code that wrote the save's text itself, or saved `game.unsaved_game` over it. That a yes gives up only what it was asked about is tested.
-- They don't rule out a panic, such as an overflow from a save with huge numbers written in by hand.
-- They take the tables of orders, stones and prices, and the apothecary's rate, as given, and read the ten jars, ten turns and two days from the code's constants.
+- **Each jar that the last blend leaves is paid for exactly once, at the price that it would fetch by hand.** The shop records just those jars, their grains and that sum, or nothing if there were none. The shelf and the bench are then bare. Whatever was on the bench is waste, and fetches nothing.
+- **The fine is 50 soldi for each day after day 80.** It's taken once, after the last painter and the apothecary have paid. If the purse then holds less, the prior takes it all and leaves 0.
+- **What's owed to the town is taken once,** after the prior's reward or fine, and never takes the purse below 0. A player who broke no promise pays nothing. No money stays in the purse while the prior or the town goes short.
 
-One thing is **checked at run time**. A save is refused as it's read if its grains don't add up, a sale or a delivery in it falls short or is repeated, a commission is out of range or comes before its picture, or its shelf breaks the rule above. The page then says so, and starts a new game. The purse, the day, the tools, the prices paid, the fine and forfeits taken, the record of what the apothecary bought at the close, a commission's day and exact terms, and the quality of the stones and jars in a save are taken on trust.
+Every move:
 
-These are **only tested**.
+- A refused move changes nothing. A washing takes one day, a trip to market takes two, and nothing else takes any.
+- No move alters a stone's entry in the ledger, or a blue that has been sold. Once the chapel is finished, none changes the purse, the day or the shelf.
 
-- Everything that the page shows, including that a card states the terms that its order is judged by, when the blending room and the ending speak of the apothecary, and that each sky and robe has the color of the blend that was sold for it. That color comes from the blend's reading, as nearly as a screen can show it.
+Asking first:
+
+- **Until the chapel is finished, no jar goes to the apothecary without a yes** in a dialog.
+- No promise is broken without a yes. The list of promises that a move would break is exact.
+- A saved game is replaced by a new one only after a yes, unless the save can't be read.
+
+For these three, the proof is that you said yes to some dialog, and it rests on Stet's experimental model of a page. It's only tested that the dialog names the right jar or promises, and that the yes is off if another tab has meanwhile changed what it was about.
+
+### Where the proofs stop
+
+- Apart from the need for a yes, they're about the game's rules, and not the page. It's only tested that each control is enabled when it should be, and makes the right move with the right stone, jar, order or commission. Nor would they cover new code that wrote over the save without making a move.
+- They're about moves that run to their end. They don't rule out an error that stops one, such as an overflow from huge numbers written into a save by hand.
+- They take the code's own numbers as given: its tables of orders, stones and prices, the apothecary's rate, and the ten jars, ten turns and two days.
+
+### Checked when a save is read
+
+A save is refused if its grains don't add up, if a sale or a delivery in it falls short or is repeated, or if a commission is out of range or comes before its picture. So is one with more than ten jars, an empty jar, or two with the same number. The page then says so, and starts a new game without asking.
+
+The rest of a save is taken on trust: the purse, the day, the tools, the prices paid, the fine and forfeits taken, what the apothecary bought at the close, a commission's day and exact terms, and the quality of the stones and jars.
+
+### Only tested
+
+- Everything that the page shows. That includes your title, the terms on each card, when the apothecary is mentioned, and that each sky and robe has the color of the blend that was sold for it. That color comes from the blend's reading, as nearly as a screen can show it.
 - The amounts: what you start with, what a stone yields, and the size of prices, the chapel's tips and the prior's reward. So is the count of steps that a painter sees.
 - Which pictures count as complete, so that a game has seven offers. That the offers differ between games, and not with reloading or the way you play.
 - That the game can be won. A simple player finishes it on generated seeds, with and without commissions, and plays one whole game through the page.
