@@ -35,3 +35,48 @@ In a scratch copy, I planted three slips that left all 204 claims proved, though
 - `Deal.standing` keeps a declined offer on offer, so that it can be answered again.
 - `warnings.outcome` refuses every purchase of stone, washing and sale while a forfeit is owed.
 - `game.attempt` passes on the game as it is after the yes, and not as it was when the question was put.
+
+## 2027-01-08, a second look, of 51fb732
+
+I found two bugs, both in how the page fits a small window, and none in the money, the grains or a painter's judgment. The code hasn't changed since the review above, so its bug is still open.
+
+### Bug: the sliders vanish in a small, wide window, or with large text on a phone
+
+**Input.** Have jars 1 to 3 as in the review above, and open the robe for The Good Shepherd in one of these windows. Try to take 25 grains of jar 2 by finger or mouse.
+
+| Window | Like | Slider's width | Grains that I could set |
+|-|-|-|-|
+| 360 × 340 | a phone's split screen | 0 px | only 0 |
+| 390 × 380 | the same | 5 px | only 0 |
+| 412 × 390 | the same | 19 px | 0, 10 and 25 |
+| 360 × 640, font size 24 px | a phone with large text | 0 px | only 0 |
+| 390 × 844, font size 24 px | the same | 11 px | only 0 |
+| 320 × 256 | 1280 × 1024, zoomed to 400% | 0 px | only 0 |
+
+**Right answer.** Each jar has a slider that can be moved, as at 390 × 664, where I could set every amount from 0 to 25. The sliders are the only way to blend, and README.md says that the page fits a phone.
+
+**What it did.** The room says "Slide in grains", but draws no slider, or only its knob or part of it. Where the table says "only 0", no tap or drag moved it, so no order can be filled in that window without a keyboard. Keys still work.
+
+### Bug: the ending opens with the fortune and the title out of sight
+
+**Input.** At 390 × 664, have only the Madonna's robe left, and ten jars, of which the last two are (55, 90, 95) and (60, 94, 96). Open the order, scroll just far enough to reach those two, and tap each slider's right end. Sell, and take the money.
+
+**Right answer.** The ending is in view: "The chapel is finished", the fortune and the title, and what the prior and the apothecary paid. It's the game's score, and the ticket asks that the ending tell of the apothecary.
+
+**What it did.** The page stays 411 px down, and shows the lower half of the wall and the list of blues. The whole ending is above the window, as are the purse and the tabs, and nothing in view says that the game is over. With six jars the fortune and the title are already out of sight, and with ten they are at 390 × 844 and on a laptop at 1366 × 650 too. It's small, since scrolling up finds them.
+
+### For the owner to decide
+
+- **Should scrolling past the sliders change the blend?** At 390 × 664, with 25 grains of jar 2 in that same robe, I swiped straight up from the middle of jar 1's slider. The page scrolled, and the blend became 12 of jar 1 and 13 of jar 2, still ready to sell. The browser's own slider does that, but here the sliders cross the middle of the screen, and the third is already out of reach without scrolling.
+- **Should the save outlast a browser crash?** README.md says that it's saved after each move. I made ten moves in 20 seconds, from day 3 to day 23, and killed Chromium. It came back on day 3, with no notice. Closing it in the usual way lost nothing. `stet doc storage -v` gives this as a limit of the usual storage.
+- **Should there be a way back to an unreadable save?** As README.md says, it's replaced without a yes. The first move does that, and takes the warning away. The old text is kept under `shop.unread`, but the page never says so. I could only get there by damaging the save.
+
+### What I tried
+
+All of it was in Chromium, on the site that `stet build` makes, with phones emulated.
+
+- 210 random shelves of up to three jars, across all fourteen orders. After each of 1,666 slider moves, the readings, the ring's ✓, the Sell button and its price agreed with a separate count, and so did 82 sales. A search of every blend found that a hint showed just when no blend would do.
+- A tab left open on the version from before commissions, moving after the new one had accepted or delivered one. It was stopped from saving, and nothing was lost.
+- Storage that's denied, or cleared during a game. Reloading before the first move of the first game draws a new stall, which does no harm.
+- A ledger of 151 stones, scrolled to its end at three sizes, and sorted.
+- Dark mode, forced colors, large text, and windows from 280 px wide, with the dialogs. The tabs by arrow keys, Escape through an unveiling and its offer, and a slider dragged away and back.
