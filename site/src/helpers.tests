@@ -1,5 +1,5 @@
 import json
-import test_tabs { BrowserTab, css, open_tab }
+import test_tabs { BrowserTab, css, open_blank_tab, open_tab }
 import ./art/color { color_of }
 import ./rules/commissions { Commission, Deal }
 import ./rules/judging { Terms }
@@ -13,6 +13,16 @@ pub fn open_game(saved: Shop) -> BrowserTab {
   tab = open_tab("/")
   tab.store(:local, "shop", json.encode(saved))
   tab.reload()
+  tab
+}
+
+// The same, on a touch screen of this size.
+pub fn open_on_phone(saved: Shop, width: Int, height: Int) -> BrowserTab {
+  tab = open_blank_tab()
+  tab.add_touch_screen()
+  tab.resize(width, height)
+  tab.store(:local, "shop", json.encode(saved))
+  tab.visit("/")
   tab
 }
 
@@ -31,6 +41,13 @@ pub fn kneaded() -> Shop {
   begun.buy_stone(begun.stall()[1])
   for _ in 0..5 { begun.grind() }
   begun.knead()
+  begun
+}
+
+// That stone has given the first three of the jars below, and its dough is still on the bench.
+pub fn washed_thrice() -> Shop {
+  var begun = kneaded()
+  for _ in 0..3 { begun.wash() }
   begun
 }
 
