@@ -1,6 +1,13 @@
 // Blending by finger, in small windows.
 import test_tabs { BrowserTab, css }
-import ../helpers { crowded, open_on_phone, purse_and_day, washed_thrice }
+import ../helpers {
+  crowded, jars_of, open_on_phone, purse_and_day, staged, taddeos_sky, washed_thrice, with_deals,
+}
+import ../rules/commissions { Commission }
+import ../rules/judging { Terms }
+import ../rules/orders { Order }
+import ../words
+import ../rules/pigment
 
 with test_tabs
 
@@ -60,4 +67,90 @@ test "in a small window, a finger can reach and move the tenth slider" {
   tab.tap("Blending")
   tap_at(tab, 10, 9)
   expect blend(tab)[9] == "9"
+}
+
+// The first washing of the largest and richest stone.
+const fullest_jar = 162
+
+fn largest_commission() -> Commission {
+  Commission { ..taddeos_sky(), terms: Terms { ..taddeos_sky().terms, grains: 200 } }
+}
+
+fn expect_no_sideways_scrolling(tab: BrowserTab) {
+  expect not tab.overflows_horizontally(css("html, .stage, .ingredient, .counter, dialog"))
+}
+
+test "in a window of any shape, each grain has its own pixel, and nothing is out of reach" {
+  set_time_limit(120s)
+
+  width = each(240, 260, 320, 412, 480, 544, 545, 640, 704, 705, 880, 1056, 1057, 1280)
+  zoom = if width < 320 { 1.5 } else { 1.0 }
+  jars = jars_of(List.filled(10, (Size(fullest_jar), pigment.Percent(20), pigment.Percent(20))))
+  books = with_deals(staged(:vault_sky, jars, day: 20), unanswered: [largest_commission()])
+  tab = open_on_phone(books, width, 900)
+  tab.tap("Try blends first")
+  for height in [256, 319, 320, 426, 479, 480, 576, 577, 900] {
+    if zoom > 1.0 and height < 426 { continue }
+    tab.resize(width, height)
+    for box in tab.bounding_boxes(css(".ingredient input")) {
+      expect box.width >= 100.0 and (box.width - knob_width) * zoom >= F64(fullest_jar)
+    }
+
+    // A blend with three faults makes the counter as tall as it gets.
+    for (jar, grains) in [(1, height % 50), (10, 100 + height % 50)] {
+      tap_at(tab, jar, grains)
+      expect blend(tab)[jar - 1] == "{grains}"
+    }
+
+    for target in [css(".readings"), css(".advice"), css(".counter button"), "Accept"] {
+      tab.hover(target)
+    }
+
+    expect_no_sideways_scrolling(tab)
+  }
+}
+
+fn sell_by_finger(tab: BrowserTab, jar: Int, grains: Int) {
+  tap_at(tab, jar, grains)
+  expect_no_sideways_scrolling(tab)
+  tab.tap(css(".counter button"))
+}
+
+test "in a small window, a finger alone can fill every order, and answer every question" {
+  set_time_limit(120s)
+
+  screen = small_screens[each(0..small_screens.size)]
+
+  // Each sky has a jar of its own. The next jar is for all the robes, and the last for the town.
+  skies = Order.all.filter(order => order.part == :sky)
+  held = skies.map(sky => (sky.grains, sky.depth, sky.purity)) + [(345, 91, 93), (200, 50, 45)]
+  books = staged(:shepherd_sky, jars_of(held))
+  tab = open_on_phone(books, screen.width, screen.height)
+  for order in Order.all {
+    tab.tap(css(".order", showing: words.title(:chapel(order))))
+    sell_by_finger(tab, (skies.find(order) else skies.size) + 1, order.grains)
+    if order == :madonna_robe { tab.tap("Break my word") }
+    expect_no_sideways_scrolling(tab)
+    tab.tap("Take the money")
+    if tab.is_visible("Try blends first") {
+      expect_no_sideways_scrolling(tab)
+      tab.tap(if order == :vault_sky { "Accept" } else { "Decline" })
+    }
+  }
+
+  expect tab.is_visible("The chapel is finished")
+}
+
+test "in a small window, a finger alone can accept and deliver the largest commission" {
+  set_time_limit(120s)
+
+  screen = small_screens[each(0..small_screens.size)]
+  jars = jars_of([(fullest_jar, 50, 45), (fullest_jar, 50, 45)])
+  books = with_deals(staged(:vault_sky, jars, day: 20), unanswered: [largest_commission()])
+  tab = open_on_phone(books, screen.width, screen.height)
+  for step in ["Try blends first", "Accept"] { tab.tap(step) }
+  tap_at(tab, 1, 137)
+  sell_by_finger(tab, 2, 63)
+  tab.tap("Take the money")
+  expect tab.texts(css(".taken")) == ["0 of 25", "0 of 99"]
 }
