@@ -35,6 +35,12 @@ li { margin: 0 }
 .advice { flex: 1 1 14rem; font-style: italic }
 .with-emblem { display: grid; grid-template-columns: 4.25rem 1fr; align-items: center; gap: 0.75rem }
 
+/* With large text on a phone, a long word doesn't fit beside the emblem. */
+@media (width < 20rem) {
+  .with-emblem { grid-template-columns: 1fr }
+  .with-emblem > :first-child { width: 4.25rem }
+}
+
 /* An order has the same color on its card as on the chart. */
 .ribbon-0 { --ribbon: #ffd045 }
 .ribbon-1 { --ribbon: #ff8a66 }

@@ -1,5 +1,5 @@
 .bench { display: flex; flex-wrap: wrap; align-items: start; gap: 0.75rem 1.25rem }
-.ingredients { flex: 1 1 0; min-width: min(18rem, 60%) }
+.ingredients { flex: 1 1 0; min-width: min(18rem, 60%); container-type: inline-size }
 .scales { display: contents }
 figure { flex: 1 1 0; min-width: 0 }
 figcaption { margin-top: 0.4rem; padding-inline: 6% 4% }
@@ -26,18 +26,38 @@ figure { position: sticky; top: 0 }
   figure :global(.chart) { max-height: calc(100dvh - 7rem) }
 }
 
-/* On an upright phone there's no room beside the sliders, so the chart rides on the counter. */
-@media (max-width: 44rem) and (orientation: portrait) {
-  .bench { display: block }
-  .scales { display: block; position: sticky; bottom: 0; border-top: 1px solid var(--border); background: var(--paper) }
-  figure, .counter { position: static }
-  figure :global(.chart) { max-height: 30svh }
-  .ingredient input { scroll-margin-bottom: calc(30svh + 10rem) }
+/* A finger needs a pixel for each grain, so in a narrow column the slider goes under its figures. */
+@container (max-width: 25rem) {
+  .ingredient { grid-template-columns: 1.8rem 1fr auto; gap: 0 0.5rem; height: auto; padding-block: 0.2rem }
+  .ingredient :global(.flask) { grid-row: 1 / 3 }
+  .ingredient input { grid-area: 2 / 2 / 3 / 4 }
+  .grade { display: flex; flex-wrap: wrap; column-gap: 0.5rem }
+  .taken { min-width: 4.25rem; line-height: 1.1 }
+}
 
-  .counter { display: grid; grid-template-columns: 1fr auto; gap: 0 0.5rem; padding-top: 0; border-top: none }
+/* In an upright or narrow window there's no room beside the sliders, so the chart goes under them. */
+@media (max-width: 44rem) and (orientation: portrait), (max-width: 34rem) {
+  .bench { display: block }
+  figure { position: static }
+  figure :global(.chart) { max-height: max(30svh, 9rem) }
+
+  .counter { gap: 0 0.5rem; padding-top: 0 }
   .judgment { display: contents }
-  .judgment :global(.readings) { grid-column: 1 / -1 }
+  .judgment :global(.readings) { flex-basis: 100% }
 
   /* It has room for three lines, so the chart doesn't jump as the verdict changes. */
-  .advice { align-content: center; min-height: 3.45em; font-size: 0.88rem; line-height: 1.15 }
+  .advice { flex-basis: 5.5rem; align-content: center; min-height: 3.45em; font-size: 0.88rem; line-height: 1.15 }
+
+  /* The chart rides on the counter, if that leaves room for the sliders. */
+  @media (min-height: 30rem) {
+    .scales { display: block; position: sticky; bottom: 0; border-top: 1px solid var(--border); background: var(--paper) }
+    .counter { position: static; border-top: none }
+    .ingredient input { scroll-margin-bottom: calc(30svh + 12rem) }
+  }
+
+  /* Here even the counter would crowd them out. */
+  @media (height < 20rem) {
+    .counter { position: static }
+    .ingredient input { scroll-margin-bottom: 0 }
+  }
 }

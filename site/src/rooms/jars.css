@@ -18,3 +18,7 @@ button:hover :global(.flask) { translate: 0 -4px }
 @media (max-width: 44rem) {
   ul { grid-template-columns: repeat(5, 1fr) }
 }
+
+@media (width < 20rem) {
+  ul { grid-template-columns: repeat(3, 1fr) }
+}

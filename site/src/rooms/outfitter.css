@@ -5,3 +5,7 @@
   .ware { grid-template-columns: 4.5rem 1fr }
   .deal { grid-column: 2; text-align: start }
 }
+
+@media (width < 20rem) {
+  .deal { grid-column: 1 / -1 }
+}

@@ -1,5 +1,5 @@
 // Blending by finger, in small windows.
-import test_tabs { BrowserTab, css }
+import test_tabs { BrowserTab, css, wait }
 import ../helpers {
   crowded, jars_of, open_on_phone, purse_and_day, staged, taddeos_sky, washed_thrice, with_deals,
 }
@@ -8,6 +8,7 @@ import ../rules/judging { Terms }
 import ../rules/orders { Order }
 import ../words
 import ../rules/pigment
+import ../rules/tools
 
 with test_tabs
 
@@ -110,10 +111,16 @@ test "in a window of any shape, each grain has its own pixel, and nothing is out
   }
 }
 
+// Stet drops a press that comes at once after another in the same place, as half of a double one.
+fn press(tab: BrowserTab, target: Str) {
+  wait(1s)
+  tab.tap(target)
+}
+
 fn sell_by_finger(tab: BrowserTab, jar: Int, grains: Int) {
   tap_at(tab, jar, grains)
   expect_no_sideways_scrolling(tab)
-  tab.tap(css(".counter button"))
+  press(tab, css(".counter button"))
 }
 
 test "in a small window, a finger alone can fill every order, and answer every question" {
@@ -127,14 +134,14 @@ test "in a small window, a finger alone can fill every order, and answer every q
   books = staged(:shepherd_sky, jars_of(held))
   tab = open_on_phone(books, screen.width, screen.height)
   for order in Order.all {
-    tab.tap(css(".order", showing: words.title(:chapel(order))))
+    press(tab, css(".order", showing: words.title(:chapel(order))))
     sell_by_finger(tab, (skies.find(order) else skies.size) + 1, order.grains)
-    if order == :madonna_robe { tab.tap("Break my word") }
+    if order == :madonna_robe { press(tab, "Break my word") }
     expect_no_sideways_scrolling(tab)
-    tab.tap("Take the money")
+    press(tab, "Take the money")
     if tab.is_visible("Try blends first") {
       expect_no_sideways_scrolling(tab)
-      tab.tap(if order == :vault_sky { "Accept" } else { "Decline" })
+      press(tab, if order == :vault_sky { "Accept" } else { "Decline" })
     }
   }
 
@@ -148,9 +155,27 @@ test "in a small window, a finger alone can accept and deliver the largest commi
   jars = jars_of([(fullest_jar, 50, 45), (fullest_jar, 50, 45)])
   books = with_deals(staged(:vault_sky, jars, day: 20), unanswered: [largest_commission()])
   tab = open_on_phone(books, screen.width, screen.height)
-  for step in ["Try blends first", "Accept"] { tab.tap(step) }
+  for step in ["Try blends first", "Accept"] { press(tab, step) }
   tap_at(tab, 1, 137)
   sell_by_finger(tab, 2, 63)
-  tab.tap("Take the money")
+  press(tab, "Take the money")
   expect tab.texts(css(".taken")) == ["0 of 25", "0 of 99"]
+}
+
+test "in a small window, no room has to be scrolled sideways" {
+  set_time_limit(120s)
+
+  screen = small_screens[each(0..small_screens.size)]
+  var books = with_deals(crowded(), accepted: [taddeos_sky()])
+  for tool in [tools.Tool.galley, tools.Tool.caravan] { books.buy_tool(tool) }
+  tab = open_on_phone(books, screen.width, screen.height)
+  for room in ["Blending", "Outfitter", "Ledger", "Chapel", "Workshop"] {
+    tab.tap(room)
+    expect not tab.overflows_horizontally(css("html, .shelf"))
+  }
+
+  for step in [css(".offer:last-child button"), "Turn the pestle", "Stop and knead"] {
+    press(tab, step)
+    expect not tab.overflows_horizontally(css("html"))
+  }
 }

@@ -17,3 +17,7 @@
 @media (max-width: 44rem) {
   .offers { grid-template-columns: 1fr 1fr }
 }
+
+@media (width < 22rem) {
+  .offers { grid-template-columns: 1fr }
+}
