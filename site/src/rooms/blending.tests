@@ -2,7 +2,7 @@ import random
 import test_tabs { BrowserTab, css, open_tab }
 import ../helpers {
   caterinas_robe, crowded, fill_of, fully_stocked, jars_of, kneaded, midway, open_game, overstocked,
-  purse_and_day, put_offers_aside, staged, stocked, taddeos_sky, with_deals,
+  purse_and_day, put_offers_aside, staged, stocked, taddeos_sky, washed_thrice, with_deals,
 }
 import ../rules/orders { Order }
 import ../rules/pigment { Shade }
@@ -161,6 +161,67 @@ test "a blend that was set aside takes only what another sale has left" {
   for step in ["Sell for 44 soldi", "Take the money"] { tab.click(step) }
   expect open_blend(tab, :shepherd_sky) == ["18", "0", "0", "20", "0"]
   expect tab.is_visible("It's 12 grains short.")
+}
+
+// Jar 2 pushes jar 1 out, so the robe is left at 0, 25 and 0.
+fn set_robe_aside() -> BrowserTab {
+  tab = open_game(washed_thrice())
+  _ = open_blend(tab, :shepherd_robe)
+  for jar in [1, 2] { pour(tab, jar, 25) }
+  tab
+}
+
+fn sell_sky(tab: BrowserTab, second: Int, third: Int) {
+  _ = open_blend(tab, :shepherd_sky)
+  pour(tab, 3, third)
+  pour(tab, 2, second)
+  for step in [css(".counter button"), "Take the money"] { tab.click(step) }
+}
+
+test "a blend whose only jar has gone is empty, in every tab and after a reload" {
+  set_time_limit(120s)
+
+  tab = set_robe_aside()
+  if each(true, false) {
+    sell_sky(tab, 36, 14)
+  } else {
+    for step in ["Workshop", "Jar 2: 36 grains, depth 61, purity 60", "Sell for 19 soldi"] {
+      tab.click(step)
+    }
+  }
+
+  for either in [tab, open_tab("/"), tab] {
+    expect open_blend(either, :shepherd_robe) == ["0", "0"]
+    expect either.is_visible("It's 25 grains short.") and either.is_disabled("Sell for 40 soldi")
+    either.reload()
+  }
+}
+
+test "a blend keeps what's left of its jar, and no slider brings in another to make up the loss" {
+  tab = set_robe_aside()
+  sell_sky(tab, 21, 29)
+  expect open_blend(tab, :shepherd_robe) == ["0", "15"]
+  expect tab.is_visible("It's 10 grains short.")
+  pour(tab, 2, 14)
+  expect tab.texts(css(".taken b")) == ["0", "14"]
+}
+
+test "easing off a slider brings back what it has just pushed out" {
+  tab = set_robe_aside()
+  pour(tab, 2, 10)
+  expect tab.texts(css(".taken b")) == ["15", "10", "0"]
+}
+
+// The game wrote this for that robe, when a blend could still refill itself. Don't regenerate it.
+const old_robe_blend =
+  `{"game_id":1,"recipe":{"wishes":[{"jar":2,"grains":25},{"jar":1,"grains":25}]}}`
+
+test "a blend that an earlier version saved loads as it was left, and doesn't refill either" {
+  tab = open_game(washed_thrice())
+  tab.store(:local, "blend/shepherd_robe", old_robe_blend)
+  expect open_blend(tab, :shepherd_robe) == ["0", "25", "0"]
+  sell_sky(tab, 21, 29)
+  expect open_blend(tab, :shepherd_robe) == ["0", "15"]
 }
 
 test "a new game's jars aren't drawn on by the last game's blends" {
