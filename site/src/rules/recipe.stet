@@ -65,6 +65,16 @@ pub fn Recipe.ask(edit self, wish: Scoop, jars: [Jar], weight: Size) {
     (old @wishes).any(was => was.jar == other.jar and other.grains <= was.grains)
   }
 
+  // Whatever becomes of the shelf, the blend keeps what it now shows of each jar, as far as that
+  // jar still holds it, and takes no more.
+  claim every later: List<Jar> {
+    if shelf.are_numbered_apart(later) {
+      every jar in later {
+        jar.taken_by(@scoops(later, weight)) == jar.taken_by(@scoops(jars, weight))
+      }
+    }
+  }
+
   if @wishes.first()?.jar != wish.jar { @wishes = @scoops(jars, weight) }
   @wishes.retain(other => other.jar != wish.jar)
   @wishes.insert(0, wish)

@@ -29,3 +29,36 @@ test "a jar that has left the shelf takes up no room" {
   for jar in [2, 1] { recipe.ask(Scoop { jar, grains: 40 }, three_jars, 50) }
   expect recipe.scoops(three_jars[1..], 50) == [Scoop { jar: 2, grains: 40 }]
 }
+
+type Place = Int where 0 <= it <= 2
+type Grains = Int where 0 <= it <= 45
+type Step = slide(Place, Grains) | slide_again(Grains) | draw(Place, Grains)
+
+fn shown(recipe: Recipe, jars: [Jar]) -> List<Int> {
+  three_jars.map(jar => jar.taken_by(recipe.scoops(jars, 50)))
+}
+
+test "nothing makes up for grains that leave the shelf, then or at a later slide" (
+  steps: List<Step>,
+) {
+  var recipe = Recipe(), jars = copy three_jars, in_hand: Place = 0
+  for step in [Step.slide(1, 40), Step.slide(0, 40)].list() + steps {
+    was = shown(recipe, jars)
+    match step {
+      :draw(place, grains) => {
+        jars = shelf.remains(jars, [Scoop { jar: place + 1, grains }])
+        held = three_jars.map(jar => shelf.grains_in(jars.filter(it => it.number == jar.number)))
+        expect shown(recipe, jars) == List.filled_by(3, at => min(was[at], held[at]))
+      }
+      :slide(_, grains) | :slide_again(grains) => {
+        if step is :slide(place, _) { in_hand = place }
+        recipe.ask(Scoop { jar: in_hand + 1, grains }, jars, 50)
+        now = shown(recipe, jars)
+
+        // The other jars gain no more than this one gave up.
+        gained = List.filled_by(3, at => if at == in_hand { 0 } else { max(0, now[at] - was[at]) })
+        expect gained.sum() <= max(0, was[in_hand] - now[in_hand])
+      }
+    }
+  }
+}
