@@ -79,7 +79,7 @@ Blends and sales:
 - **A blend's purity is the weighted average of its ingredients,** and so is its depth. It's never purer than the best of them, or grayer than the worst. Its reading is that average, rounded down to a tenth.
 - **A painter takes a blend if, and only if, the order or the promise is open and the blend has its weight, depth and purity.** That's judged on the exact averages. The three earliest unfilled orders are open, none is filled twice, and the game ends when all are filled, and no sooner.
 - In a sale or a delivery, each jar loses just the grains that went into the blend, and keeps its depth and purity. What's left stays on the shelf, unless that sale finishes the chapel.
-- A blend takes no more from a jar than you last slid in from it. That amount can include grains that another jar has since pushed out, so it isn't proved that a blend stays as you left it. REVIEWS.md has a case where it doesn't.
+- **A blend never takes more from a jar than it showed when you last set one of its sliders.** Whatever becomes of the shelf, it keeps that much of each jar, as far as the jar still holds it, and nothing makes up the loss. That's only tested for a blend that an earlier version saved.
 - A chapel sale pays at least the order's fee. It pays more if, and only if, the blend is better by a step that its painter can see. For a sky, only purity counts.
 - **An order or a commission is never called out of reach if some blend would fill it.** The fault that the hint names is in every blend of the right weight. If the hint says "not both at once", the fault is in every one that's pure enough.
 - **One that no blend would fill, even with split grains, is always called out of reach.** The search for the hint always ends.
@@ -130,14 +130,15 @@ The rest of a save is taken on trust: the purse, the day, the tools, the prices 
 - That the game can be won. A simple player finishes it on generated seeds, with and without commissions, and plays one whole game through the page.
 - Which hint is given when several are true, and that there's none if split grains would do. For every order, the hints are compared with a search of all the blends of three jars, and with a slow search of up to ten.
 - That a game which was saved before there was a fine, commissions or a clearing out still loads, and shows none of them if it was finished.
-- Which jar gives way when a full blend gets more of another.
+- Which jar gives way when a full blend gets more of another, and what comes back when you ease off. The other jars never gain more than that slider gives up.
 - Blending by finger in a small window, in Chromium. A test can't enlarge the browser's text, so it tries a window that's two thirds of the size instead.
 - That the stall shows only a stone's outside, saving the game and its blends, two tabs at once, fitting a phone, and keeping the focused control and the blending chart in view.
 
 ## Where the brief was silent
 
 - A painter's eye never excuses a jar that falls short. It sets the range of depth that an order for a sky states, and the size of the step that earns a tip.
-- Blends are made to order, and don't go back on the shelf. That keeps every grain whole and every average exact. One that's set aside reserves nothing, so it shrinks if its jars go to another order.
+- Blends are made to order, and don't go back on the shelf. That keeps every grain whole and every average exact. One that's set aside reserves nothing, so it shrinks if its jars go to another order or the apothecary.
+- Easing off a slider brings back what it has just pushed out. That's forgotten once you set another slider, or the blend loses grains to a sale.
 - The apothecary's offer is for the jar as it stood. If another tab draws on it or finishes the game before you agree, the deal is off. So is a new game, if another tab moves before you agree.
 - The blending chart stretches around a small frame and squeezes the rest, so its scale isn't always even. The ring's ✓ goes by the exact depth and purity, whatever the weight. The workshop's charts keep an even scale, and show the town's frames dashed.
 - The page is light even in dark mode, since blues are judged by eye.

@@ -22,6 +22,78 @@ spec fn begins_with(scoops: [Scoop], wish: Scoop, jars: [Jar], weight: Size) -> 
     and scoops[0].grains == min(wish.grains, min(source.pigment.grains, weight))
 }
 
+spec fn weight_of(scoops: [Scoop]) -> Int { scoops.sum(scoop => scoop.grains) }
+
+// Each wish, cut to the room that more recent ones leave. It doesn't look at the shelf, so grains
+// that leave a jar make no room for another.
+fn Recipe.weighed(self, weight: Size) -> List<Scoop> {
+  claim weight_of(result) <= weight
+  claim result.size == @wishes.size and every at, scoop in result {
+    scoop.jar == @wishes[at].jar and scoop.grains <= @wishes[at].grains
+  }
+
+  claim if result.size > 0 { result[0].grains == min(@wishes[0].grains, weight) }
+
+  var granted = List<Scoop>()
+  var room = weight
+  for wish in @wishes {
+    invariant weight_of(granted) + room == weight
+    invariant if granted.size > 0 { granted[0].grains == min(@wishes[0].grains, weight) }
+
+    grains = min(room, wish.grains)
+    granted.push(Scoop { ..wish, grains })
+    room -= grains
+  }
+
+  granted
+}
+
+spec fn is_held(scoop: Scoop, jars: [Jar]) -> Bool {
+  source = jars.first_where(jar => jar.number == scoop.jar) else return false
+  scoop.grains <= source.pigment.grains
+}
+
+// As much of each scoop as its jar still holds.
+fn held_of(scoops: [Scoop], jars: [Jar]) -> List<Scoop> {
+  proved require scoops.all_distinct(scoop => scoop.jar)
+  claim result.all_distinct(scoop => scoop.jar) and weight_of(result) <= weight_of(scoops)
+  claim every kept in result {
+    is_held(kept, jars)
+      and scoops.any(scoop => scoop.jar == kept.jar and kept.grains <= scoop.grains)
+  }
+
+  claim if scoops.size > 0 { begins_with(result, scoops[0], jars, scoops[0].grains) }
+  claim if scoops.all(scoop => is_held(scoop, jars)) { result == scoops }
+  claim if shelf.are_numbered_apart(jars) {
+    every jar in jars { jar.taken_by(result) == jar.taken_by(scoops) }
+  }
+
+  var held = List<Scoop>()
+  for at, scoop in scoops {
+    invariant held.all_distinct(kept => kept.jar) and weight_of(held) <= weight_of(scoops[..at])
+    invariant every kept in held {
+      is_held(kept, jars)
+        and scoops[..at].any(asked => asked.jar == kept.jar and kept.grains <= asked.grains)
+    }
+
+    invariant if at == 0 {
+      held.is_empty()
+    } else {
+      begins_with(held, scoops[0], jars, scoops[0].grains)
+    }
+
+    invariant if scoops.all(asked => is_held(asked, jars)) { held == scoops[..at] }
+    invariant if shelf.are_numbered_apart(jars) {
+      every jar in jars { jar.taken_by(held) == jar.taken_by(scoops[..at]) }
+    }
+
+    jar = jars.first_where(jar => jar.number == scoop.jar) else continue
+    held.push(Scoop { ..scoop, grains: min(scoop.grains, jar.pigment.grains) })
+  }
+
+  held
+}
+
 pub fn Recipe.scoops(self, jars: [Jar], weight: Size) -> List<Scoop> {
   claim result.sum(scoop => scoop.grains) <= weight
 
@@ -38,31 +110,18 @@ pub fn Recipe.scoops(self, jars: [Jar], weight: Size) -> List<Scoop> {
 
   claim if @wishes.first() is some(latest) { begins_with(result, latest, jars, weight) }
 
-  var granted = List<Scoop>()
-  var room = weight
-  for at, wish in @wishes {
-    invariant if at == 0 {
-      granted.is_empty() and room == weight
-    } else {
-      begins_with(granted, @wishes[0], jars, weight)
-    }
-
-    jar = jars.first_where(jar => jar.number == wish.jar) else continue
-    grains = min(room, min(wish.grains, jar.pigment.grains))
-    granted.push(Scoop { ..wish, grains })
-    room -= grains
-  }
-
-  granted
+  held_of(@weighed(weight), jars)
 }
 
-// What a jar has pushed out comes back if it's eased off again, until another jar is touched.
+// What a jar has pushed out comes back if it's eased off again, until another jar is touched or the
+// blend loses grains from the shelf.
 pub fn Recipe.ask(edit self, wish: Scoop, jars: [Jar], weight: Size) {
-  claim @wishes.first() == wish
+  claim begins_with(@scoops(jars, weight), wish, jars, weight)
 
   // Moving one slider never asks more of another jar.
-  claim every other in @wishes[1..] {
-    (old @wishes).any(was => was.jar == other.jar and other.grains <= was.grains)
+  claim every other in @wishes {
+    other.jar == wish.jar
+      or (old @wishes).any(was => was.jar == other.jar and other.grains <= was.grains)
   }
 
   // Whatever becomes of the shelf, the blend keeps what it now shows of each jar, as far as that
@@ -75,9 +134,12 @@ pub fn Recipe.ask(edit self, wish: Scoop, jars: [Jar], weight: Size) {
     }
   }
 
-  if @wishes.first()?.jar != wish.jar { @wishes = @scoops(jars, weight) }
+  shown = @scoops(jars, weight)
+  has_lost_grains = shown.sum(scoop => scoop.grains) < @weighed(weight).sum(scoop => scoop.grains)
+  if has_lost_grains or @wishes.first()?.jar != wish.jar { @wishes = shown }
   @wishes.retain(other => other.jar != wish.jar)
   @wishes.insert(0, wish)
+  @wishes = held_of(@wishes, jars)
 }
 
 // A recipe as it's saved. Jar numbers start again in each game, so it's no use in any other.

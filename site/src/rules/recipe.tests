@@ -24,10 +24,22 @@ test "easing a jar off brings back what it pushed out, until another is touched"
   expect weighed_out([(1, 40), (2, 35), (3, 0), (2, 20)]) == [15, 20, 0]
 }
 
-test "a jar that has left the shelf takes up no room" {
+test "a jar that has left the shelf isn't replaced by what it pushed out" {
   var recipe = Recipe()
   for jar in [2, 1] { recipe.ask(Scoop { jar, grains: 40 }, three_jars, 50) }
-  expect recipe.scoops(three_jars[1..], 50) == [Scoop { jar: 2, grains: 40 }]
+  expect recipe.scoops(three_jars[1..], 50) == [Scoop { jar: 2, grains: 10 }]
+
+  // But the player may fill its room.
+  recipe.ask(Scoop { jar: 3, grains: 40 }, three_jars[1..], 50)
+  expect shown(recipe, three_jars[1..]) == [0, 10, 40]
+}
+
+test "easing off still brings a jar back after a sale that took nothing from the blend" {
+  var recipe = Recipe()
+  for jar in [1, 2] { recipe.ask(Scoop { jar, grains: 30 }, three_jars, 50) }
+  jars = shelf.remains(three_jars, [Scoop { jar: 1, grains: 15 }, Scoop { jar: 2, grains: 10 }])
+  recipe.ask(Scoop { jar: 2, grains: 10 }, jars, 50)
+  expect shown(recipe, jars) == [25, 10, 0]
 }
 
 type Place = Int where 0 <= it <= 2
