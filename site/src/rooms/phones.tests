@@ -179,3 +179,26 @@ test "in a small window, no room has to be scrolled sideways" {
     expect not tab.overflows_horizontally(css("html"))
   }
 }
+
+// Where the page's top is, which is above the window once it has scrolled.
+fn page_top(tab: BrowserTab) -> F64 { tab.bounding_box(css("html")).y }
+
+test "a swipe up from a slider scrolls the page and leaves the blend, but a tap sets it" {
+  set_time_limit(120s)
+
+  tab = open_on_phone(washed_thrice(), 390, 664)
+  open_robe(tab)
+  tap_at(tab, 2, 25)
+  (box, top) = (tab.bounding_box(slider(1)), page_top(tab))
+  tab.finger_down(slider(1), box.width / 2.0, box.height / 2.0)
+  tab.finger_move(slider(1), box.width / 2.0, -120.0)
+  tab.finger_up()
+  expect page_top(tab) < top
+  expect blend(tab) == ["0", "25", "0"] and tab.value(slider(1)) == "0"
+
+  tab.reload()
+  open_robe(tab)
+  expect blend(tab) == ["0", "25", "0"]
+  tap_at(tab, 1, 25)
+  expect blend(tab) == ["25", "0", "0"]
+}
