@@ -23,6 +23,8 @@ The game is saved in the browser after each move, and so is the unsold blend for
 
 In any window from 320 × 256 up, and with 24 px text from 360 × 640 up, every order and commission can be blended and sold by finger alone, with no sideways scrolling. Each slider is at least 100 px wide, and has a pixel for each grain that a jar can hold. The chart and the readings stay in view while you slide. In a window that's both narrow and short the chart scrolls away, and in the very shortest so do the readings.
 
+A swipe that scrolls the page leaves the blend as it was, even if it starts on a slider. So what a finger sets shows at once, but is only kept when the finger lifts.
+
 ### Clearing out the shop
 
 The sale that finishes the chapel leaves the shop bare. That takes no time, and needs no yes. Until then, no jar goes to the apothecary without one.
@@ -131,7 +133,7 @@ The rest of a save is taken on trust: the purse, the day, the tools, the prices 
 - Which hint is given when several are true, and that there's none if split grains would do. For every order, the hints are compared with a search of all the blends of three jars, and with a slow search of up to ten.
 - That a game which was saved before there was a fine, commissions or a clearing out still loads, and shows none of them if it was finished.
 - Which jar gives way when a full blend gets more of another, and what comes back when you ease off. The other jars never gain more than that slider gives up.
-- Blending by finger in a small window, in Chromium. A test can't enlarge the browser's text, so it tries a window that's two thirds of the size instead.
+- Blending by finger in a small window, and that a swipe leaves the blend alone, both in Chromium. A test can't enlarge the browser's text, so it tries a window that's two thirds of the size instead.
 - That the stall shows only a stone's outside, saving the game and its blends, two tabs at once, fitting a phone, and keeping the focused control and the blending chart in view.
 
 ## Where the brief was silent

@@ -15,7 +15,38 @@ import ../words
 import ./judgment { Hint, Readings, tipping, verdict }
 import ./offer { Bargain }
 
-view JarSlider(jar: Jar, taken: Size, most: Size, on.ask: Size) {
+// A browser moves a slider as soon as it's touched, and may go on doing so after the finger has
+// begun to scroll. So what a finger sets is only a preview, until it lifts without having scrolled.
+type Finger = away | down(grains: Size?) | scrolling
+
+view JarSlider(jar: Jar, taken: Size, most: Size, on.ask: Size, on.preview: Size?) {
+  var finger = Finger.away
+
+  fn slide_to(grains: Size) {
+    match @finger {
+      :away => on.ask(grains)
+      :down(_) => {
+        @finger = :down(grains)
+        on.preview(grains)
+      }
+      :scrolling => {}
+    }
+  }
+
+  fn lift() {
+    if @finger is :down(some(grains)) { on.ask(grains) }
+    @finger = :away
+  }
+
+  fn begin_scroll() {
+    @finger = :scrolling
+    on.preview(none)
+  }
+
+  fn end_scroll() {
+    if @finger == :scrolling { @finger = :away }
+  }
+
   held = jar.pigment
 
   <li class="ingredient">
@@ -27,7 +58,13 @@ view JarSlider(jar: Jar, taken: Size, most: Size, on.ask: Size) {
       min="0"
       max={min(most, held.grains)}
       value={taken}
-      on.input={on.ask(value)}
+      on.input={slide_to(value)}
+      on.pointerdown={@finger = if event.touch or event.pen { :down(none) } else { :away }}
+      on.pointerup={lift()}
+      on.pointercancel={begin_scroll()}
+      on.touchend={end_scroll()}
+      on.touchcancel={end_scroll()}
+      on.keydown={end_scroll()}
     />
     <span class="taken"><b>"{taken}"</b>" of {held.grains}"</span>
   </li>
@@ -63,20 +100,28 @@ view BlendChart(job: Job, jars: [Jar], scoops: [Scoop]) {
 
 // Its slot's name is read once, so it has to be drawn with the job's name as its key.
 pub view Blending(job: Job) {
+  var previewed: Scoop? = none
+
   live draft = storage.slot("blend/{job.name()}", Draft(game.now.id(), Recipe()))
-  live weighing = @draft.value.recipe_in(game.now.id())
+  live kept = @draft.value.recipe_in(game.now.id())
   live terms = job.terms()
   live jars = game.now.jars
+  live weighing = if @previewed is some(wish) { asking(wish) } else { @kept }
   live scoops = @weighing.scoops(@jars, @terms.grains)
   live mixed = shelf.mix(@jars, @scoops)
   live is_unanswered = job is :town(commission) and game.now.commissions(:on_offer).has(commission)
   live is_last_order = job is :chapel(order) and game.now.open_orders() == [order]
   live price = if @terms.accepts(@mixed) { job.payment(@mixed) } else { job.fee() - job.advance() }
 
-  fn ask(wish: Scoop) {
-    var changed = copy @weighing
+  fn asking(wish: Scoop) -> Recipe {
+    var changed = copy @kept
     changed.ask(wish, @jars, @terms.grains)
-    @draft.set(Draft(game.now.id(), changed))
+    changed
+  }
+
+  fn ask(wish: Scoop) {
+    @previewed = none
+    @draft.set(Draft(game.now.id(), asking(wish)))
   }
 
   <header class="with-emblem">
@@ -101,6 +146,7 @@ pub view Blending(job: Job) {
             taken={jar.taken_by(@scoops)}
             most={@terms.grains}
             on.ask={ask(Scoop { jar: jar.number, grains: value })}
+            on.preview={@previewed = value.map(grains => Scoop { jar: jar.number, grains })}
           />
         }
       </ul>
