@@ -7,6 +7,7 @@ import ../helpers {
 import ../rules/orders { Order }
 import ../rules/pigment { Shade }
 import ../words
+import ../rules/shop
 
 with test_tabs
 
@@ -378,4 +379,29 @@ test "the ring, the frame and the slider in use can all be seen, for each of ten
     expect not slider.overlaps(chart)
     tab.press("tab")
   }
+}
+
+const bench_warning = "What's on your bench will be thrown out, and will fetch nothing."
+
+// On day 72, with 1,810 soldi, the free stone has had these turns. It's kneaded unless `washings`
+// is none.
+fn with_bench(turns: Int, washings: Int?, next: Order = :madonna_robe) -> shop.Shop {
+  var books = staged(next, jars_of([(90, 91, 93)]), day: 70 - (washings else 0), purse: 1810)
+  books.buy_stone(books.stall()[3])
+  for _ in 0..turns { books.grind() }
+  if washings is some(count) {
+    books.knead()
+    for _ in 0..count { books.wash() }
+  }
+
+  books
+}
+
+test "the last order warns of an unwashed dough, and its sale asks nothing and pays the same" {
+  tab = open_game(with_bench(5, 0))
+  tab.click("Blending")
+  expect purse_and_day(tab) == ["1,810 soldi", "Day 72"] and tab.is_visible(bench_warning)
+  pour(tab, 1, 90)
+  for step in ["Sell for 1,000 soldi", "Take the money"] { tab.click(step) }
+  expect tab.is_visible("You retire with 2,890 soldi, as the envy of Florence.")
 }
