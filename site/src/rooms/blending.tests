@@ -1,13 +1,14 @@
 import random
 import test_tabs { BrowserTab, css, open_tab }
 import ../helpers {
-  caterinas_robe, crowded, fill_of, fully_stocked, jars_of, kneaded, midway, open_game, overstocked,
-  purse_and_day, put_offers_aside, staged, stocked, taddeos_sky, washed_thrice, with_deals,
+  caterinas_robe, crowded, fill_of, fully_stocked, jars_of, kneaded, midway, nearly_finished,
+  open_game, overstocked, purse_and_day, put_offers_aside, staged, stocked, taddeos_sky,
+  washed_thrice, with_deals,
 }
 import ../rules/orders { Order }
 import ../rules/pigment { Shade }
 import ../words
-import ../rules/shop
+import ../rules/shop { Shop }
 
 with test_tabs
 
@@ -385,7 +386,7 @@ const bench_warning = "What's on your bench will be thrown out, and will fetch n
 
 // On day 72, with 1,810 soldi, the free stone has had these turns. It's kneaded unless `washings`
 // is none.
-fn with_bench(turns: Int, washings: Int?, next: Order = :madonna_robe) -> shop.Shop {
+fn with_bench(turns: Int, washings: Int?, next: Order = :madonna_robe) -> Shop {
   var books = staged(next, jars_of([(90, 91, 93)]), day: 70 - (washings else 0), purse: 1810)
   books.buy_stone(books.stall()[3])
   for _ in 0..turns { books.grind() }
@@ -404,4 +405,54 @@ test "the last order warns of an unwashed dough, and its sale asks nothing and p
   pour(tab, 1, 90)
   for step in ["Sell for 1,000 soldi", "Take the money"] { tab.click(step) }
   expect tab.is_visible("You retire with 2,890 soldi, as the envy of Florence.")
+}
+
+// Tries it in the workshop, where the player would.
+fn could_fill_a_jar(books: Shop) -> Bool {
+  var tried = copy books
+  tried.grind()
+  tried.knead()
+  tried.wash() catch _ { return false }
+  true
+}
+
+// It frees just 7 grains, so it's spent after four washings.
+fn poor_dough() -> Shop {
+  var books = nearly_finished(40)
+  for _ in 0..4 { books.wait_for_stones() }
+  books.buy_stone(books.stall()[3])
+  books.grind()
+  books.knead()
+  for _ in 0..4 { books.wash() }
+  expect not could_fill_a_jar(books)
+  books
+}
+
+test "the last order warns of the bench just when another jar could be had from it" {
+  set_time_limit(120s)
+
+  // A stone, a powder, a dough at each washing, a dough too poor for a fifth, and an empty bench.
+  books = each(
+    with_bench(0, none),
+    with_bench(3, none),
+    with_bench(5, each(0..=5)),
+    poor_dough(),
+    nearly_finished(72),
+  )
+  tab = open_game(books)
+  tab.click("Blending")
+  expect tab.is_visible(bench_warning) == could_fill_a_jar(books)
+  expect tab.is_visible(last_order_notice)
+}
+
+test "the room says nothing of the bench while two orders are left, or for a commission" {
+  tab = open_game(
+    if each(true, false) {
+      with_bench(5, 0, next: :annunciation_robe)
+    } else {
+      with_deals(with_bench(5, 0), accepted: [taddeos_sky(offered_on: 70)])
+    }
+  )
+  tab.click(css("aside ul:first-of-type li:last-child .order"))
+  expect tab.count(css(".ingredient")) == 1 and not tab.screen().contains("bench")
 }
