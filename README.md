@@ -31,7 +31,7 @@ The sale that finishes the chapel leaves the shop bare. That takes no time, and 
 
 The apothecary buys every jar that's left, including any that the last blend only partly used. Each is paid for exactly once, at the price that it would fetch by hand. He pays before the prior and the town settle up, so his money counts toward your fortune and title, and toward a fine or a forfeit, just as if you'd sold the jars yourself. Whatever is on the bench is thrown out, even a stone that was never washed. It fetches nothing, and the ledger enters it as waste.
 
-The blending room says that he'll buy what's left while you blend the one chapel order that remains, whichever that is. It doesn't for a commission. The ending says how many jars and grains he bought at the close, and what he paid. If no jar was left, it says nothing of him.
+The blending room says that he'll buy what's left while you blend the one chapel order that remains, whichever that is. It also warns, beside the Sell button, that what's on the bench will be thrown out and fetch nothing, if that's a stone, a powder or a dough with blue left to give. It says neither for a commission. The ending says how many jars and grains he bought at the close, and what he paid. If no jar was left, it says nothing of him.
 
 A game that was saved before this rule comes under it if it's unfinished. If it was finished, it keeps its fortune, its jars and its bench, and its ending says nothing of him.
 
@@ -126,7 +126,7 @@ The rest of a save is taken on trust: the purse, the day, the tools, the prices 
 
 ### Only tested
 
-- Everything that the page shows. That includes your title, the terms on each card, when the apothecary is mentioned, and that each sky and robe has the color of the blend that was sold for it. That color comes from the blend's reading, as nearly as a screen can show it.
+- Everything that the page shows. That includes your title, the terms on each card, when the apothecary and the bench are mentioned, and that each sky and robe has the color of the blend that was sold for it. That color comes from the blend's reading, as nearly as a screen can show it.
 - The amounts: what you start with, what a stone yields, and the size of prices, the chapel's tips and the prior's reward. So is the count of steps that a painter sees.
 - Which pictures count as complete, so that a game has seven offers. That the offers differ between games, and not with reloading or the way you play.
 - That the game can be won. A simple player finishes it on generated seeds, with and without commissions, and plays one whole game through the page.

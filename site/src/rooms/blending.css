@@ -10,6 +10,7 @@ figcaption { margin-top: 0.4rem; padding-inline: 6% 4% }
 .taken { font-size: 0.92rem; text-align: end; white-space: nowrap }
 .unanswered, .last-order { margin-bottom: 0.75rem }
 .counter { display: flex; flex-basis: 100%; flex-wrap: wrap; align-items: center; justify-content: center; gap: 0.5rem 1.5rem; padding-top: 0.75rem; border-top: 1px solid var(--border) }
+.bench-warning { flex-basis: 100%; padding: 0.25rem 0.5rem; border-radius: var(--radius); background: #f7e7bd; font-size: 0.88rem; line-height: 1.15 }
 .preview { width: 11rem; height: 8.25rem }
 .judgment { flex: 1 1 16rem }
 
@@ -18,7 +19,9 @@ figure { position: sticky; top: 0 }
 .counter { position: sticky; bottom: 0; padding-bottom: 0.5rem; background: var(--paper) }
 
 /* A slider that takes the focus is scrolled clear of the counter. */
-.ingredient input { scroll-margin-bottom: 12rem }
+.bench { --counter-room: 12rem }
+.bench:has(.bench-warning) { --counter-room: min(15rem, 75dvh) }
+.ingredient input { scroll-margin-bottom: var(--counter-room) }
 
 @media (max-width: 44rem), (max-height: 36rem) {
   .preview, figcaption { display: none }
@@ -52,7 +55,7 @@ figure { position: sticky; top: 0 }
   @media (min-height: 30rem) {
     .scales { display: block; position: sticky; bottom: 0; border-top: 1px solid var(--border); background: var(--paper) }
     .counter { position: static; border-top: none }
-    .ingredient input { scroll-margin-bottom: calc(30svh + 12rem) }
+    .ingredient input { scroll-margin-bottom: calc(30svh + var(--counter-room)) }
   }
 
   /* Here even the counter would crowd them out. */

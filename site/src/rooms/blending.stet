@@ -158,6 +158,12 @@ pub view Blending(job: Job) {
         <figcaption>{tipping(job)}</figcaption>
       </figure>
       <footer class="counter">
+        // It's beside the button, since the top of the room may have scrolled away.
+        if @is_last_order and game.now.batch is some(work) and work.has_blue_left() {
+          <p class="bench-warning">
+            "What's on your bench will be thrown out, and will fetch nothing."
+          </p>
+        }
         <Artwork
           class="preview"
           job={job}

@@ -7,8 +7,8 @@ import ../helpers {
 }
 import ../rules/orders { Order }
 import ../rules/pigment { Shade }
-import ../words
 import ../rules/shop { Shop }
+import ../words
 
 with test_tabs
 

@@ -278,3 +278,24 @@ test "the readings follow a finger as it drags" {
   tab.finger_move(slider(3), width - 8.0, 12.0)
   expect blend(tab) == ["0", "0", "25"] and tab.is_visible("It's too gray.")
 }
+
+fn is_in_window(tab: BrowserTab, target: Str, height: Int) -> Bool {
+  // A page scrolls by whole pixels.
+  tab.bounding_boxes(target).all(box => box.y > -1.0 and box.y + box.height < F64(height + 1))
+}
+
+test "in a small window, the bench's warning is in view with Sell, and hides no slider" {
+  set_time_limit(120s)
+
+  screen = small_screens[each(0..small_screens.size)]
+  var books = crowded()
+  books.buy_stone(books.stall()[3])
+  tab = open_on_phone(books, screen.width, screen.height)
+  tab.tap("Blending")
+  tab.press_in(slider(9), "tab")
+  expect not tab.bounding_box(slider(10)).overlaps(tab.bounding_box(css(".counter")))
+  tap_at(tab, 1, 60)
+  tap_at(tab, 2, 30)
+  tab.hover(css(".counter button:enabled"))
+  expect is_in_window(tab, css(".bench-warning"), screen.height)
+}

@@ -188,6 +188,16 @@ pub fn Batch.next_washing(self) -> Washing? {
   if @is_kneaded and @powder.yield_of(washing).grains > 0 { washing } else { none }
 }
 
+pub fn Batch.has_blue_left(self) -> Bool {
+  // A dough is called spent only if none of the washings to come would give a grain.
+  claim result
+    == (not @is_kneaded or any later: Washing {
+      Int(later) >= @washings and @powder.yield_of(later).grains > 0
+    })
+
+  not @is_kneaded or @next_washing() is not none
+}
+
 // This washing was the next one, and its yield has gone from the dough to the pigment.
 pub spec fn is_washed_from(now: Batch, was: Batch, washing: Washing) -> Bool {
   drawn = was.powder.yield_of(washing).grains
