@@ -9,6 +9,7 @@ import ../rules/orders { Order }
 import ../words
 import ../rules/pigment
 import ../rules/tools
+import ../rules/shop { Shop }
 
 with test_tabs
 
@@ -298,4 +299,33 @@ test "in a small window, the bench's warning is in view with Sell, and hides no 
   tap_at(tab, 2, 30)
   tab.hover(css(".counter button:enabled"))
   expect is_in_window(tab, css(".bench-warning"), screen.height)
+}
+
+// Only the Madonna's robe is left, and it takes the last two of ten jars.
+fn best_jars_last(day: Size = 80) -> Shop {
+  poor = List.filled(8, (Size(20), pigment.Percent(30), pigment.Percent(20)))
+  staged(:madonna_robe, jars_of(poor + [(55, 90, 95), (60, 94, 96)]), day: day)
+}
+
+fn scroll_down_and_blend(tab: BrowserTab) {
+  tab.tap("Blending")
+  tap_at(tab, 9, 55)
+  tap_at(tab, 10, 60)
+  expect blend(tab)[8..] == ["30", "60"] and page_top(tab) < 0.0
+}
+
+test "the ending opens in view, after a last sale from the tenth jar" {
+  set_time_limit(120s)
+
+  (width, height) = each((390, 664), (390, 844), (1366, 650))
+  tab = open_on_phone(best_jars_last(), width, height)
+  scroll_down_and_blend(tab)
+  for step in [css(".counter button"), "Take the money"] { press(tab, step) }
+  expect tab.texts(css(".stage header > *")) == [
+    "The chapel is finished",
+    "You retire with 3,090 soldi, as the seller of the best blue in Italy.",
+    "It came too late for the prior's reward, but he says that it was worth the wait.",
+    "As the shop closed, the apothecary bought 9 jars, holding 185 grains, for 40 soldi.",
+  ]
+  expect is_in_window(tab, css(".stage header > *"), height)
 }
