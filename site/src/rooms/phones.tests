@@ -1,5 +1,5 @@
 // Blending by finger, in small windows.
-import test_tabs { BrowserTab, css, wait }
+import test_tabs { BrowserTab, css, open_tab, wait }
 import ../helpers {
   crowded, jars_of, open_on_phone, purse_and_day, staged, taddeos_sky, washed_thrice, with_deals,
 }
@@ -328,4 +328,30 @@ test "the ending opens in view, after a last sale from the tenth jar" {
     "As the shop closed, the apothecary bought 9 jars, holding 185 grains, for 40 soldi.",
   ]
   expect is_in_window(tab, css(".stage header > *"), height)
+}
+
+type Arrival = by_tap | by_escape | from_another_tab | by_way_of_the_ledger
+
+test "however the ending is reached, its heading is in view, with as much of the rest as fits" {
+  set_time_limit(120s)
+
+  (width, height) = each((320, 256), (240, 426), (740, 360), (390, 664))
+  arrival = Arrival.all[each(0..Arrival.all.size)]
+
+  // A fine and a forfeit make the ending as long as it gets.
+  books = with_deals(best_jars_last(day: 139), accepted: [taddeos_sky(offered_on: 135)])
+  tab = open_on_phone(books, width, height)
+  scroll_down_and_blend(tab)
+  if arrival == :by_way_of_the_ledger { tab.tap("Ledger") }
+  tab.scroll_by(css("html"), 0.0, 5000.0)
+
+  seller = if arrival is :by_tap | :by_escape { tab } else { open_tab("/") }
+  if seller != tab { seller.tap("Blending") }
+  for step in [css(".counter button"), "Break my word"] { press(seller, step) }
+  if arrival == :by_escape { tab.press("escape") } else { press(seller, "Take the money") }
+  if arrival == :by_way_of_the_ledger { tab.tap("Chapel") }
+
+  ending = tab.bounding_box(css(".stage header"))
+  expect is_in_window(tab, css(".stage header h2"), height)
+  expect is_in_window(tab, css(".stage header"), height) or ending.y < 1.0
 }
