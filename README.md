@@ -25,6 +25,8 @@ In any window from 320 × 256 up, and with 24 px text from 360 × 640 up, every 
 
 A swipe that scrolls the page leaves the blend as it was, even if it starts on a slider. So what a finger sets shows at once, but is only kept when the finger lifts.
 
+The ending opens with its heading in view, and as much of the rest as fits, however far you had scrolled.
+
 ### Clearing out the shop
 
 The sale that finishes the chapel leaves the shop bare. That takes no time, and needs no yes. Until then, no jar goes to the apothecary without one.
@@ -134,7 +136,7 @@ The rest of a save is taken on trust: the purse, the day, the tools, the prices 
 - That a game which was saved before there was a fine, commissions or a clearing out still loads, and shows none of them if it was finished.
 - Which jar gives way when a full blend gets more of another, and what comes back when you ease off. The other jars never gain more than that slider gives up.
 - Blending by finger in a small window, and that a swipe leaves the blend alone, both in Chromium. A test can't enlarge the browser's text, so it tries a window that's two thirds of the size instead.
-- That the stall shows only a stone's outside, saving the game and its blends, two tabs at once, fitting a phone, and keeping the focused control and the blending chart in view.
+- That the stall shows only a stone's outside, saving the game and its blends, two tabs at once, fitting a phone, and keeping the focused control, the blending chart and the ending in view.
 
 ## Where the brief was silent
 

@@ -1,3 +1,4 @@
+#ending { scroll-margin-bottom: 0.5rem }
 .fortune { font-size: 1.25rem; font-style: italic; color: var(--primary-text) }
 ul { display: grid; grid-template-columns: repeat(auto-fill, minmax(min(16.5rem, 100%), 1fr)); gap: 0.6rem 1rem; margin-block: 1rem }
 .sample { display: grid; grid-template-columns: 2.25rem 1fr; align-items: center; gap: 0.6rem; font-size: 0.9rem; line-height: 1.25 }

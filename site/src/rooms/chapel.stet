@@ -98,21 +98,34 @@ view Delivered(deal: Deal) {
   </li>
 }
 
-pub view Chapel() {
-  <header>
-    if game.now.is_finished() {
-      <h2>"The chapel is finished"</h2>
-      <div class="fortune">
-        "You retire with {words.soldi(game.now.purse)}, as {reputation(game.now.purse)}."
-      </div>
-      <p>{prior_settled(game.now)}</p>
-      if not game.now.deals.is_empty() { <p>{town_settled(game.now)}</p> }
-      if game.now.clearance is some(bought) { <p>{apothecary_settled(bought)}</p> }
-    } else {
-      <h2>"The chapel"</h2>
-      <p>{prior_offers(game.now)}</p>
-    }
+view Ending() {
+  // The page may have been scrolled down for the last sale, or behind its unveiling.
+  task come_into_view {
+    restart on game.unveiled
+
+    // A reload puts back the old position, so this has to come after that.
+    _ = await Window.next_frame()
+    Window.scroll("html", 0, 0)
+    Window.scroll_into_view("ending")
+  }
+
+  <header id="ending">
+    <h2>"The chapel is finished"</h2>
+    <div class="fortune">
+      "You retire with {words.soldi(game.now.purse)}, as {reputation(game.now.purse)}."
+    </div>
+    <p>{prior_settled(game.now)}</p>
+    if not game.now.deals.is_empty() { <p>{town_settled(game.now)}</p> }
+    if game.now.clearance is some(bought) { <p>{apothecary_settled(bought)}</p> }
   </header>
+}
+
+pub view Chapel() {
+  if game.now.is_finished() {
+    <Ending/>
+  } else {
+    <header><h2>"The chapel"</h2><p>{prior_offers(game.now)}</p></header>
+  }
   <Zoomable label="The chapel wall"><Wall sales={game.now.sales}/></Zoomable>
   <ul>
     for sale in game.now.sales { <Sample sale={sale}/> }

@@ -1,4 +1,4 @@
-// Blending by finger, in small windows.
+// Playing by finger, in small windows.
 import test_tabs { BrowserTab, css, open_tab, wait }
 import ../helpers {
   crowded, jars_of, open_on_phone, purse_and_day, staged, taddeos_sky, washed_thrice, with_deals,
@@ -6,10 +6,10 @@ import ../helpers {
 import ../rules/commissions { Commission }
 import ../rules/judging { Terms }
 import ../rules/orders { Order }
-import ../words
-import ../rules/pigment
-import ../rules/tools
+import ../rules/pigment { Percent }
 import ../rules/shop { Shop }
+import ../rules/tools { Tool }
+import ../words
 
 with test_tabs
 
@@ -87,7 +87,7 @@ test "in a window of any shape, each grain has its own pixel, and nothing is out
 
   width = each(240, 260, 320, 412, 480, 544, 545, 640, 704, 705, 880, 1056, 1057, 1280)
   zoom = if width < 320 { 1.5 } else { 1.0 }
-  jars = jars_of(List.filled(10, (Size(fullest_jar), pigment.Percent(20), pigment.Percent(20))))
+  jars = jars_of(List.filled(10, (Size(fullest_jar), Percent(20), Percent(20))))
   books = with_deals(staged(:vault_sky, jars, day: 20), unanswered: [largest_commission()])
   tab = open_on_phone(books, width, 900)
   tab.tap("Try blends first")
@@ -168,7 +168,7 @@ test "in a small window, no room has to be scrolled sideways" {
 
   screen = small_screens[each(0..small_screens.size)]
   var books = with_deals(crowded(), accepted: [taddeos_sky()])
-  for tool in [tools.Tool.galley, tools.Tool.caravan] { books.buy_tool(tool) }
+  for tool in [Tool.galley, Tool.caravan] { books.buy_tool(tool) }
   tab = open_on_phone(books, screen.width, screen.height)
   for room in ["Blending", "Outfitter", "Ledger", "Chapel", "Workshop"] {
     tab.tap(room)
@@ -303,7 +303,7 @@ test "in a small window, the bench's warning is in view with Sell, and hides no 
 
 // Only the Madonna's robe is left, and it takes the last two of ten jars.
 fn best_jars_last(day: Size = 80) -> Shop {
-  poor = List.filled(8, (Size(20), pigment.Percent(30), pigment.Percent(20)))
+  poor = List.filled(8, (Size(20), Percent(30), Percent(20)))
   staged(:madonna_robe, jars_of(poor + [(55, 90, 95), (60, 94, 96)]), day: day)
 }
 
@@ -330,7 +330,7 @@ test "the ending opens in view, after a last sale from the tenth jar" {
   expect is_in_window(tab, css(".stage header > *"), height)
 }
 
-type Arrival = by_tap | by_escape | from_another_tab | by_way_of_the_ledger
+type Arrival = by_tap | by_escape | by_reload | from_another_tab | by_way_of_the_ledger
 
 test "however the ending is reached, its heading is in view, with as much of the rest as fits" {
   set_time_limit(120s)
@@ -345,10 +345,15 @@ test "however the ending is reached, its heading is in view, with as much of the
   if arrival == :by_way_of_the_ledger { tab.tap("Ledger") }
   tab.scroll_by(css("html"), 0.0, 5000.0)
 
-  seller = if arrival is :by_tap | :by_escape { tab } else { open_tab("/") }
+  seller = if arrival is :by_tap | :by_escape | :by_reload { tab } else { open_tab("/") }
   if seller != tab { seller.tap("Blending") }
   for step in [css(".counter button"), "Break my word"] { press(seller, step) }
-  if arrival == :by_escape { tab.press("escape") } else { press(seller, "Take the money") }
+  match arrival {
+    :by_escape => tab.press("escape")
+    :by_reload => tab.reload()
+    else => press(seller, "Take the money")
+  }
+
   if arrival == :by_way_of_the_ledger { tab.tap("Chapel") }
 
   ending = tab.bounding_box(css(".stage header"))
