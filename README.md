@@ -17,7 +17,7 @@ A game for the browser, in HTML and SVG. You are a color seller who turns rough 
 
 The game ends when all fourteen orders are filled, and your purse is your score. The shelf holds ten jars. Click one to sell it to the apothecary, who also buys any that are left at the end. There's always a free stone at the stall, so an empty purse is only a setback.
 
-The game is saved in the browser after each move, and so is the unsold blend for each order and commission. New game is in the Chapel tab. A save needn't resist editing by hand, so it has only the checks that are listed below.
+The game is saved in the browser after each move, and so is the unsold blend for each order and commission. If the browser crashes, the last minute's moves may be lost. New game is in the Chapel tab. A save needn't resist editing by hand, so it has only the checks that are listed below.
 
 ### On a small screen
 
@@ -122,7 +122,7 @@ For these three, the proof is that you said yes to some dialog, and it rests on 
 
 ### Checked when a save is read
 
-A save is refused if its grains don't add up, if a sale or a delivery in it falls short or is repeated, or if a commission is out of range or comes before its picture. So is one with more than ten jars, an empty jar, or two with the same number. The page then says so, and starts a new game without asking.
+A save is refused if its grains don't add up, if a sale or a delivery in it falls short or is repeated, or if a commission is out of range or comes before its picture. So is one with more than ten jars, an empty jar, or two with the same number. The page then says so, and starts a new game without asking. There's no way back to the old one.
 
 The rest of a save is taken on trust: the purse, the day, the tools, the prices paid, the fine and forfeits taken, what the apothecary bought at the close, a commission's day and exact terms, and the quality of the stones and jars.
 
@@ -151,4 +151,4 @@ The rest of a save is taken on trust: the purse, the day, the tools, the prices 
 
 In site/src, rules/ has the game and its claims, with no vars or views. The lemmas about the hints are in rules/proofs/ and rules/split.stet. game.stet and place.stet hold the state, rooms/ has the screens, and art/ has the drawings.
 
-The page uses Stet's look, tabs, dialogs, toasts, data table and zoomable picture. It leaves out tooltips, since each explanation is printed where a finger can read it too, and shortcuts, since the button that's pressed over and over already takes the focus.
+The page uses Stet's look, tabs, dialogs, toasts, data table and zoomable picture. It leaves out tooltips, since each explanation is printed where a finger can read it too, shortcuts, since the button that's pressed over and over already takes the focus, and the range slider, which has two thumbs where a jar needs one.

@@ -80,3 +80,7 @@ All of it was in Chromium, on the site that `stet build` makes, with phones emul
 - Storage that's denied, or cleared during a game. Reloading before the first move of the first game draws a new stall, which does no harm.
 - A ledger of 151 stones, scrolled to its end at three sizes, and sorted.
 - Dark mode, forced colors, large text, and windows from 280 px wide, with the dialogs. The tabs by arrow keys, Escape through an unveiling and its offer, and a slider dragged away and back.
+
+## Since then
+
+The ticket "Five faults in blending and at the close" fixed the three bugs above, and the swipe that changed a blend, and added the warning about the bench. The owner settled the other questions with no change to the game.
