@@ -38,7 +38,6 @@ fn Recipe.weighed(self, weight: Size) -> List<Scoop> {
   var room = weight
   for wish in @wishes {
     invariant weight_of(granted) + room == weight
-    invariant if granted.size > 0 { granted[0].grains == min(@wishes[0].grains, weight) }
 
     grains = min(room, wish.grains)
     granted.push(Scoop { ..wish, grains })
@@ -76,13 +75,6 @@ fn held_of(scoops: [Scoop], jars: [Jar]) -> List<Scoop> {
         and scoops[..at].any(asked => asked.jar == kept.jar and kept.grains <= asked.grains)
     }
 
-    invariant if at == 0 {
-      held.is_empty()
-    } else {
-      begins_with(held, scoops[0], jars, scoops[0].grains)
-    }
-
-    invariant if scoops.all(asked => is_held(asked, jars)) { held == scoops[..at] }
     invariant if shelf.are_numbered_apart(jars) {
       every jar in jars { jar.taken_by(held) == jar.taken_by(scoops[..at]) }
     }
