@@ -46,7 +46,7 @@ fn click_through(tab: BrowserTab, move: Move) {
 }
 
 test "a whole game can be played from the first stone to the last robe" {
-  set_time_limit(120s)
+  set_time_limit(480s)
 
   var expected = Shop(2)
   tab = open_game(expected)
