@@ -2,7 +2,7 @@ import json
 import test_tabs { BrowserTab, css, open_tab }
 import ./helpers {
   caterinas_robe, midway, nearly_finished, open_game, overstocked, purse_and_day, put_offers_aside,
-  taddeos_sky, with_deals,
+  sell_madonnas_robe, taddeos_sky, with_deals,
 }
 
 with test_tabs
@@ -113,7 +113,7 @@ test "the shop isn't cleared out until the player agrees to break an open promis
 
 test "a tab that missed the close isn't paid for any jar again" {
   var closed = overstocked()
-  closed.sell(:madonna_robe, [Scoop { jar: 1, grains: 90 }])
+  sell_madonnas_robe(edit closed)
   tab = open_game(overstocked())
   tab.click("Blending")
   tab.type("Grains from jar 1", "90")

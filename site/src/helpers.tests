@@ -4,8 +4,8 @@ import ./art/color { color_of }
 import ./rules/commissions { Commission, Deal }
 import ./rules/judging { Terms }
 import ./rules/orders { Order }
-import ./rules/pigment { Percent, Pigment, Shade }
-import ./rules/shelf { Jar }
+import ./rules/pigment { Blend, Percent, Pigment, Shade }
+import ./rules/shelf { Jar, Scoop }
 import ./rules/shop { Sale, Shop }
 
 // Opens the page with this game saved.
@@ -35,39 +35,52 @@ pub fn fill_of(shade: Shade) -> Text { "{color_of(shade)}ff" }
 
 pub fn purse_and_day(tab: BrowserTab) -> List<Text> { tab.texts(css(".masthead dd")) }
 
+// The stall always has the mason's offcut in this place.
+pub const free_stone = 3
+
+// Buys the stone in this place at the stall, and grinds it. Unless `washings` is none, it's then
+// kneaded, and washed that many times.
+pub fn work_stone(edit books: Shop, position: Int, turns: Int = 5, washings: Int? = 0) {
+  books.buy_stone(books.stall()[position])
+  for _ in 0..turns { books.grind() }
+  count = washings else return
+  books.knead()
+  for _ in 0..count { books.wash() }
+}
+
+// Takes a stone from the stall, through all the washings that it has to give, to the ledger.
+pub fn wash_out(edit books: Shop, position: Int, turns: Int = 5) {
+  work_stone(edit books, position, turns: turns)
+  while books.batch?.has_blue_left() == true { books.wash() }
+  books.clear_bench()
+}
+
 // On day 3, with 38 soldi, a stone of 323 grains is ready to wash.
 pub fn kneaded() -> Shop {
   var begun = Shop(1)
-  begun.buy_stone(begun.stall()[1])
-  for _ in 0..5 { begun.grind() }
-  begun.knead()
+  work_stone(edit begun, 1)
   begun
 }
 
 // That stone has given the first three of the jars below, and its dough is still on the bench.
 pub fn washed_thrice() -> Shop {
-  var begun = kneaded()
-  for _ in 0..3 { begun.wash() }
+  var begun = Shop(1)
+  work_stone(edit begun, 1, washings: 3)
   begun
 }
 
 // On day 8, that stone has given five jars. Their grains, depths and purities are (43, 67, 72),
 // (36, 61, 60), (29, 54, 47), (21, 45, 33) and (14, 34, 17).
 pub fn stocked() -> Shop {
-  var begun = kneaded()
-  for _ in 0..5 { begun.wash() }
-  begun.clear_bench()
+  var begun = Shop(1)
+  wash_out(edit begun, 1)
   begun
 }
 
 // A second stone has filled the shelf, with jars 6 to 10.
 pub fn fully_stocked() -> Shop {
   var begun = stocked()
-  begun.buy_stone(begun.stall()[3])
-  begun.grind()
-  begun.knead()
-  for _ in 0..5 { begun.wash() }
-  begun.clear_bench()
+  wash_out(edit begun, free_stone, turns: 1)
   begun
 }
 
@@ -79,12 +92,18 @@ pub fn jars_of(held: [(Size, Percent, Percent)]) -> List<Jar> {
   })
 }
 
+// A blend that's all of one blue.
+pub fn blend_of(grains: Size, depth: Percent, purity: Percent) -> Blend {
+  pigment.blend([Pigment { grains, depth, purity }])
+}
+
+pub fn from_first_jar(grains: Size) -> List<Scoop> { [Scoop { jar: 1, grains }] }
+
 // A game in which every order before this one has been filled, all from one great stone. It's read
 // from a save of the form that they had before there was a fine.
 pub fn staged(next: Order, jars: List<Jar>, day: Size = 40, purse: Size = 2000) -> Shop {
   sales = Order.all[..Int(next)].map(order => {
-    sold = Pigment { grains: order.grains, depth: order.depth, purity: order.purity }
-    Sale { order, jar: pigment.blend([sold]), paid: order.fee }
+    Sale { order, jar: blend_of(order.grains, order.depth, order.purity), paid: order.fee }
   })
 
   grains = shelf.grains_in(jars) + sales.sum(sale => sale.jar.grains)
@@ -123,6 +142,9 @@ pub fn crowded(day: Size = 60) -> Shop {
   staged(:madonna_robe, jars, day: day)
 }
 
+// It takes all 90 grains from jar 1.
+pub fn sell_madonnas_robe(edit books: Shop) { books.sell(:madonna_robe, from_first_jar(90)) }
+
 // Its fee is 142, its advance 47 and its forfeit 94.
 pub fn taddeos_sky(offered_on: Size = 20) -> Commission {
   terms = Terms { painter: :taddeo, part: :sky, grains: 150, depth: 50, purity: 45 }
@@ -148,8 +170,6 @@ pub fn with_deals(books: Shop, accepted: [Commission] = [], unanswered: [Commiss
 // On this day, with 300 soldi and these jars, two pictures are done and a dough is ready to wash.
 pub fn midway(day: Size, held: [(Size, Percent, Percent)] = [(90, 56, 60), (60, 41, 38)]) -> Shop {
   var books = staged(:jonah_sky, jars_of(held), day: day - 2, purse: 300)
-  books.buy_stone(books.stall()[3])
-  for _ in 0..5 { books.grind() }
-  books.knead()
+  work_stone(edit books, free_stone)
   books
 }

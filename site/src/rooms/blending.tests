@@ -1,9 +1,9 @@
 import random
 import test_tabs { BrowserTab, css, open_tab }
 import ../helpers {
-  caterinas_robe, crowded, fill_of, fully_stocked, jars_of, kneaded, midway, nearly_finished,
-  open_game, overstocked, purse_and_day, put_offers_aside, staged, stocked, taddeos_sky,
-  washed_thrice, with_deals,
+  caterinas_robe, crowded, fill_of, free_stone, fully_stocked, jars_of, kneaded, midway,
+  nearly_finished, open_game, overstocked, purse_and_day, put_offers_aside, staged, stocked,
+  taddeos_sky, washed_thrice, with_deals, work_stone,
 }
 import ../rules/orders { Order }
 import ../rules/pigment { Shade }
@@ -388,13 +388,7 @@ const bench_warning = "What's on your bench will be thrown out, and will fetch n
 // is none.
 fn with_bench(turns: Int, washings: Int?, next: Order = :madonna_robe) -> Shop {
   var books = staged(next, jars_of([(90, 91, 93)]), day: 70 - (washings else 0), purse: 1810)
-  books.buy_stone(books.stall()[3])
-  for _ in 0..turns { books.grind() }
-  if washings is some(count) {
-    books.knead()
-    for _ in 0..count { books.wash() }
-  }
-
+  work_stone(edit books, free_stone, turns: turns, washings: washings)
   books
 }
 
@@ -420,10 +414,7 @@ fn could_fill_a_jar(books: Shop) -> Bool {
 fn poor_dough() -> Shop {
   var books = nearly_finished(40)
   for _ in 0..4 { books.wait_for_stones() }
-  books.buy_stone(books.stall()[3])
-  books.grind()
-  books.knead()
-  for _ in 0..4 { books.wash() }
+  work_stone(edit books, free_stone, turns: 1, washings: 4)
   expect not could_fill_a_jar(books)
   books
 }

@@ -1,17 +1,16 @@
 import test_tabs { css, open_tab }
-import ../helpers { midway, open_game, stocked, taddeos_sky, with_deals }
-import ../rules/shelf { Scoop }
+import ../helpers {
+  free_stone, from_first_jar, midway, open_game, stocked, taddeos_sky, with_deals, work_stone,
+}
 
 with test_tabs
 
 test "the ledger follows each grain to where it is now" {
   var books = stocked()
-  books.sell(:shepherd_robe, [Scoop { jar: 1, grains: 25 }])
+  books.sell(:shepherd_robe, from_first_jar(25))
   books.sell_off(books.jars[4])
   books.buy_tool(:horsehair)
-  books.buy_stone(books.stall()[3])
-  books.grind()
-  books.knead()
+  work_stone(edit books, free_stone, turns: 1)
   work = books.batch else panic("a stone was just bought")
   (second, sifted) = (work.powder.stone.outside.grains, work.powder.siftings())
 
@@ -32,7 +31,7 @@ test "a new ledger says what it's for" {
 
 test "the town's grains are counted apart from the chapel's" {
   var books = with_deals(midway(28, held: [(160, 50, 45)]), accepted: [taddeos_sky()])
-  _ = books.deliver(taddeos_sky(), [Scoop { jar: 1, grains: 150 }])
+  _ = books.deliver(taddeos_sky(), from_first_jar(150))
   tab = open_game(books)
   tab.click("Ledger")
   expect tab.texts(css(".readings div"))[..3]

@@ -1,9 +1,9 @@
 import json
 import test_tabs { BrowserTab, css, open_tab }
 import ../helpers {
-  caterinas_robe, jars_of, midway, open_game, purse_and_day, staged, taddeos_sky, with_deals,
+  caterinas_robe, from_first_jar, jars_of, midway, open_game, purse_and_day, staged, taddeos_sky,
+  with_deals,
 }
-import ../rules/shelf { Scoop }
 
 with test_tabs
 
@@ -104,7 +104,7 @@ test "a tab that missed another's answer or delivery can't repeat it" {
 
   tab.click(css(".order.town"))
   tab.type("Grains from jar 1", "150")
-  _ = books.deliver(taddeos_sky(), [Scoop { jar: 1, grains: 150 }])
+  _ = books.deliver(taddeos_sky(), from_first_jar(150))
   tab.store(:local, "shop", json.encode(books), is_heard: false)
   tab.click("Deliver for 95 soldi")
   expect tab.is_visible("That isn't an open promise.")

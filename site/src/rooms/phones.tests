@@ -1,7 +1,8 @@
 // Playing by finger, in small windows.
 import test_tabs { BrowserTab, css, open_tab, wait }
 import ../helpers {
-  crowded, jars_of, open_on_phone, purse_and_day, staged, taddeos_sky, washed_thrice, with_deals,
+  crowded, free_stone, jars_of, open_on_phone, purse_and_day, staged, taddeos_sky, washed_thrice,
+  with_deals,
 }
 import ../rules/commissions { Commission }
 import ../rules/judging { Terms }
@@ -290,7 +291,7 @@ test "in a small window, the bench's warning is in view with Sell, and hides no 
 
   screen = small_screens[each(0..small_screens.size)]
   var books = crowded()
-  books.buy_stone(books.stall()[3])
+  books.buy_stone(books.stall()[free_stone])
   tab = open_on_phone(books, screen.width, screen.height)
   tab.tap("Blending")
   tab.press_in(slider(9), "tab")

@@ -1,9 +1,4 @@
-import ../helpers { caterinas_robe, taddeos_sky }
-import ./pigment { Percent, Pigment }
-
-fn jar_of(grains: Size, depth: Percent, purity: Percent) -> Blend {
-  pigment.blend([Pigment { grains, depth, purity }])
-}
+import ../helpers { blend_of, caterinas_robe, taddeos_sky }
 
 test "a commission's fee, advance, forfeit and due day follow from its terms" {
   (sky, robe) = (taddeos_sky(), caterinas_robe())
@@ -14,12 +9,12 @@ test "a commission's fee, advance, forfeit and due day follow from its terms" {
 
 test "a delivery pays the rest of the fee, and tips on all of it for four steps at most" {
   (purity, steps, paid) = each((50, 0, 95), (51, 1, 102), (68, 3, 116), (69, 4, 123), (99, 9, 123))
-  jar = jar_of(150, 50, purity)
+  jar = blend_of(150, 50, purity)
   expect (taddeos_sky().terms.steps_seen(jar), taddeos_sky().payment(jar)) == (steps, paid)
 }
 
 test "a robe's steps of depth and of purity count toward the same four" {
-  jar = jar_of(100, 66, 54)
+  jar = blend_of(100, 66, 54)
   expect (caterinas_robe().terms.steps_seen(jar), caterinas_robe().payment(jar)) == (5, 94)
 }
 

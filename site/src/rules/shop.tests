@@ -1,52 +1,35 @@
-import ../helpers { jars_of, nearly_finished, staged }
-import ./pigment { Pigment }
-
-fn jar_of(number: Int, grains: Size, depth: pigment.Percent, purity: pigment.Percent) -> Jar {
-  Jar { number, washing: :first, pigment: Pigment { grains, depth, purity } }
-}
-
-fn Shop.wash_out(edit self, position: Int) {
-  @buy_stone(@stall()[position])
-  for _ in 0..5 { @grind() }
-  @knead()
-  while @batch?.next_washing() is not none { @wash() }
-  @clear_bench()
-}
-
-fn with_full_shelf() -> Shop {
-  var shop = Shop(1)
-  shop.wash_out(3)
-  shop.wash_out(3)
-  shop
+import ../helpers {
+  free_stone, from_first_jar, fully_stocked, jars_of, nearly_finished, sell_madonnas_robe, staged,
+  wash_out, work_stone,
 }
 
 test "scoops take no more than a jar holds, and an emptied jar leaves the shelf" {
-  jars = [jar_of(1, 20, 60, 50), jar_of(2, 40, 30, 20)]
+  jars = jars_of([(20, 60, 50), (40, 30, 20)])
   scoops = [Scoop { jar: 2, grains: 10 }, Scoop { jar: 1, grains: 99 }, Scoop { jar: 7, grains: 5 }]
   expect shelf.mix(jars, scoops) == Blend { grains: 30, total_depth: 1500, total_purity: 1200 }
-  expect shelf.remains(jars, scoops) == [jar_of(2, 30, 30, 20)]
+  expect shelf.remains(jars, scoops) == jars_of([(0, 60, 50), (30, 30, 20)])[1..]
 }
 
 test "a jar that's named twice gives only its first scoop" {
-  jars = [jar_of(1, 20, 60, 50)]
+  jars = jars_of([(20, 60, 50)])
   scoops = [Scoop { jar: 1, grains: 15 }, Scoop { jar: 1, grains: 18 }]
   expect shelf.mix(jars, scoops) == Blend { grains: 15, total_depth: 900, total_purity: 750 }
-  expect shelf.remains(jars, scoops) == [jar_of(1, 5, 60, 50)]
+  expect shelf.remains(jars, scoops) == jars_of([(5, 60, 50)])
 }
 
 test "a stone can be bought only once, and only for an empty bench" {
   var shop = Shop(1)
   chosen = shop.stall()[0]
   shop.buy_stone(chosen)
-  expect shop.buy_stone(shop.stall()[3]) fails Refusal.bench_in_use
+  expect shop.buy_stone(shop.stall()[free_stone]) fails Refusal.bench_in_use
   shop.clear_bench()
   expect shop.buy_stone(chosen) fails Refusal.not_on_offer
   expect shop.accounts.map(account => account.waste) == [chosen.grains]
 }
 
 test "a full shelf stops the washing until a jar is sold off" {
-  var shop = with_full_shelf()
-  expect shop.wash_out(3) fails Refusal.shelf_full
+  var shop = fully_stocked()
+  expect wash_out(edit shop, free_stone) fails Refusal.shelf_full
   fifth = shop.jars[4]
   shop.sell_off(fifth)
   expect shop.sell_off(fifth) fails Refusal.not_on_offer
@@ -70,24 +53,22 @@ test "a washing that's refused costs nothing, whatever the reason" {
   for _ in 0..5 { shop.wash() }
   expect_no_washing(shop, :nothing_to_wash)
 
-  var crowded = with_full_shelf()
-  crowded.buy_stone(crowded.stall()[0])
-  crowded.grind()
-  crowded.knead()
+  var crowded = fully_stocked()
+  work_stone(edit crowded, 0, turns: 1)
   expect_no_washing(crowded, :shelf_full)
 }
 
 test "an empty purse can always earn again" (seed: u32, owned: List<Tool>) {
   var shop = Shop { seed, purse: 0, tools: owned }
   expect shop.buy_stone(shop.stall()[0]) fails Refusal.too_poor
-  shop.wash_out(3)
+  wash_out(edit shop, free_stone)
   shop.sell_off(shop.jars[0])
   expect shop.purse > 0
 }
 
 test "sieves are bought in turn, and a new one serves for the powder in the mortar" {
   var shop = Shop { seed: 1, purse: 229 }
-  shop.buy_stone(shop.stall()[3])
+  shop.buy_stone(shop.stall()[free_stone])
   expect shop.buy_tool(:linen) fails Refusal.not_on_offer
   shop.buy_tool(:horsehair)
   expect shop.buy_tool(:horsehair) fails Refusal.not_on_offer
@@ -110,8 +91,6 @@ test "the prior pays for each day before the feast, and for no other" {
   expect Shop { seed: 1, day: each(feast_day, 1_000_000) }.reward() == 0
 }
 
-fn Shop.fill_last_order(edit self) { @sell(:madonna_robe, [Scoop { jar: 1, grains: 90 }]) }
-
 test "the prior fines each day after the feast, as far as the purse and the last fee go" {
   (day, taken, fortune) = each(
     (70, 0, 3100),
@@ -124,23 +103,23 @@ test "the prior fines each day after the feast, as far as the purse and the last
     (1_000_000_000, 3000, 0),
   )
   var shop = nearly_finished(day)
-  shop.fill_last_order()
+  sell_madonnas_robe(edit shop)
   expect (shop.fine_taken, shop.purse) == (taken, fortune)
-  expect shop.fill_last_order() fails Refusal.not_on_offer
+  expect sell_madonnas_robe(edit shop) fails Refusal.not_on_offer
   expect (shop.fine_taken, shop.purse) == (taken, fortune)
 }
 
 test "a player who owes more than they have can still buy, wash and sell" {
   var shop = staged(:annunciation_robe, jars_of([(150, 91, 93)]), day: 500, purse: 0)
-  shop.sell(:annunciation_robe, [Scoop { jar: 1, grains: 60 }])
+  shop.sell(:annunciation_robe, from_first_jar(60))
   expect shop.purse == 520 + 4 * 26
   shop.buy_tool(:horsehair)
-  shop.wash_out(0)
+  wash_out(edit shop, 0)
   shop.sell_off(shop.jars[1])
   expect shop.fine_taken == 0
 
   held = shop.purse + shop.jars[1..].sum(apothecary_price)
-  shop.fill_last_order()
+  sell_madonnas_robe(edit shop)
   expect shop.is_finished() and (shop.fine_taken, shop.purse) == (held + 1000, 0)
 }
 
@@ -150,22 +129,20 @@ test "after the feast, holding back the last order to wash for the apothecary ne
   washings: u8,
 ) {
   var shop = Shop { ..nearly_finished(feast_day), seed, tools: Tool.all }
-  shop.buy_stone(shop.stall()[position % 4])
-  for _ in 0..7 { shop.grind() }
-  shop.knead()
+  work_stone(edit shop, position % 4, turns: 7)
   for _ in 0..=washings % 5 {
     if shop.batch?.next_washing() is none { break }
     shop.wash()
     shop.sell_off(shop.jars[1])
   }
 
-  shop.fill_last_order()
+  sell_madonnas_robe(edit shop)
   expect shop.purse < 3000
 }
 
 test "a saved shop reads back, unless its grains don't add up" {
   var shop = Shop(1)
-  shop.wash_out(0)
+  wash_out(edit shop, 0)
   saved = json.encode(shop)
   expect json.try_decode<Shop>(saved) == shop
   forged = saved.replace(`"grains_to_apothecary":0`, `"grains_to_apothecary":1`)
@@ -185,7 +162,7 @@ test "a game that was saved by the first version can be played on" {
 
 // A save of ten jars, with this shelf and count of jars filled put in by hand.
 fn reads_back(jars: List<Jar>, jars_filled: Int) -> Bool {
-  shop = with_full_shelf()
+  shop = fully_stocked()
   forged = json.encode(shop)
     .replace(json.encode(shop.jars), json.encode(jars))
     .replace(`"jars_filled":10`, `"jars_filled":` + "{jars_filled}")
@@ -193,22 +170,22 @@ fn reads_back(jars: List<Jar>, jars_filled: Int) -> Bool {
 }
 
 test "a save is refused if two jars have one number, or the next jar would repeat one" {
-  var jars = copy with_full_shelf().jars
+  var jars = copy fully_stocked().jars
   expect reads_back(jars, 10) and not reads_back(jars, 9)
   jars[each(1, 9)].number = 1
   expect not reads_back(jars, 10)
 }
 
 test "a save is refused if it has an eleventh jar, though its grains add up" {
-  var jars = copy with_full_shelf().jars
+  var jars = copy fully_stocked().jars
   expect reads_back(jars, 11)
   jars[0].pigment.grains -= 1
-  jars.push(jar_of(11, 1, 50, 50))
+  jars.push(Jar { ..jars_of([(1, 50, 50)])[0], number: 11 })
   expect not reads_back(jars, 11)
 }
 
 test "a save is refused if it has an empty jar, though its grains add up" {
-  var jars = copy with_full_shelf().jars
+  var jars = copy fully_stocked().jars
   left = each(0, 1)
   jars[1].pigment.grains += jars[0].pigment.grains - left
   jars[0].pigment.grains = left
@@ -217,7 +194,7 @@ test "a save is refused if it has an empty jar, though its grains add up" {
 
 test "a jar from a wretched offcut is still worth a soldo" {
   var shop = Shop { seed: 68, purse: 0 }
-  shop.wash_out(3)
+  wash_out(edit shop, free_stone)
   shop.sell_off(shop.jars[0])
   expect shop.purse == 1
 }

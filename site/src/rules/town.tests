@@ -2,15 +2,14 @@
 import json
 import random
 import ../helpers {
-  caterinas_robe, jars_of, midway, nearly_finished, staged, taddeos_sky, with_deals,
+  caterinas_robe, from_first_jar, jars_of, midway, nearly_finished, sell_madonnas_robe, staged,
+  taddeos_sky, with_deals,
 }
 import ./commissions { Commission, Deal, Work }
 import ./pigment { Blend }
 import ./player { played }
 import ./shelf { Scoop }
 import ./shop { Refusal, Shop }
-
-fn from_first_jar(grains: Size) -> List<Scoop> { [Scoop { jar: 1, grains }] }
 
 fn works_on_offer(books: Shop) -> List<Work> {
   books.commissions(:on_offer).map(offer => offer.work)
@@ -29,7 +28,7 @@ test "the sale that finishes the chapel brings no offer, whichever picture it's 
   var books = staged(:vault_sky, jars_of([(390, 91, 93)]))
   books.sell(:vault_sky, from_first_jar(240))
   expect works_on_offer(books) == [:book]
-  books.sell(:madonna_robe, from_first_jar(90))
+  sell_madonnas_robe(edit books)
   expect works_on_offer(books) == [:book, :shield]
   books.sell(:annunciation_robe, from_first_jar(60))
   expect books.deals.size == 2 and books.commissions(:gone).size == 2
@@ -40,7 +39,7 @@ test "playing differently changes no offer, and no offer changes the stall" {
   var slow = copy brisk
   brisk.sell(:vault_sky, from_first_jar(240))
   brisk.accept(brisk.commissions(:on_offer)[0])
-  brisk.sell(:madonna_robe, from_first_jar(90))
+  sell_madonnas_robe(edit brisk)
   brisk.wait_for_stones()
   slow.wait_for_stones()
   expect brisk.stall() == slow.stall()
@@ -74,7 +73,7 @@ test "an unanswered offer is gone when the day moves on" {
 
 test "an unanswered offer is gone when the chapel is finished" {
   var books = with_deals(nearly_finished(20), unanswered: [taddeos_sky()])
-  books.sell(:madonna_robe, from_first_jar(90))
+  sell_madonnas_robe(edit books)
   expect books.accept(taddeos_sky()) fails Refusal.not_on_offer
   expect books.purse == 3600
 }
@@ -148,14 +147,14 @@ test "the town is paid at the end, after the prior, as far as the purse goes" {
   (day, fine, forfeits, fortune) =
     each((70, 0, 94, 3006), (138, 2900, 94, 6), (139, 2950, 50, 0), (150, 3000, 0, 0))
   var books = with_deals(nearly_finished(day), accepted: [taddeos_sky()])
-  books.sell(:madonna_robe, from_first_jar(90))
+  sell_madonnas_robe(edit books)
   expect (books.fine_taken, books.forfeits_taken, books.purse) == (fine, forfeits, fortune)
 }
 
 test "finishing the chapel breaks a promise that isn't yet due" {
   var books =
     with_deals(nearly_finished(70), accepted: [taddeos_sky(), caterinas_robe(offered_on: 65)])
-  books.sell(:madonna_robe, from_first_jar(90))
+  sell_madonnas_robe(edit books)
   expect (books.commissions(:broken).size, books.forfeits_taken, books.purse) == (2, 166, 2934)
 }
 
