@@ -1,9 +1,6 @@
 import json
 import test_tabs { BrowserTab, css, open_tab }
-import ./helpers {
-  caterinas_robe, crowded, fill_of, fully_stocked, kneaded, nearly_finished, open_game,
-  purse_and_day, put_offers_aside, stocked, taddeos_sky, with_deals,
-}
+import ./helpers { caterinas_robe, crowded, fill_of, fully_stocked, kneaded, nearly_finished, open_game, purse_and_day, put_offers_aside, stocked, taddeos_sky, with_deals }
 import ./rules/player { Move, played }
 import ./rules/shop { Shop }
 

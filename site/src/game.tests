@@ -1,9 +1,6 @@
 import json
 import test_tabs { BrowserTab, css, open_tab }
-import ./helpers {
-  caterinas_robe, midway, nearly_finished, open_game, overstocked, purse_and_day, put_offers_aside,
-  sell_madonnas_robe, taddeos_sky, with_deals,
-}
+import ./helpers { caterinas_robe, midway, nearly_finished, open_game, overstocked, purse_and_day, put_offers_aside, sell_madonnas_robe, taddeos_sky, with_deals }
 
 with test_tabs
 

@@ -157,14 +157,23 @@ pub fn caterinas_robe(offered_on: Size = 20) -> Commission {
   Commission { work: :banner, terms, offered_on }
 }
 
+// Reads this game back from a save in which these members were put by hand. It's none if the save
+// is refused.
+pub fn forged(books: Shop, members: Str) -> Shop? {
+  var save = json.parse(json.encode(books)).tree()
+  for member in json.parse(members).root().entries() {
+    expect save.get(member.name) is not none
+    _ = save.put(member.name, member.value.tree())
+  }
+
+  json.try_decode<Shop>(save.json())
+}
+
 // The same game, with these in place of any commissions that it drew.
 pub fn with_deals(books: Shop, accepted: [Commission] = [], unanswered: [Commission] = []) -> Shop {
   deals = accepted.map(commission => Deal { commission, stage: :accepted })
     + unanswered.map(commission => Deal { commission, stage: :unanswered })
-  field = `"deals":`
-  json.decode<Shop>(
-    json.encode(books).replace(field + json.encode(books.deals), field + json.encode(deals))
-  )
+  forged(books, json.fill(`{"deals":?}`, deals)) else panic("a save with these deals is refused")
 }
 
 // On this day, with 300 soldi and these jars, two pictures are done and a dough is ready to wash.

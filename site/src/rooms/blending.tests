@@ -1,10 +1,6 @@
 import random
 import test_tabs { BrowserTab, css, open_tab }
-import ../helpers {
-  caterinas_robe, crowded, fill_of, free_stone, fully_stocked, jars_of, kneaded, midway,
-  nearly_finished, open_game, overstocked, purse_and_day, put_offers_aside, staged, stocked,
-  taddeos_sky, washed_thrice, with_deals, work_stone,
-}
+import ../helpers { caterinas_robe, crowded, fill_of, free_stone, fully_stocked, jars_of, kneaded, midway, nearly_finished, open_game, overstocked, purse_and_day, put_offers_aside, staged, stocked, taddeos_sky, washed_thrice, with_deals, work_stone }
 import ../rules/orders { Order }
 import ../rules/pigment { Shade }
 import ../rules/shop { Shop }

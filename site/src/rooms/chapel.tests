@@ -1,10 +1,7 @@
 import json
 import test_tabs { BrowserTab, css, open_tab }
 import ../rules/player { played }
-import ../helpers {
-  fill_of, jars_of, nearly_finished, open_game, overstocked, purse_and_day, put_offers_aside,
-  staged, stocked, taddeos_sky, with_deals,
-}
+import ../helpers { fill_of, jars_of, nearly_finished, open_game, overstocked, purse_and_day, put_offers_aside, staged, stocked, taddeos_sky, with_deals }
 import ../rules/commissions { Commission, Work }
 import ../rules/judging { Part, Terms }
 import ../rules/shelf { Scoop }

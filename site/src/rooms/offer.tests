@@ -1,9 +1,6 @@
 import json
 import test_tabs { BrowserTab, css, open_tab }
-import ../helpers {
-  caterinas_robe, from_first_jar, jars_of, midway, open_game, purse_and_day, staged, taddeos_sky,
-  with_deals,
-}
+import ../helpers { caterinas_robe, from_first_jar, jars_of, midway, open_game, purse_and_day, staged, taddeos_sky, with_deals }
 
 with test_tabs
 

@@ -1,9 +1,6 @@
 // Playing by finger, in small windows.
 import test_tabs { BrowserTab, css, open_tab, wait }
-import ../helpers {
-  crowded, free_stone, jars_of, open_on_phone, purse_and_day, staged, taddeos_sky, washed_thrice,
-  with_deals,
-}
+import ../helpers { crowded, free_stone, jars_of, open_on_phone, purse_and_day, staged, taddeos_sky, washed_thrice, with_deals }
 import ../rules/commissions { Commission }
 import ../rules/judging { Terms }
 import ../rules/orders { Order }

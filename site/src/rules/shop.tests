@@ -1,6 +1,6 @@
 import ../helpers {
-  free_stone, from_first_jar, fully_stocked, jars_of, nearly_finished, sell_madonnas_robe, staged,
-  wash_out, work_stone,
+  forged, free_stone, from_first_jar, fully_stocked, jars_of, nearly_finished, sell_madonnas_robe,
+  staged, wash_out, work_stone,
 }
 
 test "scoops take no more than a jar holds, and an emptied jar leaves the shelf" {
@@ -143,10 +143,8 @@ test "after the feast, holding back the last order to wash for the apothecary ne
 test "a saved shop reads back, unless its grains don't add up" {
   var shop = Shop(1)
   wash_out(edit shop, 0)
-  saved = json.encode(shop)
-  expect json.try_decode<Shop>(saved) == shop
-  forged = saved.replace(`"grains_to_apothecary":0`, `"grains_to_apothecary":1`)
-  expect json.try_decode<Shop>(forged) is none
+  expect json.try_decode<Shop>(json.encode(shop)) == shop
+  expect forged(shop, `{"grains_to_apothecary":1}`) is none
 }
 
 // The game wrote this before it had any claims about the shelf. Don't regenerate it.
@@ -160,28 +158,24 @@ test "a game that was saved by the first version can be played on" {
   expect Fate.all.map(fate => shop.weight_of(fate)) == [25, 0, 62, 64, 167, 213]
 }
 
-// A save of ten jars, with this shelf and count of jars filled put in by hand.
-fn reads_back(jars: List<Jar>, jars_filled: Int) -> Bool {
-  shop = fully_stocked()
-  forged = json.encode(shop)
-    .replace(json.encode(shop.jars), json.encode(jars))
-    .replace(`"jars_filled":10`, `"jars_filled":` + "{jars_filled}")
-  json.try_decode<Shop>(forged) is not none
+// Whether a save of ten jars loads, with this shelf and count of jars filled put in by hand.
+fn loads_with_shelf(jars: List<Jar>, jars_filled: Int) -> Bool {
+  forged(fully_stocked(), json.fill(`{"jars":?,"jars_filled":?}`, jars, jars_filled)) is not none
 }
 
 test "a save is refused if two jars have one number, or the next jar would repeat one" {
   var jars = copy fully_stocked().jars
-  expect reads_back(jars, 10) and not reads_back(jars, 9)
+  expect loads_with_shelf(jars, 10) and not loads_with_shelf(jars, 9)
   jars[each(1, 9)].number = 1
-  expect not reads_back(jars, 10)
+  expect not loads_with_shelf(jars, 10)
 }
 
 test "a save is refused if it has an eleventh jar, though its grains add up" {
   var jars = copy fully_stocked().jars
-  expect reads_back(jars, 11)
+  expect loads_with_shelf(jars, 11)
   jars[0].pigment.grains -= 1
   jars.push(Jar { ..jars_of([(1, 50, 50)])[0], number: 11 })
-  expect not reads_back(jars, 11)
+  expect not loads_with_shelf(jars, 11)
 }
 
 test "a save is refused if it has an empty jar, though its grains add up" {
@@ -189,7 +183,7 @@ test "a save is refused if it has an empty jar, though its grains add up" {
   left = each(0, 1)
   jars[1].pigment.grains += jars[0].pigment.grains - left
   jars[0].pigment.grains = left
-  expect reads_back(jars, 10) == (left == 1)
+  expect loads_with_shelf(jars, 10) == (left == 1)
 }
 
 test "a jar from a wretched offcut is still worth a soldo" {

@@ -2,8 +2,8 @@
 import json
 import random
 import ../helpers {
-  caterinas_robe, from_first_jar, jars_of, midway, nearly_finished, sell_madonnas_robe, staged,
-  taddeos_sky, with_deals,
+  caterinas_robe, forged, from_first_jar, jars_of, midway, nearly_finished, sell_madonnas_robe,
+  staged, taddeos_sky, with_deals,
 }
 import ./commissions { Commission, Deal, Work }
 import ./pigment { Blend }
@@ -113,23 +113,20 @@ test "the town's painter refuses a jar that's one grain too gray" {
   expect books.deliver(taddeos_sky(), both_jars) fails Refusal.falls_short
 }
 
-// A save whose grains add up, with these deliveries of the same sky put in by hand.
-fn reads_back(delivered: [Blend]) -> Bool {
+// Whether a save loads if its jars have become these deliveries of one sky, so its grains add up.
+fn loads_with_deliveries(delivered: [Blend]) -> Bool {
   books = midway(20, held: delivered.map(jar => (jar.grains, 50, 45)))
   deals = delivered.map(jar => Deal { commission: taddeos_sky(), stage: :delivered(jar) })
-  forged = json.encode(books)
-    .replace(json.encode(books.jars), "[]")
-    .replace(`"deals":[]`, `"deals":` + json.encode(deals))
-  json.try_decode<Shop>(forged) is not none
+  forged(books, json.fill(`{"jars":[],"deals":?}`, deals)) is not none
 }
 
 test "a save is refused if a delivery in it falls short or is repeated" {
   barely = Blend { grains: 150, total_depth: 150 * 44, total_purity: 150 * 45 }
-  expect reads_back([barely])
-  expect not reads_back([barely, barely])
-  expect not reads_back([Blend { ..barely, grains: 149 }])
-  expect not reads_back([Blend { ..barely, total_depth: 150 * 44 - 1 }])
-  expect not reads_back([Blend { ..barely, total_purity: 150 * 45 - 1 }])
+  expect loads_with_deliveries([barely])
+  expect not loads_with_deliveries([barely, barely])
+  expect not loads_with_deliveries([Blend { ..barely, grains: 149 }])
+  expect not loads_with_deliveries([Blend { ..barely, total_depth: 150 * 44 - 1 }])
+  expect not loads_with_deliveries([Blend { ..barely, total_purity: 150 * 45 - 1 }])
 }
 
 test "a promise is broken the day after it's due, for one forfeit that never grows" {
