@@ -1,6 +1,12 @@
 import json
 import test_tabs { BrowserTab, css, open_tab }
-import ./helpers { caterinas_robe, crowded, fill_of, fully_stocked, kneaded, nearly_finished, open_game, purse_and_day, put_offers_aside, stocked, taddeos_sky, with_deals }
+import ./helpers {
+  caterinas_robe, crowded, fully_stocked, kneaded, nearly_finished, stocked, taddeos_sky,
+  with_deals,
+}
+import ./page_helpers {
+  card_of, fill_of, open_game, pour, pour_scoops, purse_and_day, put_offers_aside, sell_blend,
+}
 import ./rules/player { Move, played }
 import ./rules/shop { Shop }
 
@@ -25,10 +31,9 @@ fn click_through(tab: BrowserTab, move: Move) {
     :wash => tab.click("Wash the dough")
     :clear_bench => tab.click("Throw out the rest")
     :sell(order, scoops) => {
-      tab.click(css(".order", showing: words.title(:chapel(order))))
-      for scoop in scoops { tab.type("Grains from jar {scoop.jar}", "{scoop.grains}") }
-      tab.click(css(".counter button"))
-      tab.click("Take the money")
+      tab.click(card_of(order))
+      pour_scoops(tab, scoops)
+      sell_blend(tab)
       put_offers_aside(tab)
     }
     :sell_off(jar) => {
@@ -169,7 +174,7 @@ test "each control that Tab reaches on the way to a sale can be seen, in any sha
     tab.click(room)
 
     // A blend with three faults makes the counter as tall as it gets.
-    if room == "Blending" { tab.type("Grains from jar 10", "1") }
+    if room == "Blending" { pour(tab, 10, 1) }
     tab.press_in(room, "tab")
     for _ in 0..tab.count(css("main :is(button, input):enabled:not([role=tab])")) {
       tab.press("tab")

@@ -1,6 +1,9 @@
 import json
 import test_tabs { BrowserTab, css, open_tab }
-import ./helpers { caterinas_robe, midway, nearly_finished, open_game, overstocked, purse_and_day, put_offers_aside, sell_madonnas_robe, taddeos_sky, with_deals }
+import ./helpers {
+  caterinas_robe, midway, nearly_finished, overstocked, sell_madonnas_robe, taddeos_sky, with_deals,
+}
+import ./page_helpers { open_game, purse_and_day, put_offers_aside, weigh_out_madonnas_robe }
 
 with test_tabs
 
@@ -81,8 +84,7 @@ test "the question names each forfeit" {
 test "the last sale asks about a promise that isn't yet due" {
   books = with_deals(nearly_finished(70), accepted: [taddeos_sky(), caterinas_robe(offered_on: 65)])
   tab = open_game(books)
-  tab.click("Blending")
-  tab.type("Grains from jar 1", "90")
+  weigh_out_madonnas_robe(tab)
   tab.click("Sell for 1,000 soldi")
   expect tab.is_visible(
     "This sale finishes the chapel, and closes the shop. The robe for the dyers' banner is due on day 73, and its forfeit is 72 soldi."
@@ -98,8 +100,7 @@ test "the last sale asks about a promise that isn't yet due" {
 test "the shop isn't cleared out until the player agrees to break an open promise" {
   books = with_deals(overstocked(), accepted: [taddeos_sky(offered_on: 75)])
   tab = open_game(books)
-  tab.click("Blending")
-  tab.type("Grains from jar 1", "90")
+  weigh_out_madonnas_robe(tab)
   for step in ["Sell for 1,000 soldi", "Go back"] { tab.click(step) }
   expect is_saved(tab, books) and purse_and_day(tab) == ["2,000 soldi", "Day 80"]
   expect tab.texts(css(".taken")) == ["90 of 100", "0 of 80", "0 of 5"]
@@ -112,8 +113,7 @@ test "a tab that missed the close isn't paid for any jar again" {
   var closed = overstocked()
   sell_madonnas_robe(edit closed)
   tab = open_game(overstocked())
-  tab.click("Blending")
-  tab.type("Grains from jar 1", "90")
+  weigh_out_madonnas_robe(tab)
   tab.store(:local, "shop", json.encode(closed), is_heard: false)
   steps: List<Text> = each(
     ["Sell for 1,000 soldi"],

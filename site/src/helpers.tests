@@ -1,39 +1,11 @@
+// The games that the tests start from, and the moves that they share.
 import json
-import test_tabs { BrowserTab, css, open_blank_tab, open_tab }
-import ./art/color { color_of }
 import ./rules/commissions { Commission, Deal }
 import ./rules/judging { Terms }
 import ./rules/orders { Order }
-import ./rules/pigment { Blend, Percent, Pigment, Shade }
+import ./rules/pigment { Blend, Percent, Pigment }
 import ./rules/shelf { Jar, Scoop }
 import ./rules/shop { Sale, Shop }
-
-// Opens the page with this game saved.
-pub fn open_game(saved: Shop) -> BrowserTab {
-  tab = open_tab("/")
-  tab.store(:local, "shop", json.encode(saved))
-  tab.reload()
-  tab
-}
-
-// The same, on a touch screen of this size.
-pub fn open_on_phone(saved: Shop, width: Int, height: Int) -> BrowserTab {
-  tab = open_blank_tab()
-  tab.add_touch_screen()
-  tab.resize(width, height)
-  tab.store(:local, "shop", json.encode(saved))
-  tab.visit("/")
-  tab
-}
-
-pub fn put_offers_aside(tab: BrowserTab) {
-  while tab.is_visible("Try blends first") { tab.press("escape") }
-}
-
-// Markup writes a color with its alpha channel.
-pub fn fill_of(shade: Shade) -> Text { "{color_of(shade)}ff" }
-
-pub fn purse_and_day(tab: BrowserTab) -> List<Text> { tab.texts(css(".masthead dd")) }
 
 // The stall always has the mason's offcut in this place.
 pub const free_stone = 3

@@ -1,14 +1,18 @@
 import random
 import test_tabs { BrowserTab, css, open_tab }
-import ../helpers { caterinas_robe, crowded, fill_of, free_stone, fully_stocked, jars_of, kneaded, midway, nearly_finished, open_game, overstocked, purse_and_day, put_offers_aside, staged, stocked, taddeos_sky, washed_thrice, with_deals, work_stone }
+import ../helpers {
+  caterinas_robe, crowded, free_stone, fully_stocked, jars_of, kneaded, midway, nearly_finished,
+  overstocked, staged, stocked, taddeos_sky, washed_thrice, with_deals, work_stone,
+}
+import ../page_helpers {
+  card_of, fill_of, finish_chapel, open_game, pour, poured, purse_and_day, put_offers_aside,
+  sell_blend, slider,
+}
 import ../rules/orders { Order }
 import ../rules/pigment { Shade }
 import ../rules/shop { Shop }
-import ../words
 
 with test_tabs
-
-fn pour(tab: BrowserTab, jar: Int, grains: Int) { tab.type("Grains from jar {jar}", "{grains}") }
 
 fn judgment(tab: BrowserTab) -> List<Text> { tab.texts(css(".readings dd, .advice")) }
 
@@ -39,11 +43,11 @@ test "a blend is weighed out, sold, and painted on the wall" {
 
 test "the painter says what's wrong, and tips for what he can see" {
   tab = open_game(stocked())
-  tab.click(css(".order", showing: "Robe for The Good Shepherd"))
+  tab.click(card_of(:shepherd_robe))
   pour(tab, 4, 21)
   pour(tab, 5, 5)
-  expect tab.texts(css(".taken b")) == ["0", "0", "0", "20", "5"]
-  expect tab.value("Grains from jar 4") == "20"
+  expect poured(tab) == ["0", "0", "0", "20", "5"]
+  expect tab.value(slider(4)) == "20"
   expect judgment(tab) == ["25 ✓", "42.8", "29.8", "It's too pale. It's too gray."]
   expect tab.is_disabled("Sell for 40 soldi")
 
@@ -59,7 +63,7 @@ test "a blend that's left half made takes nothing from the jars" {
   tab.click("Blending")
   pour(tab, 1, 43)
   expect judgment(tab) == ["43", "67.0", "72.0 ✓", "It's 7 grains short. It's too deep."]
-  tab.click(css(".order", showing: "Noah"))
+  tab.click(card_of(:noah_sky))
   expect judgment(tab) == ["0", "–", "–", "It's 60 grains short."]
   expect tab.texts(css(".taken"))[0] == "0 of 43"
 }
@@ -93,7 +97,7 @@ test "the room says when no blend of these jars could do" {
   tab = open_game(stocked())
   tab.click("Blending")
   expect tab.count(css(".stuck")) == 0
-  tab.click(css(".order", showing: "Noah"))
+  tab.click(card_of(:noah_sky))
   expect tab.has_text(css(".stuck"), "Your jars are too deep for this.")
 }
 
@@ -104,7 +108,7 @@ test "the hint says which way the jars fall short" {
   is_pale = each(true, false)
   if is_pale { books.sell_off(books.jars[0]) }
   tab = open_game(books)
-  tab.click(css(".order", showing: "Robe for The Good Shepherd"))
+  tab.click(card_of(:shepherd_robe))
   fault = if is_pale { "pale" } else { "gray" }
   expect tab.has_text(css(".stuck"), "Your jars are too {fault} for this.")
 }
@@ -119,8 +123,8 @@ test "a half-made blend is still there after a trip to the workshop for another 
 }
 
 fn open_blend(tab: BrowserTab, order: Order) -> List<Text> {
-  tab.click(css(".order", showing: words.title(:chapel(order))))
-  tab.texts(css(".taken b"))
+  tab.click(card_of(order))
+  poured(tab)
 }
 
 test "each order's blend stays as it was left, wherever the player wanders" {
@@ -132,9 +136,9 @@ test "each order's blend stays as it was left, wherever the player wanders" {
   var left = orders.map(order => open_blend(tab, order))
   for _ in 0..8 {
     at = rng.below(orders.size)
-    _ = open_blend(tab, orders[at])
+    tab.click(card_of(orders[at]))
     pour(tab, rng.between(1, 5), rng.between(1, 14))
-    left[at] = tab.texts(css(".taken b"))
+    left[at] = poured(tab)
 
     match rng.below(4) {
       0 => tab.reload()
@@ -151,10 +155,10 @@ test "each order's blend stays as it was left, wherever the player wanders" {
 
 test "a blend that was set aside takes only what another sale has left" {
   tab = open_game(stocked())
-  _ = open_blend(tab, :shepherd_sky)
+  tab.click(card_of(:shepherd_sky))
   pour(tab, 1, 30)
   pour(tab, 4, 20)
-  _ = open_blend(tab, :shepherd_robe)
+  tab.click(card_of(:shepherd_robe))
   pour(tab, 1, 25)
   for step in ["Sell for 44 soldi", "Take the money"] { tab.click(step) }
   expect open_blend(tab, :shepherd_sky) == ["18", "0", "0", "20", "0"]
@@ -164,16 +168,16 @@ test "a blend that was set aside takes only what another sale has left" {
 // Jar 2 pushes jar 1 out, so the robe is left at 0, 25 and 0.
 fn set_robe_aside() -> BrowserTab {
   tab = open_game(washed_thrice())
-  _ = open_blend(tab, :shepherd_robe)
+  tab.click(card_of(:shepherd_robe))
   for jar in [1, 2] { pour(tab, jar, 25) }
   tab
 }
 
 fn sell_sky(tab: BrowserTab, second: Int, third: Int) {
-  _ = open_blend(tab, :shepherd_sky)
+  tab.click(card_of(:shepherd_sky))
   pour(tab, 3, third)
   pour(tab, 2, second)
-  for step in [css(".counter button"), "Take the money"] { tab.click(step) }
+  sell_blend(tab)
 }
 
 test "a blend whose only jar has gone is empty, in every tab and after a reload" {
@@ -201,13 +205,13 @@ test "a blend keeps what's left of its jar, and no slider brings in another to m
   expect open_blend(tab, :shepherd_robe) == ["0", "15"]
   expect tab.is_visible("It's 10 grains short.")
   pour(tab, 2, 14)
-  expect tab.texts(css(".taken b")) == ["0", "14"]
+  expect poured(tab) == ["0", "14"]
 }
 
 test "easing off a slider brings back what it has just pushed out" {
   tab = set_robe_aside()
   pour(tab, 2, 10)
-  expect tab.texts(css(".taken b")) == ["15", "10", "0"]
+  expect poured(tab) == ["15", "10", "0"]
 }
 
 // The game wrote this for that robe, when a blend could still refill itself. Don't regenerate it.
@@ -237,9 +241,7 @@ test "two tabs weigh out the same blend" {
   for tab in tabs { tab.click("Blending") }
   pour(tabs[0], 3, 29)
   pour(tabs[1], 4, 21)
-  for tab in tabs {
-    expect tab.texts(css(".taken b")) == ["0", "0", "29", "21", "0"]
-  }
+  for tab in tabs { expect poured(tab) == ["0", "0", "29", "21", "0"] }
 }
 
 test "a blend can be made and sold though the last one is damaged, or this one can't be saved" {
@@ -260,9 +262,9 @@ test "a blend can be made and sold though the last one is damaged, or this one c
 test "the tenth jar's slider isn't left under the counter when Tab reaches it" {
   tab = open_game(fully_stocked())
   tab.click("Blending")
-  tab.press_in("Grains from jar 9", "tab")
-  expect tab.is_focused("Grains from jar 10")
-  expect not tab.bounding_box("Grains from jar 10").overlaps(tab.bounding_box(css(".counter")))
+  tab.press_in(slider(9), "tab")
+  expect tab.is_focused(slider(10))
+  expect not tab.bounding_box(slider(10)).overlaps(tab.bounding_box(css(".counter")))
 }
 
 test "a commission is blended, kept over a reload, and delivered once" {
@@ -322,10 +324,10 @@ const last_order_notice = "After this last order, the apothecary will buy what's
 
 test "the room speaks of the apothecary once one order is left, whichever that is" {
   tab = open_game(staged(:annunciation_robe, overstocked().jars, day: 80))
-  _ = open_blend(tab, each(Order.annunciation_robe, Order.madonna_robe))
-  tab.press_in("Grains from jar 1", "end")
+  tab.click(card_of(each(Order.annunciation_robe, Order.madonna_robe)))
+  tab.press_in(slider(1), "end")
   expect not tab.screen().contains("apothecary")
-  for step in [css(".counter button"), "Take the money"] { tab.click(step) }
+  sell_blend(tab)
   put_offers_aside(tab)
   expect tab.count(css(".ingredient")) == 3 and tab.is_visible(last_order_notice)
 }
@@ -361,19 +363,19 @@ test "the ring, the frame and the slider in use can all be seen, for each of ten
   tab = open_game(crowded())
   tab.resize(width, height)
   tab.click("Blending")
-  tab.focus("Grains from jar 1")
+  tab.focus(slider(1))
   for jar in 1..=10 {
-    expect tab.is_focused("Grains from jar {jar}")
+    expect tab.is_focused(slider(jar))
     tab.press("end")
-    [slider, chart, frame, ring, counter] = tab.bounding_boxes(
+    [in_use, chart, frame, ring, counter] = tab.bounding_boxes(
       css(":focus, .chart, .frame, .marker, .counter")
     )[..] else panic("one of them is hidden")
-    for seen in [slider, frame, ring] {
+    for seen in [in_use, frame, ring] {
       expect 0.0 <= seen.y and seen.y + seen.height <= F64(height)
       expect not seen.overlaps(counter)
     }
 
-    expect not slider.overlaps(chart)
+    expect not in_use.overlaps(chart)
     tab.press("tab")
   }
 }
@@ -392,8 +394,7 @@ test "the last order warns of an unwashed dough, and its sale asks nothing and p
   tab = open_game(with_bench(5, 0))
   tab.click("Blending")
   expect purse_and_day(tab) == ["1,810 soldi", "Day 72"] and tab.is_visible(bench_warning)
-  pour(tab, 1, 90)
-  for step in ["Sell for 1,000 soldi", "Take the money"] { tab.click(step) }
+  finish_chapel(tab)
   expect tab.is_visible("You retire with 2,890 soldi, as the envy of Florence.")
 }
 

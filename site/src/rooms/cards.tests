@@ -1,5 +1,6 @@
 import test_tabs { css, open_tab }
-import ../helpers { caterinas_robe, midway, open_game, taddeos_sky, with_deals }
+import ../helpers { caterinas_robe, midway, taddeos_sky, with_deals }
+import ../page_helpers { open_game }
 
 test "each card states its order, and shows how finely its painter sees" with test_tabs {
   tab = open_tab("/")

@@ -1,7 +1,12 @@
 import json
 import test_tabs { BrowserTab, css, open_tab }
 import ../rules/player { played }
-import ../helpers { fill_of, jars_of, nearly_finished, open_game, overstocked, purse_and_day, put_offers_aside, staged, stocked, taddeos_sky, with_deals }
+import ../helpers {
+  jars_of, nearly_finished, overstocked, staged, stocked, taddeos_sky, with_deals,
+}
+import ../page_helpers {
+  fill_of, finish_chapel, open_game, purse_and_day, put_offers_aside, weigh_out_madonnas_robe,
+}
 import ../rules/commissions { Commission, Work }
 import ../rules/judging { Part, Terms }
 import ../rules/shelf { Scoop }
@@ -52,11 +57,6 @@ test "after the feast, every room shows the fine so far, and the purse is untouc
   expect tab.has_text(css(".stage header"), "after day 80. So far that's {fine} soldi.")
 }
 
-fn weigh_out_robe(tab: BrowserTab) {
-  tab.click("Blending")
-  tab.type("Grains from jar 1", "90")
-}
-
 fn ending(tab: BrowserTab) -> List<Text> { tab.texts(css(".fortune, .stage header p")) }
 
 const unfined = "It came too late for the prior's reward, but he says that it was worth the wait."
@@ -92,7 +92,7 @@ test "the ending says what the prior really took, in every tab and after a reloa
     ),
   )
   tabs = [open_game(nearly_finished(day)), open_tab("/")]
-  for tab in tabs { weigh_out_robe(tab) }
+  for tab in tabs { weigh_out_madonnas_robe(tab) }
   for step in ["Sell for 1,000 soldi", "Take the money"] { tabs[0].click(step) }
   for tab in [tabs[0], tabs[1], tabs[0]] {
     expect ending(tab) == ["You retire with {fortune} soldi, as {title}.", settled]
@@ -111,11 +111,6 @@ test "a game that was finished late before there was a fine keeps its fortune" {
   expect ending(tab)
     == ["You retire with 3,000 soldi, as the seller of the best blue in Italy.", unfined]
   expect purse_and_day(tab) == ["3,000 soldi", "Day 150"]
-}
-
-fn finish_chapel(tab: BrowserTab) {
-  weigh_out_robe(tab)
-  for step in ["Sell for 1,000 soldi", "Take the money"] { tab.click(step) }
 }
 
 test "the ending and the ledger show what the apothecary bought, in every tab and after a reload" {
@@ -236,8 +231,7 @@ test "a forfeit shows beside the purse, until the ending says what the town real
   tab = open_game(with_deals(nearly_finished(day), accepted: [taddeos_sky()]))
   expect tab.texts(css(".masthead dl > div"))[..2]
     == ["Purse 2,000 soldi", "Owed to the town 94 soldi"]
-  weigh_out_robe(tab)
-  for step in ["Sell for 1,000 soldi", "Take the money"] { tab.click(step) }
+  finish_chapel(tab)
   expect ending(tab)[0] == "You retire with {fortune} soldi, as {title}."
   expect ending(tab)[2] == "You kept 0 promises and broke 1. {settled}"
   expect purse_and_day(tab) == ["{fortune} soldi", "Day {day}"]

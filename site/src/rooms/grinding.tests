@@ -1,5 +1,5 @@
 import test_tabs { css }
-import ../helpers { open_game }
+import ../page_helpers { open_game }
 import ../rules/shop { Shop }
 
 with test_tabs

@@ -1,5 +1,6 @@
 import test_tabs { css, open_tab }
-import ../helpers { open_game, purse_and_day, stocked }
+import ../helpers { stocked }
+import ../page_helpers { card_of, open_game, pour, pour_scoops, purse_and_day, sell_blend }
 import ../rules/player { played }
 
 with test_tabs
@@ -9,8 +10,8 @@ test "a jar that another tab has drawn on isn't sold off for less than was offer
   tab.click("Jar 1: 43 grains, depth 67, purity 72")
 
   other = open_tab("/")
-  other.click(css(".order", showing: "Robe for The Good Shepherd"))
-  other.type("Grains from jar 1", "25")
+  other.click(card_of(:shepherd_robe))
+  pour(other, 1, 25)
   other.click("Sell for 44 soldi")
 
   tab.click("Sell for 31 soldi")
@@ -32,9 +33,8 @@ test "the final fortune stands, though another tab was about to sell off a jar" 
 
   other = open_tab("/")
   other.click("Blending")
-  for scoop in scoops { other.type("Grains from jar {scoop.jar}", "{scoop.grains}") }
-  other.click(css(".counter button"))
-  other.click("Take the money")
+  pour_scoops(other, scoops)
+  sell_blend(other)
   expect other.is_visible("The chapel is finished")
   final = purse_and_day(other)
 

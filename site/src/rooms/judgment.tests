@@ -1,5 +1,6 @@
 import test_tabs { BrowserTab, css, open_tab }
-import ../helpers { jars_of, open_game, staged }
+import ../helpers { jars_of, staged }
+import ../page_helpers { open_game, pour }
 import ../rules/orders { Order }
 import ../rules/pigment { Percent }
 
@@ -26,14 +27,14 @@ test "a sky is out of reach if every blend that's pure enough is too deep" {
 test "a sky isn't out of reach if it takes three jars to fill it" {
   tab = open_order(:flight_sky, [(90, 80, 90), (90, 40, 40), (30, 45, 80)])
   expect stuck(tab).is_empty()
-  for at, grains in [20, 40, 30] { tab.type("Grains from jar {at + 1}", "{grains}") }
+  for at, grains in [20, 40, 30] { pour(tab, at + 1, grains) }
   expect tab.is_visible("Monna Lucia will take it.")
 }
 
 test "a sky isn't out of reach if just one blend fills it" {
   tab = open_order(:flight_sky, [(90, 70, 80), (90, 46, 56)])
   expect stuck(tab).is_empty()
-  for at, grains in [30, 60] { tab.type("Grains from jar {at + 1}", "{grains}") }
+  for at, grains in [30, 60] { pour(tab, at + 1, grains) }
   expect tab.is_visible("Monna Lucia will take it.")
 }
 

@@ -1,5 +1,8 @@
 import test_tabs { css, open_tab }
-import ../helpers { free_stone, from_first_jar, midway, open_game, stocked, taddeos_sky, with_deals, work_stone }
+import ../helpers {
+  free_stone, from_first_jar, midway, stocked, taddeos_sky, with_deals, work_stone,
+}
+import ../page_helpers { open_game }
 
 with test_tabs
 

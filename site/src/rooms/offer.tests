@@ -1,6 +1,9 @@
 import json
 import test_tabs { BrowserTab, css, open_tab }
-import ../helpers { caterinas_robe, from_first_jar, jars_of, midway, open_game, purse_and_day, staged, taddeos_sky, with_deals }
+import ../helpers {
+  caterinas_robe, from_first_jar, jars_of, midway, staged, taddeos_sky, with_deals,
+}
+import ../page_helpers { open_game, pour, purse_and_day }
 
 with test_tabs
 
@@ -14,7 +17,7 @@ fn stated(tab: BrowserTab) -> List<Text> { tab.texts(css("dialog :is(.asked > *,
 
 fn sell_next(tab: BrowserTab, grains: Int) {
   tab.click("Blending")
-  tab.type("Grains from jar 1", "{grains}")
+  pour(tab, 1, grains)
   tab.click(css(".counter button"))
 }
 
@@ -66,7 +69,7 @@ test "blends can be tried before answering, but not delivered" {
     tab.click(css(".order.town"))
   }
 
-  for at, grains in [90, 60] { tab.type("Grains from jar {at + 1}", "{grains}") }
+  for at, grains in [90, 60] { pour(tab, at + 1, grains) }
   expect tab.is_disabled("Deliver for 102 soldi")
     and tab.has_text(css(".advice"), "Accept the offer first.")
   for step in ["Accept", "Deliver for 102 soldi"] { tab.click(step) }
@@ -100,7 +103,7 @@ test "a tab that missed another's answer or delivery can't repeat it" {
   expect purse_and_day(tab) == ["347 soldi", "Day 20"]
 
   tab.click(css(".order.town"))
-  tab.type("Grains from jar 1", "150")
+  pour(tab, 1, 150)
   _ = books.deliver(taddeos_sky(), from_first_jar(150))
   tab.store(:local, "shop", json.encode(books), is_heard: false)
   tab.click("Deliver for 95 soldi")

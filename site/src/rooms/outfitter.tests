@@ -1,5 +1,5 @@
 import test_tabs { css }
-import ../helpers { open_game, purse_and_day, put_offers_aside }
+import ../page_helpers { open_game, purse_and_day, put_offers_aside }
 import ../rules/player { played }
 import ../rules/shop { Shop }
 

@@ -1,13 +1,13 @@
 // Playing by finger, in small windows.
 import test_tabs { BrowserTab, css, open_tab, wait }
-import ../helpers { crowded, free_stone, jars_of, open_on_phone, purse_and_day, staged, taddeos_sky, washed_thrice, with_deals }
+import ../helpers { crowded, free_stone, jars_of, staged, taddeos_sky, washed_thrice, with_deals }
+import ../page_helpers { card_of, open_on_phone, poured, purse_and_day, slider }
 import ../rules/commissions { Commission }
 import ../rules/judging { Terms }
 import ../rules/orders { Order }
 import ../rules/pigment { Percent }
 import ../rules/shop { Shop }
 import ../rules/tools { Tool }
-import ../words
 
 with test_tabs
 
@@ -26,8 +26,6 @@ const small_screens = [
 
 const knob_width = 16.0
 
-fn slider(jar: Int) -> Text { "Grains from jar {jar}" }
-
 // Taps the place on a slider that stands for this many grains. It fails if that place is covered.
 fn tap_at(tab: BrowserTab, jar: Int, grains: Int) {
   most = tab.attribute(slider(jar), "max")?.to_int() else panic("a slider has an end")
@@ -37,22 +35,16 @@ fn tap_at(tab: BrowserTab, jar: Int, grains: Int) {
   tab.finger_up()
 }
 
-fn blend(tab: BrowserTab) -> List<Text> { tab.texts(css(".taken b")) }
-
-fn open_robe(tab: BrowserTab) {
-  tab.tap(css(".order", showing: "Robe for The Good Shepherd"))
-}
-
 test "in a small window, a finger can set every amount of a jar, and sell it" {
   set_time_limit(120s)
 
   screen = small_screens[each(0..small_screens.size)]
   tab = open_on_phone(washed_thrice(), screen.width, screen.height)
-  open_robe(tab)
+  tab.tap(card_of(:shepherd_robe))
   expect tab.bounding_box(slider(2)).width >= 100.0
   for grains in 0..=25 {
     tap_at(tab, 2, grains)
-    expect blend(tab) == ["0", "{grains}", "0"]
+    expect poured(tab) == ["0", "{grains}", "0"]
   }
 
   tab.tap("Sell for 40 soldi")
@@ -66,7 +58,7 @@ test "in a small window, a finger can reach and move the tenth slider" {
   tab = open_on_phone(crowded(), screen.width, screen.height)
   tab.tap("Blending")
   tap_at(tab, 10, 9)
-  expect blend(tab)[9] == "9"
+  expect poured(tab)[9] == "9"
 }
 
 // The first washing of the largest and richest stone.
@@ -99,7 +91,7 @@ test "in a window of any shape, each grain has its own pixel, and nothing is out
     // A blend with three faults makes the counter as tall as it gets.
     for (jar, grains) in [(1, height % 50), (10, 100 + height % 50)] {
       tap_at(tab, jar, grains)
-      expect blend(tab)[jar - 1] == "{grains}"
+      expect poured(tab)[jar - 1] == "{grains}"
     }
 
     for target in [css(".readings"), css(".advice"), css(".counter button"), "Accept"] {
@@ -133,7 +125,7 @@ test "in a small window, a finger alone can fill every order, and answer every q
   books = staged(:shepherd_sky, jars_of(held))
   tab = open_on_phone(books, screen.width, screen.height)
   for order in Order.all {
-    press(tab, css(".order", showing: words.title(:chapel(order))))
+    press(tab, card_of(order))
     sell_by_finger(tab, (skies.find(order) else skies.size) + 1, order.grains)
     if order == :madonna_robe { press(tab, "Break my word") }
     expect_no_sideways_scrolling(tab)
@@ -185,7 +177,7 @@ fn page_top(tab: BrowserTab) -> F64 { tab.bounding_box(css("html")).y }
 // Jar 2 has pushed jar 1 out, so the robe is at 0, 25 and 0.
 fn weighed_robe() -> BrowserTab {
   tab = open_on_phone(washed_thrice(), 390, 664)
-  open_robe(tab)
+  tab.tap(card_of(:shepherd_robe))
   for jar in [1, 2] { tap_at(tab, jar, 25) }
   tab
 }
@@ -211,13 +203,13 @@ test "a swipe up from a slider scrolls the page and leaves the blend, but a tap 
   top = page_top(tab)
   stroke(tab, 1, 0.5, [(0.0, -120.0)])
   expect page_top(tab) < top
-  expect blend(tab) == ["0", "25", "0"] and tab.value(slider(1)) == "0"
+  expect poured(tab) == ["0", "25", "0"] and tab.value(slider(1)) == "0"
 
   tab.reload()
-  open_robe(tab)
-  expect blend(tab) == ["0", "25", "0"]
+  tab.tap(card_of(:shepherd_robe))
+  expect poured(tab) == ["0", "25", "0"]
   tap_at(tab, 1, 25)
-  expect blend(tab) == ["25", "0", "0"]
+  expect poured(tab) == ["25", "0", "0"]
 }
 
 test "no swipe that scrolls changes the blend, its sliders or its save" {
@@ -238,8 +230,8 @@ test "no swipe that scrolls changes the blend, its sliders or its save" {
     top = page_top(tab)
     stroke(tab, jar, share, legs)
     expect page_top(tab) != top
-    expect blend(tab) == ["0", "25", "0"]
-    expect [1, 2, 3].map(number => tab.value(slider(number))) == blend(tab)
+    expect poured(tab) == ["0", "25", "0"]
+    expect [1, 2, 3].map(number => tab.value(slider(number))) == poured(tab)
     expect tab.stored(:local, "blend/shepherd_robe") == saved
   }
 }
@@ -262,10 +254,10 @@ test "after a swipe, a tap, a sideways drag, the mouse and the keys each set tha
     :keys => tab.press_in(slider(2), "home")
   }
 
-  expect blend(tab) == ["25", "0", "0"]
+  expect poured(tab) == ["25", "0", "0"]
   tab.reload()
-  open_robe(tab)
-  expect blend(tab) == ["25", "0", "0"]
+  tab.tap(card_of(:shepherd_robe))
+  expect poured(tab) == ["25", "0", "0"]
 }
 
 test "the readings follow a finger as it drags" {
@@ -275,7 +267,7 @@ test "the readings follow a finger as it drags" {
   width = tab.bounding_box(slider(3)).width
   tab.finger_down(slider(3), 8.0, 12.0)
   tab.finger_move(slider(3), width - 8.0, 12.0)
-  expect blend(tab) == ["0", "0", "25"] and tab.is_visible("It's too gray.")
+  expect poured(tab) == ["0", "0", "25"] and tab.is_visible("It's too gray.")
 }
 
 fn is_in_window(tab: BrowserTab, target: Str, height: Int) -> Bool {
@@ -309,7 +301,7 @@ fn scroll_down_and_blend(tab: BrowserTab) {
   tab.tap("Blending")
   tap_at(tab, 9, 55)
   tap_at(tab, 10, 60)
-  expect blend(tab)[8..] == ["30", "60"] and page_top(tab) < 0.0
+  expect poured(tab)[8..] == ["30", "60"] and page_top(tab) < 0.0
 }
 
 test "the ending opens in view, after a last sale from the tenth jar" {

@@ -1,5 +1,5 @@
 import test_tabs { css }
-import ../helpers { open_game, purse_and_day }
+import ../page_helpers { open_game, purse_and_day }
 import ../rules/shop { Shop }
 
 with test_tabs

@@ -1,11 +1,12 @@
 import test_tabs { css }
-import ../helpers { fill_of, open_game, purse_and_day, stocked }
+import ../helpers { stocked }
+import ../page_helpers { card_of, fill_of, open_game, pour, purse_and_day }
 import ../rules/pigment { shade }
 
 test "a sale is unveiled, and is paid for once however the dialog is left" with test_tabs {
   tab = open_game(stocked())
-  tab.click(css(".order", showing: "Robe"))
-  tab.type("Grains from jar 1", "25")
+  tab.click(card_of(:shepherd_robe))
+  pour(tab, 1, 25)
   tab.click("Sell for 44 soldi")
   expect tab.is_visible("Fra Bartolo pays 40 soldi, and a tip of 4.")
   expect tab.attribute(css("dialog .robe"), "fill") == fill_of(shade(67, 72))

@@ -1,5 +1,6 @@
 import test_tabs { css }
-import ../helpers { fill_of, fully_stocked, kneaded, open_game, purse_and_day }
+import ../helpers { fully_stocked, kneaded }
+import ../page_helpers { fill_of, open_game, purse_and_day }
 import ../rules/pigment { shade }
 import ../rules/shop { Shop }
 
