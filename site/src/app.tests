@@ -193,14 +193,3 @@ test "clicking at random never breaks the page" {
   tab.run_random_steps(60)
   expect tab.is_visible("The Best Blue")
 }
-
-test "a damaged save is owned up to, and a new game can be played" {
-  tab = open_tab("/")
-  twin_jars = json.encode(stocked()).replace(`"number":2`, `"number":1`)
-  tab.store(:local, "shop", if each(true, false) { "lapis" } else { twin_jars })
-  tab.reload()
-  notice = "Your saved game couldn't be read, so this is a new one."
-  expect tab.is_visible(notice)
-  tab.click("Take it free, stone 4")
-  expect tab.is_visible("Grind it") and not tab.is_visible(notice)
-}

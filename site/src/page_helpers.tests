@@ -8,13 +8,15 @@ import ./rules/shelf { Scoop }
 import ./rules/shop { Shop }
 import ./words
 
-// Opens the page with this game saved.
-pub fn open_game(saved: Shop) -> BrowserTab {
+// Opens the page with this text as its save.
+pub fn open_save(text: Str) -> BrowserTab {
   tab = open_tab("/")
-  tab.store(:local, "shop", json.encode(saved))
+  tab.store(:local, "shop", text)
   tab.reload()
   tab
 }
+
+pub fn open_game(saved: Shop) -> BrowserTab { open_save(json.encode(saved)) }
 
 // The same, on a touch screen of this size.
 pub fn open_on_phone(saved: Shop, width: Int, height: Int) -> BrowserTab {
@@ -63,3 +65,8 @@ pub fn finish_chapel(tab: BrowserTab) {
   weigh_out_madonnas_robe(tab)
   for step in ["Sell for 1,000 soldi", "Take the money"] { tab.click(step) }
 }
+
+pub fn ending(tab: BrowserTab) -> List<Text> { tab.texts(css(".fortune, .stage header p")) }
+
+pub const unfined =
+  "It came too late for the prior's reward, but he says that it was worth the wait."

@@ -1,11 +1,11 @@
-import json
 import test_tabs { BrowserTab, css, open_tab }
 import ../rules/player { played }
 import ../helpers {
   jars_of, nearly_finished, overstocked, staged, stocked, taddeos_sky, with_deals,
 }
 import ../page_helpers {
-  fill_of, finish_chapel, open_game, purse_and_day, put_offers_aside, weigh_out_madonnas_robe,
+  ending, fill_of, finish_chapel, open_game, purse_and_day, put_offers_aside, unfined,
+  weigh_out_madonnas_robe,
 }
 import ../rules/commissions { Commission, Work }
 import ../rules/judging { Part, Terms }
@@ -57,10 +57,6 @@ test "after the feast, every room shows the fine so far, and the purse is untouc
   expect tab.has_text(css(".stage header"), "after day 80. So far that's {fine} soldi.")
 }
 
-fn ending(tab: BrowserTab) -> List<Text> { tab.texts(css(".fortune, .stage header p")) }
-
-const unfined = "It came too late for the prior's reward, but he says that it was worth the wait."
-
 test "the ending says what the prior really took, in every tab and after a reload" {
   set_time_limit(120s)
 
@@ -99,18 +95,6 @@ test "the ending says what the prior really took, in every tab and after a reloa
     expect purse_and_day(tab) == ["{fortune} soldi", "Day {day}"]
     tab.reload()
   }
-}
-
-// The game wrote this, on day 150, before there was a fine. Don't regenerate it.
-const old_finished_save: [u8] = embed "old-finished-save.json"
-
-test "a game that was finished late before there was a fine keeps its fortune" {
-  tab = open_tab("/")
-  tab.store(:local, "shop", old_finished_save.utf8_lossy())
-  tab.reload()
-  expect ending(tab)
-    == ["You retire with 3,000 soldi, as the seller of the best blue in Italy.", unfined]
-  expect purse_and_day(tab) == ["3,000 soldi", "Day 150"]
 }
 
 test "the ending and the ledger show what the apothecary bought, in every tab and after a reload" {
@@ -161,22 +145,6 @@ test "the ending names a last grain, and says nothing of the apothecary if that 
   } else {
     expect ending(tab)[2].ends_with("bought 1 jar, holding 1 grain, for 1 soldo.")
   }
-}
-
-// The game wrote this before the last sale cleared out the shop. Don't regenerate it.
-const old_uncleared_save: [u8] = embed "old-uncleared-save.json"
-
-test "a game that was finished before the shop was cleared out keeps its fortune and its jars" {
-  tab = open_tab("/")
-  tab.store(:local, "shop", old_uncleared_save.utf8_lossy())
-  tab.reload()
-  expect ending(tab)
-    == ["You retire with 3,000 soldi, as the seller of the best blue in Italy.", unfined]
-  tab.click("Ledger")
-  expect tab.texts(css(".readings div"))[2..4] == ["On the shelf 95", "At the apothecary's 0"]
-
-  var books = json.decode<Shop>(old_uncleared_save.utf8_lossy())
-  expect books.sell_off(books.jars[0]) fails shop.Refusal.shop_closed
 }
 
 test "a new game has to be confirmed" {

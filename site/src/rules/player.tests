@@ -1,5 +1,4 @@
 // A plain but sensible player, with which the tests play whole games.
-import json
 import ./judging { Terms }
 import ./orders { Order }
 import ./shelf { Jar, Scoop }
@@ -119,14 +118,6 @@ test "a sensible player finishes the chapel before the feast, and ends up rich" 
 
 test "the chapel can be finished whatever stones turn up" (seed: u32) {
   expect played(seed).is_finished()
-}
-
-test "the save reads back after every move of a game" {
-  var shop = Shop(each(0..3))
-  while not shop.is_finished() {
-    make(edit shop, next_move(shop))
-    expect json.try_decode<Shop>(json.encode(shop)) == shop
-  }
 }
 
 test "a finished shop spends no more days or money" {

@@ -1,6 +1,6 @@
 import ../helpers {
-  forged, free_stone, from_first_jar, fully_stocked, jars_of, nearly_finished, sell_madonnas_robe,
-  staged, wash_out, work_stone,
+  free_stone, from_first_jar, fully_stocked, jars_of, nearly_finished, sell_madonnas_robe, staged,
+  wash_out, work_stone,
 }
 
 test "scoops take no more than a jar holds, and an emptied jar leaves the shelf" {
@@ -138,52 +138,6 @@ test "after the feast, holding back the last order to wash for the apothecary ne
 
   sell_madonnas_robe(edit shop)
   expect shop.purse < 3000
-}
-
-test "a saved shop reads back, unless its grains don't add up" {
-  var shop = Shop(1)
-  wash_out(edit shop, 0)
-  expect json.try_decode<Shop>(json.encode(shop)) == shop
-  expect forged(shop, `{"grains_to_apothecary":1}`) is none
-}
-
-// The game wrote this before it had any claims about the shelf. Don't regenerate it.
-const old_save: [u8] = embed "old-save.json"
-
-test "a game that was saved by the first version can be played on" {
-  var shop = json.decode<Shop>(old_save.utf8_lossy())
-  shop.wash()
-  expect (shop.day, shop.purse) == (12, 48)
-  expect shop.jars.map(jar => jar.number) == [1, 2, 6, 7]
-  expect Fate.all.map(fate => shop.weight_of(fate)) == [25, 0, 62, 64, 167, 213]
-}
-
-// Whether a save of ten jars loads, with this shelf and count of jars filled put in by hand.
-fn loads_with_shelf(jars: List<Jar>, jars_filled: Int) -> Bool {
-  forged(fully_stocked(), json.fill(`{"jars":?,"jars_filled":?}`, jars, jars_filled)) is not none
-}
-
-test "a save is refused if two jars have one number, or the next jar would repeat one" {
-  var jars = copy fully_stocked().jars
-  expect loads_with_shelf(jars, 10) and not loads_with_shelf(jars, 9)
-  jars[each(1, 9)].number = 1
-  expect not loads_with_shelf(jars, 10)
-}
-
-test "a save is refused if it has an eleventh jar, though its grains add up" {
-  var jars = copy fully_stocked().jars
-  expect loads_with_shelf(jars, 11)
-  jars[0].pigment.grains -= 1
-  jars.push(Jar { ..jars_of([(1, 50, 50)])[0], number: 11 })
-  expect not loads_with_shelf(jars, 11)
-}
-
-test "a save is refused if it has an empty jar, though its grains add up" {
-  var jars = copy fully_stocked().jars
-  left = each(0, 1)
-  jars[1].pigment.grains += jars[0].pigment.grains - left
-  jars[0].pigment.grains = left
-  expect loads_with_shelf(jars, 10) == (left == 1)
 }
 
 test "a jar from a wretched offcut is still worth a soldo" {

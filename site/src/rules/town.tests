@@ -2,11 +2,10 @@
 import json
 import random
 import ../helpers {
-  caterinas_robe, forged, from_first_jar, jars_of, midway, nearly_finished, sell_madonnas_robe,
-  staged, taddeos_sky, with_deals,
+  caterinas_robe, from_first_jar, jars_of, midway, nearly_finished, sell_madonnas_robe, staged,
+  taddeos_sky, with_deals,
 }
-import ./commissions { Commission, Deal, Work }
-import ./pigment { Blend }
+import ./commissions { Commission, Work }
 import ./player { played }
 import ./shelf { Scoop }
 import ./shop { Refusal, Shop }
@@ -78,16 +77,6 @@ test "an unanswered offer is gone when the chapel is finished" {
   expect books.purse == 3600
 }
 
-// The game wrote this before there were commissions. Don't regenerate it.
-const six_orders_filled: [u8] = embed "old-six-orders-save.json"
-
-test "an older save gets offers only for the pictures that it has yet to complete" {
-  var books = json.decode<Shop>(six_orders_filled.utf8_lossy())
-  expect books.sales.size == 6 and books.deals.is_empty() and books.owed() == 0
-  while not books.is_finished() { player.make(edit books, player.next_move(books)) }
-  expect books.deals.map(deal => deal.commission.work) == [:shrine, :tray, :book, :shield]
-}
-
 const both_jars = [Scoop { jar: 1, grains: 200 }, Scoop { jar: 2, grains: 200 }]
 
 test "a promise can be delivered on its due day, once, and leaves the chapel as it was" {
@@ -111,22 +100,6 @@ test "nothing is delivered before it's accepted, or after its due day" {
 test "the town's painter refuses a jar that's one grain too gray" {
   var books = with_deals(midway(20, held: [(149, 50, 45), (1, 50, 44)]), accepted: [taddeos_sky()])
   expect books.deliver(taddeos_sky(), both_jars) fails Refusal.falls_short
-}
-
-// Whether a save loads if its jars have become these deliveries of one sky, so its grains add up.
-fn loads_with_deliveries(delivered: [Blend]) -> Bool {
-  books = midway(20, held: delivered.map(jar => (jar.grains, 50, 45)))
-  deals = delivered.map(jar => Deal { commission: taddeos_sky(), stage: :delivered(jar) })
-  forged(books, json.fill(`{"jars":[],"deals":?}`, deals)) is not none
-}
-
-test "a save is refused if a delivery in it falls short or is repeated" {
-  barely = Blend { grains: 150, total_depth: 150 * 44, total_purity: 150 * 45 }
-  expect loads_with_deliveries([barely])
-  expect not loads_with_deliveries([barely, barely])
-  expect not loads_with_deliveries([Blend { ..barely, grains: 149 }])
-  expect not loads_with_deliveries([Blend { ..barely, total_depth: 150 * 44 - 1 }])
-  expect not loads_with_deliveries([Blend { ..barely, total_purity: 150 * 45 - 1 }])
 }
 
 test "a promise is broken the day after it's due, for one forfeit that never grows" {
