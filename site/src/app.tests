@@ -1,11 +1,8 @@
 import json
 import test_tabs { BrowserTab, css, open_tab }
-import ./helpers {
-  caterinas_robe, crowded, fully_stocked, kneaded, nearly_finished, stocked, taddeos_sky,
-  with_deals,
-}
+import ./helpers { kneaded, stocked }
 import ./page_helpers {
-  card_of, fill_of, open_game, pour, pour_scoops, purse_and_day, put_offers_aside, sell_blend,
+  card_of, fill_of, open_game, pour_scoops, purse_and_day, put_offers_aside, sell_blend,
 }
 import ./rules/player { Move, played }
 import ./rules/shop { Shop }
@@ -115,75 +112,6 @@ test "a yes gives up just what the question was about, whatever another tab does
   }
 
   expect found == expected
-}
-
-test "every room fits a phone" {
-  set_time_limit(120s)
-
-  tab = open_game(played(2, sales: 9))
-  put_offers_aside(tab)
-  tab.resize(360, 740)
-  for room in ["Workshop", "Blending", "Outfitter", "Ledger", "Chapel"] {
-    tab.click(room)
-    expect not tab.overflows_horizontally(css("html"))
-  }
-}
-
-test "on a phone, the fine is beside the day and in view, in every room" {
-  set_time_limit(120s)
-
-  tab = open_game(nearly_finished(1080, purse: 12_000))
-  tab.resize(320, 640)
-  for room in ["Workshop", "Blending", "Outfitter", "Ledger", "Chapel"] {
-    tab.click(room)
-    expect tab.texts(css(".fine > *")) == ["Fine so far", "50,000 soldi"]
-    (day, fine) = (tab.bounding_box(css(".day")), tab.bounding_box(css(".fine dd")))
-    expect fine.y == day.y and fine.height == day.height and fine.y > 0.0
-    expect day.x + day.width < fine.x and fine.x + fine.width < 320.0
-  }
-}
-
-test "on a phone all five tabs can be read, and a fine and a forfeit fit together" {
-  set_time_limit(120s)
-
-  width = each(360, 320)
-  tab = open_game(with_deals(crowded(day: 139), accepted: [
-    taddeos_sky(),
-    caterinas_robe(offered_on: 135),
-  ]))
-  tab.resize(width, 740)
-  for room in ["Workshop", "Blending", "Outfitter", "Ledger", "Chapel"] {
-    tab.click(room)
-    expect not tab.overflows_horizontally(css("html, [role=tablist], [role=tab]"))
-  }
-
-  expect purse_and_day(tab) == ["2,000 soldi", "94 soldi", "Day 139", "2,950 soldi"]
-  expect tab.bounding_box(css(".owed dd")).y == tab.bounding_box(css(".purse")).y
-  boxes = tab.bounding_boxes(css("[role=tab]"))
-  expect boxes.size == 5
-    and boxes.all(box => box.y == boxes[0].y and box.x + box.width <= F64(width))
-}
-
-test "each control that Tab reaches on the way to a sale can be seen, in any shape of window" {
-  set_time_limit(120s)
-
-  (width, height) = each((1366, 650), (720, 600), (740, 360), (320, 640))
-  tab = open_game(fully_stocked())
-  tab.resize(width, height)
-  for room in ["Workshop", "Blending"] {
-    tab.click(room)
-
-    // A blend with three faults makes the counter as tall as it gets.
-    if room == "Blending" { pour(tab, 10, 1) }
-    tab.press_in(room, "tab")
-    for _ in 0..tab.count(css("main :is(button, input):enabled:not([role=tab])")) {
-      tab.press("tab")
-      focused = tab.bounding_box(css(":focus"))
-      expect 0.0 < focused.y + focused.height / 2.0 < F64(height)
-      other_footers = css("footer:not(:focus-within)")
-      expect tab.count(other_footers) == 0 or not focused.overlaps(tab.bounding_box(other_footers))
-    }
-  }
 }
 
 test "clicking at random never breaks the page" {

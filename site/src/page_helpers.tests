@@ -70,3 +70,17 @@ pub fn ending(tab: BrowserTab) -> List<Text> { tab.texts(css(".fortune, .stage h
 
 pub const unfined =
   "It came too late for the prior's reward, but he says that it was worth the wait."
+
+pub const knob_width = 16.0
+
+// Taps the place on a slider that stands for this many grains. It fails if that place is covered.
+pub fn tap_at(tab: BrowserTab, jar: Int, grains: Int) {
+  most = tab.attribute(slider(jar), "max")?.to_int() else panic("a slider has an end")
+  box = tab.bounding_box(slider(jar))
+  along = knob_width / 2.0 + (box.width - knob_width) * F64(grains) / F64(most)
+  tab.finger_down(slider(jar), along, box.height / 2.0)
+  tab.finger_up()
+}
+
+// Where the page's top is, which is above the window once it has scrolled.
+pub fn page_top(tab: BrowserTab) -> F64 { tab.bounding_box(css("html")).y }

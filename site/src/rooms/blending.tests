@@ -1,8 +1,8 @@
 import random
 import test_tabs { BrowserTab, css, open_tab }
 import ../helpers {
-  caterinas_robe, crowded, free_stone, fully_stocked, jars_of, kneaded, midway, nearly_finished,
-  overstocked, staged, stocked, taddeos_sky, washed_thrice, with_deals, work_stone,
+  caterinas_robe, free_stone, jars_of, kneaded, midway, nearly_finished, overstocked, staged,
+  stocked, taddeos_sky, washed_thrice, with_deals, work_stone,
 }
 import ../page_helpers {
   card_of, fill_of, finish_chapel, open_game, pour, poured, purse_and_day, put_offers_aside,
@@ -259,14 +259,6 @@ test "a blend can be made and sold though the last one is damaged, or this one c
   expect purse_and_day(tab) == ["78 soldi", "Day 8"]
 }
 
-test "the tenth jar's slider isn't left under the counter when Tab reaches it" {
-  tab = open_game(fully_stocked())
-  tab.click("Blending")
-  tab.press_in(slider(9), "tab")
-  expect tab.is_focused(slider(10))
-  expect not tab.bounding_box(slider(10)).overlaps(tab.bounding_box(css(".counter")))
-}
-
 test "a commission is blended, kept over a reload, and delivered once" {
   tab = open_game(with_deals(midway(28), accepted: [taddeos_sky()]))
   tab.click(css(".order.town"))
@@ -354,30 +346,6 @@ test "the last order's frame is enlarged, and the ring is checked just when it's
   (frame, ring) = (tab.bounding_box(css(".frame")), tab.bounding_box(css(".marker circle")))
   expect min(frame.width, frame.height) > 4.0 * ring.width
   expect tab.count(css(".frame text, .frame ~ .dot")) == 0
-}
-
-test "the ring, the frame and the slider in use can all be seen, for each of ten jars" {
-  set_time_limit(120s)
-
-  (width, height) = each((360, 740), (320, 640), (740, 360), (1366, 650))
-  tab = open_game(crowded())
-  tab.resize(width, height)
-  tab.click("Blending")
-  tab.focus(slider(1))
-  for jar in 1..=10 {
-    expect tab.is_focused(slider(jar))
-    tab.press("end")
-    [in_use, chart, frame, ring, counter] = tab.bounding_boxes(
-      css(":focus, .chart, .frame, .marker, .counter")
-    )[..] else panic("one of them is hidden")
-    for seen in [in_use, frame, ring] {
-      expect 0.0 <= seen.y and seen.y + seen.height <= F64(height)
-      expect not seen.overlaps(counter)
-    }
-
-    expect not in_use.overlaps(chart)
-    tab.press("tab")
-  }
 }
 
 const bench_warning = "What's on your bench will be thrown out, and will fetch nothing."

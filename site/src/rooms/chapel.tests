@@ -1,5 +1,4 @@
 import test_tabs { BrowserTab, css, open_tab }
-import ../rules/player { played }
 import ../helpers {
   jars_of, nearly_finished, overstocked, staged, stocked, taddeos_sky, with_deals,
 }
@@ -9,6 +8,7 @@ import ../page_helpers {
 }
 import ../rules/commissions { Commission, Work }
 import ../rules/judging { Part, Terms }
+import ../rules/player { played }
 import ../rules/shelf { Scoop }
 
 with test_tabs

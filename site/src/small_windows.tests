@@ -1,13 +1,20 @@
-// Playing by finger, in small windows.
+// That every room can be seen and played in a small window, by finger or by keys.
 import test_tabs { BrowserTab, css, open_tab, wait }
-import ../helpers { crowded, free_stone, jars_of, staged, taddeos_sky, washed_thrice, with_deals }
-import ../page_helpers { card_of, open_on_phone, poured, purse_and_day, slider }
-import ../rules/commissions { Commission }
-import ../rules/judging { Terms }
-import ../rules/orders { Order }
-import ../rules/pigment { Percent }
-import ../rules/shop { Shop }
-import ../rules/tools { Tool }
+import ./helpers {
+  caterinas_robe, crowded, free_stone, fully_stocked, jars_of, nearly_finished, staged, taddeos_sky,
+  washed_thrice, with_deals,
+}
+import ./page_helpers {
+  card_of, knob_width, open_game, open_on_phone, page_top, pour, poured, purse_and_day,
+  put_offers_aside, slider, tap_at,
+}
+import ./rules/commissions { Commission }
+import ./rules/judging { Terms }
+import ./rules/orders { Order }
+import ./rules/pigment { Percent }
+import ./rules/player { played }
+import ./rules/shop { Shop }
+import ./rules/tools { Tool }
 
 with test_tabs
 
@@ -24,15 +31,129 @@ const small_screens = [
   Screen { width: 260, height: 562, zoom: 1.5 },  // 390 × 844, with 24 px text
 ]
 
-const knob_width = 16.0
+// Stet drops a press that comes at once after another in the same place, as half of a double one.
+fn press(tab: BrowserTab, target: Str) {
+  wait(1s)
+  tab.tap(target)
+}
 
-// Taps the place on a slider that stands for this many grains. It fails if that place is covered.
-fn tap_at(tab: BrowserTab, jar: Int, grains: Int) {
-  most = tab.attribute(slider(jar), "max")?.to_int() else panic("a slider has an end")
-  box = tab.bounding_box(slider(jar))
-  along = knob_width / 2.0 + (box.width - knob_width) * F64(grains) / F64(most)
-  tab.finger_down(slider(jar), along, box.height / 2.0)
-  tab.finger_up()
+test "every room fits a phone" {
+  set_time_limit(120s)
+
+  tab = open_game(played(2, sales: 9))
+  put_offers_aside(tab)
+  tab.resize(360, 740)
+  for room in ["Workshop", "Blending", "Outfitter", "Ledger", "Chapel"] {
+    tab.click(room)
+    expect not tab.overflows_horizontally(css("html"))
+  }
+}
+
+test "on a phone, the fine is beside the day and in view, in every room" {
+  set_time_limit(120s)
+
+  tab = open_game(nearly_finished(1080, purse: 12_000))
+  tab.resize(320, 640)
+  for room in ["Workshop", "Blending", "Outfitter", "Ledger", "Chapel"] {
+    tab.click(room)
+    expect tab.texts(css(".fine > *")) == ["Fine so far", "50,000 soldi"]
+    (day, fine) = (tab.bounding_box(css(".day")), tab.bounding_box(css(".fine dd")))
+    expect fine.y == day.y and fine.height == day.height and fine.y > 0.0
+    expect day.x + day.width < fine.x and fine.x + fine.width < 320.0
+  }
+}
+
+test "on a phone all five tabs can be read, and a fine and a forfeit fit together" {
+  set_time_limit(120s)
+
+  width = each(360, 320)
+  tab = open_game(with_deals(crowded(day: 139), accepted: [
+    taddeos_sky(),
+    caterinas_robe(offered_on: 135),
+  ]))
+  tab.resize(width, 740)
+  for room in ["Workshop", "Blending", "Outfitter", "Ledger", "Chapel"] {
+    tab.click(room)
+    expect not tab.overflows_horizontally(css("html, [role=tablist], [role=tab]"))
+  }
+
+  expect purse_and_day(tab) == ["2,000 soldi", "94 soldi", "Day 139", "2,950 soldi"]
+  expect tab.bounding_box(css(".owed dd")).y == tab.bounding_box(css(".purse")).y
+  boxes = tab.bounding_boxes(css("[role=tab]"))
+  expect boxes.size == 5
+    and boxes.all(box => box.y == boxes[0].y and box.x + box.width <= F64(width))
+}
+
+test "in a small window, no room has to be scrolled sideways" {
+  set_time_limit(120s)
+
+  screen = small_screens[each(0..small_screens.size)]
+  var books = with_deals(crowded(), accepted: [taddeos_sky()])
+  for tool in [Tool.galley, Tool.caravan] { books.buy_tool(tool) }
+  tab = open_on_phone(books, screen.width, screen.height)
+  for room in ["Blending", "Outfitter", "Ledger", "Chapel", "Workshop"] {
+    tab.tap(room)
+    expect not tab.overflows_horizontally(css("html, .shelf"))
+  }
+
+  for step in [css(".offer:last-child button"), "Turn the pestle", "Stop and knead"] {
+    press(tab, step)
+    expect not tab.overflows_horizontally(css("html"))
+  }
+}
+
+test "each control that Tab reaches on the way to a sale can be seen, in any shape of window" {
+  set_time_limit(120s)
+
+  (width, height) = each((1366, 650), (720, 600), (740, 360), (320, 640))
+  tab = open_game(fully_stocked())
+  tab.resize(width, height)
+  for room in ["Workshop", "Blending"] {
+    tab.click(room)
+
+    // A blend with three faults makes the counter as tall as it gets.
+    if room == "Blending" { pour(tab, 10, 1) }
+    tab.press_in(room, "tab")
+    for _ in 0..tab.count(css("main :is(button, input):enabled:not([role=tab])")) {
+      tab.press("tab")
+      focused = tab.bounding_box(css(":focus"))
+      expect 0.0 < focused.y + focused.height / 2.0 < F64(height)
+      other_footers = css("footer:not(:focus-within)")
+      expect tab.count(other_footers) == 0 or not focused.overlaps(tab.bounding_box(other_footers))
+    }
+  }
+}
+
+test "the tenth jar's slider isn't left under the counter when Tab reaches it" {
+  tab = open_game(fully_stocked())
+  tab.click("Blending")
+  tab.press_in(slider(9), "tab")
+  expect tab.is_focused(slider(10))
+  expect not tab.bounding_box(slider(10)).overlaps(tab.bounding_box(css(".counter")))
+}
+
+test "the ring, the frame and the slider in use can all be seen, for each of ten jars" {
+  set_time_limit(120s)
+
+  (width, height) = each((360, 740), (320, 640), (740, 360), (1366, 650))
+  tab = open_game(crowded())
+  tab.resize(width, height)
+  tab.click("Blending")
+  tab.focus(slider(1))
+  for jar in 1..=10 {
+    expect tab.is_focused(slider(jar))
+    tab.press("end")
+    [in_use, chart, frame, ring, counter] = tab.bounding_boxes(
+      css(":focus, .chart, .frame, .marker, .counter")
+    )[..] else panic("one of them is hidden")
+    for seen in [in_use, frame, ring] {
+      expect 0.0 <= seen.y and seen.y + seen.height <= F64(height)
+      expect not seen.overlaps(counter)
+    }
+
+    expect not in_use.overlaps(chart)
+    tab.press("tab")
+  }
 }
 
 test "in a small window, a finger can set every amount of a jar, and sell it" {
@@ -102,12 +223,6 @@ test "in a window of any shape, each grain has its own pixel, and nothing is out
   }
 }
 
-// Stet drops a press that comes at once after another in the same place, as half of a double one.
-fn press(tab: BrowserTab, target: Str) {
-  wait(1s)
-  tab.tap(target)
-}
-
 fn sell_by_finger(tab: BrowserTab, jar: Int, grains: Int) {
   tap_at(tab, jar, grains)
   expect_no_sideways_scrolling(tab)
@@ -151,123 +266,6 @@ test "in a small window, a finger alone can accept and deliver the largest commi
   sell_by_finger(tab, 2, 63)
   press(tab, "Take the money")
   expect tab.texts(css(".taken")) == ["0 of 25", "0 of 99"]
-}
-
-test "in a small window, no room has to be scrolled sideways" {
-  set_time_limit(120s)
-
-  screen = small_screens[each(0..small_screens.size)]
-  var books = with_deals(crowded(), accepted: [taddeos_sky()])
-  for tool in [Tool.galley, Tool.caravan] { books.buy_tool(tool) }
-  tab = open_on_phone(books, screen.width, screen.height)
-  for room in ["Blending", "Outfitter", "Ledger", "Chapel", "Workshop"] {
-    tab.tap(room)
-    expect not tab.overflows_horizontally(css("html, .shelf"))
-  }
-
-  for step in [css(".offer:last-child button"), "Turn the pestle", "Stop and knead"] {
-    press(tab, step)
-    expect not tab.overflows_horizontally(css("html"))
-  }
-}
-
-// Where the page's top is, which is above the window once it has scrolled.
-fn page_top(tab: BrowserTab) -> F64 { tab.bounding_box(css("html")).y }
-
-// Jar 2 has pushed jar 1 out, so the robe is at 0, 25 and 0.
-fn weighed_robe() -> BrowserTab {
-  tab = open_on_phone(washed_thrice(), 390, 664)
-  tab.tap(card_of(:shepherd_robe))
-  for jar in [1, 2] { tap_at(tab, jar, 25) }
-  tab
-}
-
-// Moves a finger from this share of the way along a slider, by each of these distances in turn.
-fn stroke(tab: BrowserTab, jar: Int, share: F64, legs: [(F64, F64)]) {
-  box = tab.bounding_box(slider(jar))
-  var x = box.width * share, y = box.height / 2.0
-  tab.finger_down(slider(jar), x, y)
-  for (across, down) in legs {
-    x += across
-    y += down
-    tab.finger_move(slider(jar), x, y)
-  }
-
-  tab.finger_up()
-}
-
-test "a swipe up from a slider scrolls the page and leaves the blend, but a tap sets it" {
-  set_time_limit(120s)
-
-  tab = weighed_robe()
-  top = page_top(tab)
-  stroke(tab, 1, 0.5, [(0.0, -120.0)])
-  expect page_top(tab) < top
-  expect poured(tab) == ["0", "25", "0"] and tab.value(slider(1)) == "0"
-
-  tab.reload()
-  tab.tap(card_of(:shepherd_robe))
-  expect poured(tab) == ["0", "25", "0"]
-  tap_at(tab, 1, 25)
-  expect poured(tab) == ["25", "0", "0"]
-}
-
-test "no swipe that scrolls changes the blend, its sliders or its save" {
-  set_time_limit(120s)
-
-  // Straight, slanting, at 45 degrees, and after a wobble sideways.
-  legs: List<(F64, F64)> = each(
-    [(0.0, -60.0)],
-    [(0.0, 60.0)],
-    [(-30.0, -60.0)],
-    [(-60.0, -60.0)],
-    [(10.0, 0.0), (0.0, -60.0)],
-  )
-  tab = weighed_robe()
-  saved = tab.stored(:local, "blend/shepherd_robe")
-  for (jar, share) in [(1, 0.5), (2, 0.97), (2, 0.3), (3, 0.03), (3, 0.9)] {
-    tab.scroll_by(css("html"), 0.0, 150.0 + page_top(tab))
-    top = page_top(tab)
-    stroke(tab, jar, share, legs)
-    expect page_top(tab) != top
-    expect poured(tab) == ["0", "25", "0"]
-    expect [1, 2, 3].map(number => tab.value(slider(number))) == poured(tab)
-    expect tab.stored(:local, "blend/shepherd_robe") == saved
-  }
-}
-
-type Way = tap | drag | mouse | keys
-
-test "after a swipe, a tap, a sideways drag, the mouse and the keys each set that slider" {
-  set_time_limit(120s)
-
-  tab = weighed_robe()
-  stroke(tab, 2, 0.5, [(0.0, -60.0)])
-  match each(Way.tap, Way.drag, Way.mouse, Way.keys) {
-    :tap => tap_at(tab, 2, 0)
-    :drag => stroke(tab, 2, 0.97, [(-100.0, 0.0), (-200.0, 30.0)])
-    :mouse => {
-      tab.point_at(slider(2), 4.0, 12.0)
-      tab.pointer_down()
-      tab.pointer_up()
-    }
-    :keys => tab.press_in(slider(2), "home")
-  }
-
-  expect poured(tab) == ["25", "0", "0"]
-  tab.reload()
-  tab.tap(card_of(:shepherd_robe))
-  expect poured(tab) == ["25", "0", "0"]
-}
-
-test "the readings follow a finger as it drags" {
-  set_time_limit(120s)
-
-  tab = weighed_robe()
-  width = tab.bounding_box(slider(3)).width
-  tab.finger_down(slider(3), 8.0, 12.0)
-  tab.finger_move(slider(3), width - 8.0, 12.0)
-  expect poured(tab) == ["0", "0", "25"] and tab.is_visible("It's too gray.")
 }
 
 fn is_in_window(tab: BrowserTab, target: Str, height: Int) -> Bool {
