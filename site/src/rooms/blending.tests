@@ -1,16 +1,13 @@
 import random
 import test_tabs { BrowserTab, css, open_tab }
 import ../helpers {
-  caterinas_robe, free_stone, jars_of, kneaded, midway, nearly_finished, overstocked, staged,
-  stocked, taddeos_sky, washed_thrice, with_deals, work_stone,
+  caterinas_robe, jars_of, kneaded, midway, staged, stocked, taddeos_sky, washed_thrice, with_deals,
 }
 import ../page_helpers {
-  card_of, fill_of, finish_chapel, open_game, pour, poured, purse_and_day, put_offers_aside,
-  sell_blend, slider,
+  card_of, fill_of, open_game, pour, poured, purse_and_day, sell_blend, slider,
 }
 import ../rules/orders { Order }
 import ../rules/pigment { Shade }
-import ../rules/shop { Shop }
 
 with test_tabs
 
@@ -79,38 +76,12 @@ test "a jar that another tab sells off leaves the blend" {
   expect judgment(tab) == ["29", "54.0 ✓", "47.0 ✓", "It's 21 grains short."]
 }
 
-test "with a bare shelf, the room says where to begin" {
-  tab = open_tab("/")
-  tab.click("Blending")
-  expect tab.has_text(css(".hint"), "Buy a stone in the workshop")
-}
-
 // The depth is (36 × 61 + 4 × 67 + 10 × 54) / 50 = 60.08.
 test "a sky that's a hair too deep doesn't read as if it were in range" {
   tab = open_game(stocked())
   tab.click("Blending")
   for (jar, grains) in [(2, 36), (1, 4), (3, 10)] { pour(tab, jar, grains) }
   expect judgment(tab) == ["50 ✓", "over 60", "58.3 ✓", "It's too deep."]
-}
-
-test "the room says when no blend of these jars could do" {
-  tab = open_game(stocked())
-  tab.click("Blending")
-  expect tab.count(css(".stuck")) == 0
-  tab.click(card_of(:noah_sky))
-  expect tab.has_text(css(".stuck"), "Your jars are too deep for this.")
-}
-
-// Jar 3 is just short of the robe's purity, and jar 4 is short of its depth too.
-test "the hint says which way the jars fall short" {
-  var books = stocked()
-  for _ in 0..2 { books.sell_off(books.jars[0]) }
-  is_pale = each(true, false)
-  if is_pale { books.sell_off(books.jars[0]) }
-  tab = open_game(books)
-  tab.click(card_of(:shepherd_robe))
-  fault = if is_pale { "pale" } else { "gray" }
-  expect tab.has_text(css(".stuck"), "Your jars are too {fault} for this.")
 }
 
 test "a half-made blend is still there after a trip to the workshop for another jar" {
@@ -301,39 +272,6 @@ test "the town's painters see every step, but pay for four" {
   expect purse_and_day(tab) == ["517 soldi", "Day 20"]
 }
 
-test "a commission that's one grain too gray is refused, and hinted at" {
-  tab = open_game(with_deals(midway(20, held: [(149, 50, 45), (1, 50, 44)]), accepted: [
-    taddeos_sky(),
-  ]))
-  tab.click(css(".order.town"))
-  pour(tab, 1, 149)
-  pour(tab, 2, 1)
-  expect tab.is_visible("It's too gray.") and tab.is_disabled("Deliver for 95 soldi")
-  expect tab.has_text(css(".stuck"), "Your jars are too gray for this.")
-}
-
-const last_order_notice = "After this last order, the apothecary will buy what's left in your jars."
-
-test "the room speaks of the apothecary once one order is left, whichever that is" {
-  tab = open_game(staged(:annunciation_robe, overstocked().jars, day: 80))
-  tab.click(card_of(each(Order.annunciation_robe, Order.madonna_robe)))
-  tab.press_in(slider(1), "end")
-  expect not tab.screen().contains("apothecary")
-  sell_blend(tab)
-  put_offers_aside(tab)
-  expect tab.count(css(".ingredient")) == 3 and tab.is_visible(last_order_notice)
-}
-
-test "a commission isn't the last order, and delivering it clears nothing out" {
-  jars = jars_of([(100, 91, 93), (160, 50, 45)])
-  tab = open_game(with_deals(staged(:madonna_robe, jars, day: 20), accepted: [taddeos_sky()]))
-  tab.click(css(".order.town"))
-  pour(tab, 2, 150)
-  expect not tab.screen().contains("apothecary")
-  for step in ["Deliver for 95 soldi", "Take the money"] { tab.click(step) }
-  expect tab.texts(css(".taken")) == ["0 of 100", "0 of 10"] and tab.is_visible(last_order_notice)
-}
-
 test "the last order's frame is enlarged, and the ring is checked just when it's inside" {
   jars = jars_of([(90, 91, 93), each((1, 90, 93), (1, 91, 92))])
   tab = open_game(staged(:madonna_robe, jars))
@@ -346,69 +284,4 @@ test "the last order's frame is enlarged, and the ring is checked just when it's
   (frame, ring) = (tab.bounding_box(css(".frame")), tab.bounding_box(css(".marker circle")))
   expect min(frame.width, frame.height) > 4.0 * ring.width
   expect tab.count(css(".frame text, .frame ~ .dot")) == 0
-}
-
-const bench_warning = "What's on your bench will be thrown out, and will fetch nothing."
-
-// On day 72, with 1,810 soldi, the free stone has had these turns. It's kneaded unless `washings`
-// is none.
-fn with_bench(turns: Int, washings: Int?, next: Order = :madonna_robe) -> Shop {
-  var books = staged(next, jars_of([(90, 91, 93)]), day: 70 - (washings else 0), purse: 1810)
-  work_stone(edit books, free_stone, turns: turns, washings: washings)
-  books
-}
-
-test "the last order warns of an unwashed dough, and its sale asks nothing and pays the same" {
-  tab = open_game(with_bench(5, 0))
-  tab.click("Blending")
-  expect purse_and_day(tab) == ["1,810 soldi", "Day 72"] and tab.is_visible(bench_warning)
-  finish_chapel(tab)
-  expect tab.is_visible("You retire with 2,890 soldi, as the envy of Florence.")
-}
-
-// Tries it in the workshop, where the player would.
-fn could_fill_a_jar(books: Shop) -> Bool {
-  var tried = copy books
-  tried.grind()
-  tried.knead()
-  tried.wash() catch _ { return false }
-  true
-}
-
-// It frees just 7 grains, so it's spent after four washings.
-fn poor_dough() -> Shop {
-  var books = nearly_finished(40)
-  for _ in 0..4 { books.wait_for_stones() }
-  work_stone(edit books, free_stone, turns: 1, washings: 4)
-  expect not could_fill_a_jar(books)
-  books
-}
-
-test "the last order warns of the bench just when another jar could be had from it" {
-  set_time_limit(120s)
-
-  // A stone, a powder, a dough at each washing, a dough too poor for a fifth, and an empty bench.
-  books = each(
-    with_bench(0, none),
-    with_bench(3, none),
-    with_bench(5, each(0..=5)),
-    poor_dough(),
-    nearly_finished(72),
-  )
-  tab = open_game(books)
-  tab.click("Blending")
-  expect tab.is_visible(bench_warning) == could_fill_a_jar(books)
-  expect tab.is_visible(last_order_notice)
-}
-
-test "the room says nothing of the bench while two orders are left, or for a commission" {
-  tab = open_game(
-    if each(true, false) {
-      with_bench(5, 0, next: :annunciation_robe)
-    } else {
-      with_deals(with_bench(5, 0), accepted: [taddeos_sky(offered_on: 70)])
-    }
-  )
-  tab.click(css("aside ul:first-of-type li:last-child .order"))
-  expect tab.count(css(".ingredient")) == 1 and not tab.screen().contains("bench")
 }

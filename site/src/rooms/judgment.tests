@@ -1,6 +1,7 @@
+// The hints that say when an order is out of reach.
 import test_tabs { BrowserTab, css, open_tab }
-import ../helpers { jars_of, staged }
-import ../page_helpers { open_game, pour }
+import ../helpers { jars_of, midway, staged, stocked, taddeos_sky, with_deals }
+import ../page_helpers { card_of, open_game, pour }
 import ../rules/orders { Order }
 import ../rules/pigment { Percent }
 
@@ -13,6 +14,32 @@ fn open_order(order: Order, held: [(Size, Percent, Percent)]) -> BrowserTab {
 }
 
 fn stuck(tab: BrowserTab) -> List<Text> { tab.texts(css(".hint.stuck")) }
+
+test "with a bare shelf, the room says where to begin" {
+  tab = open_tab("/")
+  tab.click("Blending")
+  expect tab.has_text(css(".hint"), "Buy a stone in the workshop")
+}
+
+test "the room says when no blend of these jars could do" {
+  tab = open_game(stocked())
+  tab.click("Blending")
+  expect tab.count(css(".stuck")) == 0
+  tab.click(card_of(:noah_sky))
+  expect tab.has_text(css(".stuck"), "Your jars are too deep for this.")
+}
+
+// Jar 3 is just short of the robe's purity, and jar 4 is short of its depth too.
+test "the hint says which way the jars fall short" {
+  var books = stocked()
+  for _ in 0..2 { books.sell_off(books.jars[0]) }
+  is_pale = each(true, false)
+  if is_pale { books.sell_off(books.jars[0]) }
+  tab = open_game(books)
+  tab.click(card_of(:shepherd_robe))
+  fault = if is_pale { "pale" } else { "gray" }
+  expect tab.has_text(css(".stuck"), "Your jars are too {fault} for this.")
+}
 
 const not_both = "These jars can give the depth or the purity, but not both at once."
 const grind_paler = "{not_both} Wash a pure blue ground paler."
@@ -55,4 +82,15 @@ test "the hint appears when another tab sells off the jar that was needed" {
   other = open_tab("/")
   for step in ["Jar 3: 30 grains, depth 45, purity 80", "Sell for 16 soldi"] { other.click(step) }
   expect stuck(tab) == [grind_paler]
+}
+
+test "a commission that's one grain too gray is refused, and hinted at" {
+  tab = open_game(with_deals(midway(20, held: [(149, 50, 45), (1, 50, 44)]), accepted: [
+    taddeos_sky(),
+  ]))
+  tab.click(css(".order.town"))
+  pour(tab, 1, 149)
+  pour(tab, 2, 1)
+  expect tab.is_visible("It's too gray.") and tab.is_disabled("Deliver for 95 soldi")
+  expect tab.has_text(css(".stuck"), "Your jars are too gray for this.")
 }
