@@ -1,13 +1,13 @@
 // Which saves load, and which are refused.
 import json
 import test_tabs { css }
-import ./helpers { forged, fully_stocked, jars_of, midway, stocked, taddeos_sky, wash_out }
+import ./helpers { forged, fully_stocked, jars_of, midway, staged, stocked, taddeos_sky, wash_out }
 import ./page_helpers { ending, open_save, purse_and_day, unfined }
 import ./rules/commissions { Deal }
 import ./rules/pigment { Blend }
 import ./rules/player
 import ./rules/shelf { Jar }
-import ./rules/shop { Fate, Refusal, Shop }
+import ./rules/shop { Fate, Refusal, Sale, Shop }
 
 test "the save reads back after every move of a game" {
   var books = Shop(each(0..3))
@@ -50,6 +50,22 @@ test "a save is refused if it has an empty jar, though its grains add up" {
   jars[1].pigment.grains += jars[0].pigment.grains - left
   jars[0].pigment.grains = left
   expect loads_with_shelf(jars, 10) == (left == 1)
+}
+
+test "a save is refused if a sale falls short or is repeated, or a commission comes too soon" {
+  books = staged(:shepherd_robe, jars_of([(50, 45, 35)]))
+  sky = books.sales[0]
+  expect sky.jar == Blend { grains: 50, total_depth: 2250, total_purity: 1750 }
+  expect forged(books, json.fill(`{"sales":[?]}`, sky)) == books
+
+  too_gray = Sale { ..sky, jar: Blend { ..sky.jar, total_purity: 1749 } }
+  expect forged(books, json.fill(`{"sales":[?]}`, too_gray)) is none
+
+  // The second sale has the jar's 50 grains, so the grains still add up.
+  expect forged(books, json.fill(`{"jars":[],"sales":[?,?]}`, sky, sky)) is none
+
+  promise = Deal { commission: taddeos_sky(), stage: :accepted }
+  expect forged(books, json.fill(`{"deals":[?]}`, promise)) is none
 }
 
 // Whether a save loads if its jars have become these deliveries of one sky, so its grains add up.

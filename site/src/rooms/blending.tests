@@ -55,6 +55,16 @@ test "the painter says what's wrong, and tips for what he can see" {
   expect purse_and_day(tab)[0] == "82 soldi"
 }
 
+test "the room says what the painter tips for just once, in a large window or a small one" {
+  (width, height) = each((1280, 800), (390, 664))
+  tab = open_game(washed_thrice())
+  tab.resize(width, height)
+  tab.click(card_of(:shepherd_robe))
+  tips =
+    "Fra Bartolo tips 2 soldi for each extra 15 points of purity or of depth, and can't see less."
+  expect tab.screen().lines().count(line => line.contains(tips)) == 1
+}
+
 test "a blend that's left half made takes nothing from the jars" {
   tab = open_game(stocked())
   tab.click("Blending")
@@ -179,8 +189,13 @@ test "a blend keeps what's left of its jar, and no slider brings in another to m
   expect poured(tab) == ["0", "14"]
 }
 
-test "easing off a slider brings back what it has just pushed out" {
+test "easing off a slider brings back what it has just pushed out, even after a reload" {
   tab = set_robe_aside()
+  if each(false, true) {
+    tab.reload()
+    tab.click(card_of(:shepherd_robe))
+  }
+
   pour(tab, 2, 10)
   expect poured(tab) == ["15", "10", "0"]
 }
@@ -256,6 +271,20 @@ test "a commission is blended, kept over a reload, and delivered once" {
     expect either.texts(css(".letter")) == ["E", "F", "G"]
     expect not either.is_visible("Deliver for 102 soldi")
   }
+}
+
+test "a commission's blend keeps one jar when the other goes to the apothecary" {
+  tab = open_game(with_deals(midway(20), accepted: [taddeos_sky()]))
+  tab.click(css(".order.town"))
+  pour(tab, 1, 90)
+  pour(tab, 2, 60)
+  for step in ["Workshop", "Jar 2: 60 grains, depth 41, purity 38", "Sell for 14 soldi"] {
+    tab.click(step)
+  }
+
+  tab.click(css(".order.town"))
+  expect tab.texts(css(".taken")) == ["90 of 90"]
+  expect tab.is_visible("It's 60 grains short.") and tab.is_disabled("Deliver for 95 soldi")
 }
 
 test "the town's painters see every step, but pay for four" {

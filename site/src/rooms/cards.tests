@@ -1,8 +1,10 @@
 import test_tabs { css, open_tab }
 import ../helpers { caterinas_robe, midway, taddeos_sky, with_deals }
-import ../page_helpers { open_game }
+import ../page_helpers { open_game, purse_and_day }
 
-test "each card states its order, and shows how finely its painter sees" with test_tabs {
+with test_tabs
+
+test "each card states its order, and shows how finely its painter sees" {
   tab = open_tab("/")
   expect tab.texts(css(".terms > *")) == [
     "Sky for The Good Shepherd",
@@ -22,7 +24,7 @@ test "each card states its order, and shows how finely its painter sees" with te
   expect tab.count(css("li:last-child .eyesight rect")) == 10
 }
 
-test "the town's cards count the days left, beside the chapel's three" with test_tabs {
+test "the town's cards count the days left, beside the chapel's three" {
   (day, left) = each((20, "8 days left"), (27, "1 day left"), (28, "Due today"))
   tab = open_game(with_deals(midway(day), accepted: [taddeos_sky()], unanswered: [
     caterinas_robe(offered_on: day),
@@ -39,9 +41,25 @@ test "the town's cards count the days left, beside the chapel's three" with test
   expect tab.texts(css(".frame")) == ["E", "F", "G", "T", "U"]
 }
 
-test "a broken promise has no card, and nor has yesterday's offer" with test_tabs {
+test "a broken promise has no card, and nor has yesterday's offer" {
   tab = open_game(with_deals(midway(29), accepted: [taddeos_sky()], unanswered: [
     caterinas_robe(offered_on: 28),
   ]))
   expect tab.texts(css(".letter")) == ["E", "F", "G"]
+}
+
+test "a countdown is red for its last two days, and then the oldest order takes its place" {
+  tab = open_game(with_deals(midway(26), accepted: [taddeos_sky()]))
+  tab.click(css(".order.town"))
+  expect tab.texts(css(".stage h2")) == ["Sky for the inn's sign"]
+  expect tab.count(css(".countdown")) == 1 and tab.count(css(".urgent")) == 0
+
+  tab.click("Workshop")
+  for day in [27, 28] {
+    tab.click("Wash the dough")
+    expect purse_and_day(tab)[1] == "Day {day}" and tab.count(css(".countdown.urgent")) == 1
+  }
+
+  for step in ["Wash the dough", "Break my word", "Blending"] { tab.click(step) }
+  expect tab.texts(css(".stage h2")) == ["Sky for Jonah and the Whale"]
 }

@@ -114,6 +114,31 @@ test "the ending and the ledger show what the apothecary bought, in every tab an
   }
 }
 
+test "each of the middle titles begins at its own fortune" {
+  (purse, retired) = each(
+    (999, "1,999 soldi, as an honest tradesman"),
+    (1000, "2,000 soldi, as a master of the guild"),
+    (1499, "2,499 soldi, as a master of the guild"),
+    (1500, "2,500 soldi, as the envy of Florence"),
+  )
+  tab = open_game(nearly_finished(80, purse: purse))
+  finish_chapel(tab)
+  expect ending(tab)[0] == "You retire with {retired}."
+}
+
+test "the Madonna's robe lights the candles, and the prior pays for a single day to spare" {
+  flames = css(".wall [fill='#f2a230']")
+  tab = open_game(nearly_finished(79))
+  tab.click("Chapel")
+  expect tab.count(css(".wall")) == 1 and tab.count(flames) == 0
+  finish_chapel(tab)
+  expect tab.count(flames) == 2
+  expect ending(tab) == [
+    "You retire with 3,010 soldi, as the seller of the best blue in Italy.",
+    "It was done with 1 day to spare, for which the prior paid 10 soldi.",
+  ]
+}
+
 test "the apothecary's money counts toward the title" {
   (purse, retired) = each(
     (1937, "3,000 soldi, as the seller of the best blue in Italy"),

@@ -94,3 +94,10 @@ test "a commission that's one grain too gray is refused, and hinted at" {
   expect tab.is_visible("It's too gray.") and tab.is_disabled("Deliver for 95 soldi")
   expect tab.has_text(css(".stuck"), "Your jars are too gray for this.")
 }
+
+test "a commission is out of reach if every blend that's pure enough is too deep" {
+  books = midway(20, held: [(150, 80, 60), (150, 40, 30)])
+  tab = open_game(with_deals(books, accepted: [taddeos_sky()]))
+  tab.click(css(".order.town"))
+  expect stuck(tab) == [grind_paler]
+}

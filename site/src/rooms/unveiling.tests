@@ -1,5 +1,5 @@
 import test_tabs { css }
-import ../helpers { stocked }
+import ../helpers { stocked, washed_thrice }
 import ../page_helpers { card_of, fill_of, open_game, pour, purse_and_day }
 import ../rules/pigment { shade }
 
@@ -18,4 +18,22 @@ test "a sale is unveiled, and is paid for once however the dialog is left" with 
   }
 
   expect tab.count(css("dialog")) == 0 and purse_and_day(tab)[0] == "82 soldi"
+}
+
+test "the painter's thanks are warmer when there's a tip" with test_tabs {
+  (jar, thanks, receipt) = each(
+    (2, "“Is it blue? It's blue. Bless you.”", "Fra Bartolo pays 40 soldi."),
+    (
+      1,
+      "“Why, even I can see that this one is special!”",
+      "Fra Bartolo pays 40 soldi, and a tip of 4.",
+    ),
+  )
+  (width, height) = each((1280, 800), (390, 664))
+  tab = open_game(washed_thrice())
+  tab.resize(width, height)
+  tab.click(card_of(:shepherd_robe))
+  pour(tab, jar, 25)
+  tab.click(css(".counter button"))
+  expect tab.texts(css("dialog p")) == [thanks, receipt]
 }
