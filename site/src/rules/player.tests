@@ -2,7 +2,7 @@
 import ./judging { Terms }
 import ./orders { Order }
 import ./shelf { Jar, Scoop }
-import ./shop { Refusal, Shop, feast_day }
+import ./shop { Shop, feast_day }
 import ./tools { Tool }
 
 pub type Move =
@@ -118,13 +118,4 @@ test "a sensible player finishes the chapel before the feast, and ends up rich" 
 
 test "the chapel can be finished whatever stones turn up" (seed: u32) {
   expect played(seed).is_finished()
-}
-
-test "a finished shop spends no more days or money" {
-  var shop = played(2)
-  expect shop.wait_for_stones() fails Refusal.shop_closed
-  expect shop.buy_stone(shop.stall()[0]) fails Refusal.shop_closed
-  expect shop.wash() fails Refusal.shop_closed
-  expect shop.sell_off(played(2, sales: 13).jars[0]) fails Refusal.shop_closed
-  expect shop.buy_tool(:silk) fails Refusal.shop_closed
 }

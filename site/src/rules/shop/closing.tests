@@ -1,12 +1,9 @@
-// Clearing out the shop, when the chapel is finished.
-import json
-import ../helpers {
-  free_stone, jars_of, nearly_finished, overstocked, sell_madonnas_robe, staged, taddeos_sky,
-  with_deals, work_stone,
+import ../../helpers {
+  caterinas_robe, free_stone, from_first_jar, jars_of, nearly_finished, overstocked,
+  sell_madonnas_robe, staged, taddeos_sky, wash_out, with_deals, work_stone,
 }
-import ./pigment { Percent }
-import ./shelf { Scoop }
-import ./shop { Clearance, Refusal, Shop }
+import ../pigment { Percent }
+import ../player { played }
 
 test "the apothecary buys each jar that's left, once and in no time" {
   (day, fortune) = each((80, 3063), (70, 3163))
@@ -73,7 +70,7 @@ test "whatever is on the bench is thrown out, and fetches nothing" {
   sell_madonnas_robe(edit books)
   expect books.batch is none and books.accounts.size == 2
   expect books.accounts[1].waste == stone.grains - shelf.grains_in(washed)
-  expect (books.day, books.purse) == (80, 3013 + washed.sum(shop.apothecary_price))
+  expect (books.day, books.purse) == (80, 3013 + washed.sum(apothecary_price))
 }
 
 test "the bench is left alone until the last order" {
@@ -107,4 +104,89 @@ test "selling jars by hand before the last order neither gains nor loses anythin
   sell_madonnas_robe(edit busy)
   expect (idle.purse, idle.fine_taken, idle.forfeits_taken, idle.grains_to_apothecary)
     == (busy.purse, busy.fine_taken, busy.forfeits_taken, busy.grains_to_apothecary)
+}
+
+test "the prior pays for each day before the feast, and for no other" {
+  expect Shop { seed: 1, day: feast_day - 3 }.reward() == 30
+  expect Shop { seed: 1, day: each(feast_day, 1_000_000) }.reward() == 0
+}
+
+test "the prior fines each day after the feast, as far as the purse and the last fee go" {
+  (day, taken, fortune) = each(
+    (70, 0, 3100),
+    (80, 0, 3000),
+    (81, 50, 2950),
+    (90, 500, 2500),
+    (139, 2950, 50),
+    (140, 3000, 0),
+    (150, 3000, 0),
+    (1_000_000_000, 3000, 0),
+  )
+  var shop = nearly_finished(day)
+  sell_madonnas_robe(edit shop)
+  expect (shop.fine_taken, shop.purse) == (taken, fortune)
+  expect sell_madonnas_robe(edit shop) fails Refusal.not_on_offer
+  expect (shop.fine_taken, shop.purse) == (taken, fortune)
+}
+
+test "a player who owes more than they have can still buy, wash and sell" {
+  var shop = staged(:annunciation_robe, jars_of([(150, 91, 93)]), day: 500, purse: 0)
+  shop.sell(:annunciation_robe, from_first_jar(60))
+  expect shop.purse == 520 + 4 * 26
+  shop.buy_tool(:horsehair)
+  wash_out(edit shop, 0)
+  shop.sell_off(shop.jars[1])
+  expect shop.fine_taken == 0
+
+  held = shop.purse + shop.jars[1..].sum(apothecary_price)
+  sell_madonnas_robe(edit shop)
+  expect shop.is_finished() and (shop.fine_taken, shop.purse) == (held + 1000, 0)
+}
+
+test "after the feast, holding back the last order to wash for the apothecary never pays" (
+  seed: u32,
+  position: u8,
+  washings: u8,
+) {
+  var shop = Shop { ..nearly_finished(feast_day), seed, tools: Tool.all }
+  work_stone(edit shop, position % 4, turns: 7)
+  for _ in 0..=washings % 5 {
+    if shop.batch?.next_washing() is none { break }
+    shop.wash()
+    shop.sell_off(shop.jars[1])
+  }
+
+  sell_madonnas_robe(edit shop)
+  expect shop.purse < 3000
+}
+
+test "the town is paid at the end, after the prior, as far as the purse goes" {
+  (day, fine, forfeits, fortune) =
+    each((70, 0, 94, 3006), (138, 2900, 94, 6), (139, 2950, 50, 0), (150, 3000, 0, 0))
+  var books = with_deals(nearly_finished(day), accepted: [taddeos_sky()])
+  sell_madonnas_robe(edit books)
+  expect (books.fine_taken, books.forfeits_taken, books.purse) == (fine, forfeits, fortune)
+}
+
+test "finishing the chapel breaks a promise that isn't yet due" {
+  var books =
+    with_deals(nearly_finished(70), accepted: [taddeos_sky(), caterinas_robe(offered_on: 65)])
+  sell_madonnas_robe(edit books)
+  expect (books.commissions(:broken).size, books.forfeits_taken, books.purse) == (2, 166, 2934)
+}
+
+test "an unanswered offer is gone when the chapel is finished" {
+  var books = with_deals(nearly_finished(20), unanswered: [taddeos_sky()])
+  sell_madonnas_robe(edit books)
+  expect books.accept(taddeos_sky()) fails Refusal.not_on_offer
+  expect books.purse == 3600
+}
+
+test "a finished shop spends no more days or money" {
+  var shop = played(2)
+  expect shop.wait_for_stones() fails Refusal.shop_closed
+  expect shop.buy_stone(shop.stall()[0]) fails Refusal.shop_closed
+  expect shop.wash() fails Refusal.shop_closed
+  expect shop.sell_off(played(2, sales: 13).jars[0]) fails Refusal.shop_closed
+  expect shop.buy_tool(:silk) fails Refusal.shop_closed
 }

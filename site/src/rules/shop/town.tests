@@ -1,14 +1,7 @@
-// The town's commissions, as the shop deals with them.
-import json
-import random
-import ../helpers {
-  caterinas_robe, from_first_jar, jars_of, midway, nearly_finished, sell_madonnas_robe, staged,
-  taddeos_sky, with_deals,
+import ../../helpers {
+  from_first_jar, jars_of, midway, sell_madonnas_robe, staged, taddeos_sky, with_deals,
 }
-import ./commissions { Commission, Work }
-import ./player { played }
-import ./shelf { Scoop }
-import ./shop { Refusal, Shop }
+import ../player { played }
 
 fn works_on_offer(books: Shop) -> List<Work> {
   books.commissions(:on_offer).map(offer => offer.work)
@@ -70,13 +63,6 @@ test "an unanswered offer is gone when the day moves on" {
   expect (books.day, books.purse, books.owed()) == (21, 300, 0)
 }
 
-test "an unanswered offer is gone when the chapel is finished" {
-  var books = with_deals(nearly_finished(20), unanswered: [taddeos_sky()])
-  sell_madonnas_robe(edit books)
-  expect books.accept(taddeos_sky()) fails Refusal.not_on_offer
-  expect books.purse == 3600
-}
-
 const both_jars = [Scoop { jar: 1, grains: 200 }, Scoop { jar: 2, grains: 200 }]
 
 test "a promise can be delivered on its due day, once, and leaves the chapel as it was" {
@@ -113,22 +99,8 @@ test "a promise is broken the day after it's due, for one forfeit that never gro
   expect (books.day, books.purse, books.owed()) == (40, 300, 94)
 }
 
-test "the town is paid at the end, after the prior, as far as the purse goes" {
-  (day, fine, forfeits, fortune) =
-    each((70, 0, 94, 3006), (138, 2900, 94, 6), (139, 2950, 50, 0), (150, 3000, 0, 0))
-  var books = with_deals(nearly_finished(day), accepted: [taddeos_sky()])
-  sell_madonnas_robe(edit books)
-  expect (books.fine_taken, books.forfeits_taken, books.purse) == (fine, forfeits, fortune)
-}
-
-test "finishing the chapel breaks a promise that isn't yet due" {
-  var books =
-    with_deals(nearly_finished(70), accepted: [taddeos_sky(), caterinas_robe(offered_on: 65)])
-  sell_madonnas_robe(edit books)
-  expect (books.commissions(:broken).size, books.forfeits_taken, books.purse) == (2, 166, 2934)
-}
-
-// The promises, kept on a slate by the ticket's words and none of the shop's own sums.
+// The promises, kept on a slate by README.md's rules for the town's commissions. It uses none of
+// the shop's own sums, since it's there to check them.
 data Slate { open: List<Commission> = [], kept: Int = 0, broken: Int = 0, owed: Int = 0 }
 
 fn fee_of(promise: Commission) -> Int {
