@@ -68,6 +68,14 @@ pub spec fn are_left_of(left: [Jar], jars: [Jar], scoops: [Scoop]) -> Bool {
   }
 }
 
+// All the depth and purity that these jars held is now in what's left of them, or in the blend.
+pub spec fn is_divided_into(jars: [Jar], left: [Jar], taken: Blend) -> Bool {
+  jars.sum(jar => jar.pigment.grains * jar.pigment.purity)
+      == left.sum(jar => jar.pigment.grains * jar.pigment.purity) + taken.total_purity
+    and jars.sum(jar => jar.pigment.grains * jar.pigment.depth)
+      == left.sum(jar => jar.pigment.grains * jar.pigment.depth) + taken.total_depth
+}
+
 // The jars once the scoops are out of them. An empty one leaves the shelf.
 pub fn remains(jars: [Jar], scoops: [Scoop]) -> List<Jar> {
   claim are_left_of(result, jars, scoops)

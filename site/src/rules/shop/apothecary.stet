@@ -9,6 +9,15 @@ pub fn apothecary_price(jar: Jar) -> Size {
   max(1, jar.pigment.grains * jar.pigment.depth * jar.pigment.purity * 3 / 20_000)
 }
 
+// Every jar that he buys goes this way, whether it's sold by hand or left at the close.
+fn hand_to_apothecary(edit books: Shop, position: Int) {
+  proved require 0 <= position < books.jars.size
+
+  jar = books.jars.remove(position)
+  books.grains_to_apothecary += jar.pigment.grains
+  books.purse += apothecary_price(jar)
+}
+
 // It takes the jar as it was when its price was agreed, since another tab may have drawn on it.
 pub fn Shop.sell_off(edit self, chosen: Jar) {
   claim succeeds == (not old @is_finished() and (old @jars).has(chosen))
@@ -31,7 +40,5 @@ pub fn Shop.sell_off(edit self, chosen: Jar) {
 
   if @is_finished() { fail Refusal.shop_closed }
   position = @jars.find(chosen) else fail Refusal.not_on_offer
-  jar = @jars.remove(position)
-  @grains_to_apothecary += jar.pigment.grains
-  @purse += apothecary_price(jar)
+  hand_to_apothecary(edit self, position)
 }

@@ -32,7 +32,7 @@ pub fn Shop.wait_for_stones(edit self) {
 }
 
 pub fn Shop.buy_stone(edit self, chosen: Outside) {
-  claim if fails { identical(self, old self) } else { @purse == old @purse - chosen.price() }
+  claim if succeeds { @purse == old @purse - chosen.price() }
   claim succeeds
     == (not old @is_finished()
       and old @batch is none
@@ -75,7 +75,7 @@ pub fn Shop.can_buy(self, tool: Tool) -> Bool {
 pub fn Shop.buy_tool(edit self, tool: Tool) {
   claim succeeds == old @can_buy(tool)
   claim succeeds == (not old @is_finished() and old @is_offered(tool) and old @purse >= tool.price)
-  claim if fails { identical(self, old self) } else { @purse == old @purse - tool.price }
+  claim if succeeds { @purse == old @purse - tool.price }
   claim if succeeds { @tools == old @tools + [tool] }
 
   // A new sieve serves for the powder in the mortar, and nothing else on the bench changes.

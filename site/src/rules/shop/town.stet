@@ -1,5 +1,33 @@
-// Answering the town's offers, and keeping or breaking the promises.
+// The town's offers, and the promises that come of them.
 part of shop
+
+// After a sale for this picture. Each picture but the last brings the next work once it's complete,
+// on terms that the seed alone decides. No other sale changes the deals.
+spec fn has_offers_in_turn(now: Shop, was: Shop, picture: Picture) -> Bool {
+  if now.is_finished() or not is_painted(picture, now.sales) { return now.deals == was.deals }
+  now.deals.last() is some(offer)
+    and now.deals == was.deals + [offer]
+    and now.standing_of(offer) == :on_offer
+    and Int(offer.commission.work) == pictures_done(was.sales)
+    and offer.commission == commissions.draw(now.seed, offer.commission.work, now.day)
+}
+
+// The nth picture to be completed brings the nth work.
+fn offer_next_work(edit books: Shop) {
+  proved require not books.is_finished() and pictures_done(books.sales) > 0
+  proved require every deal in books.deals {
+    Int(deal.commission.work) < pictures_done(books.sales) - 1
+  }
+
+  claim books.deals.size == old books.deals.size + 1
+
+  next = pictures_done(books.sales) - 1
+
+  // There's always a work left to offer, so the town can't stop a sale with a panic.
+  prove 0 <= next < Work.all.size
+  commission = commissions.draw(books.seed, Work.all[next], books.day)
+  books.deals.push(Deal { commission, stage: :unanswered })
+}
 
 pub fn Shop.standing_of(self, deal: Deal) -> Standing { deal.standing(@day, @is_finished()) }
 
