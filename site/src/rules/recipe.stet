@@ -3,7 +3,9 @@
 import json { Json }
 import ./shelf { Jar, Scoop }
 
-// What the player asked of each jar, with the latest first.
+// `wishes` has a scoop for each jar that has been touched, with the latest first. Each was cut to
+// what its jar held when a slider last moved. They may come to more than the order's weight, and
+// the excess is what the latest has pushed out, which easing it off brings back.
 pub type Recipe { wishes: List<Scoop> }
   // allow(slow-guard): a recipe names only the few jars on the shelf.
   claim every later in 0..@wishes.size {
@@ -105,6 +107,14 @@ pub fn Recipe.scoops(self, jars: [Jar], weight: Size) -> List<Scoop> {
   held_of(@weighed(weight), jars)
 }
 
+// Whether a jar has been drawn on or sold, so that it no longer has its share of the blend.
+fn Recipe.has_lost_grains(self, jars: [Jar], weight: Size) -> Bool {
+  @weighed(weight).any(scoop => {
+    source = jars.first_where(jar => jar.number == scoop.jar)
+    scoop.grains > (source?.pigment.grains else 0)
+  })
+}
+
 // What a jar has pushed out comes back if it's eased off again, until another jar is touched or the
 // blend loses grains from the shelf.
 pub fn Recipe.ask(edit self, wish: Scoop, jars: [Jar], weight: Size) {
@@ -126,12 +136,13 @@ pub fn Recipe.ask(edit self, wish: Scoop, jars: [Jar], weight: Size) {
     }
   }
 
-  shown = @scoops(jars, weight)
-  has_lost_grains = shown.sum(scoop => scoop.grains) < @weighed(weight).sum(scoop => scoop.grains)
-  if has_lost_grains or @wishes.first()?.jar != wish.jar { @wishes = shown }
-  @wishes.retain(other => other.jar != wish.jar)
-  @wishes.insert(0, wish)
-  @wishes = held_of(@wishes, jars)
+  keeps_pushed_out = @wishes.first()?.jar == wish.jar and not @has_lost_grains(jars, weight)
+  earlier = if keeps_pushed_out { @wishes } else { @scoops(jars, weight) }
+  others = earlier.filter(other => other.jar != wish.jar)
+
+  // A wish for more than its jar holds would take up room in the blend that it can't fill.
+  @wishes = held_of([wish].list() + others, jars)
+  prove @scoops(jars, weight) == @weighed(weight)
 }
 
 // A recipe as it's saved. Jar numbers start again in each game, so it's no use in any other.
