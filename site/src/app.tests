@@ -22,7 +22,7 @@ test "the wall has each blue that was sold, in its own place, and no other" {
 fn click_through(tab: BrowserTab, move: Move) {
   if move is not (:sell(_, _) | :buy_tool(_)) { tab.click("Workshop") }
   match move {
-    :buy_stone(position) => tab.click(css(".offer:nth-child({position + 1}) button"))
+    :buy_stone(position) => tab.click(css(".stone:nth-child({position + 1}) button"))
     :grind => tab.click("Turn the pestle")
     :knead => tab.click("Stop and knead")
     :wash => tab.click("Wash the dough")

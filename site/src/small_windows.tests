@@ -96,7 +96,7 @@ test "in a small window, no room has to be scrolled sideways" {
     expect not tab.overflows_horizontally(css("html, .shelf"))
   }
 
-  for step in [css(".offer:last-child button"), "Turn the pestle", "Stop and knead"] {
+  for step in [css(".stone:last-child button"), "Turn the pestle", "Stop and knead"] {
     press(tab, step)
     expect not tab.overflows_horizontally(css("html"))
   }

@@ -1,4 +1,4 @@
-.bench { display: flex; flex-wrap: wrap; align-items: start; gap: 0.75rem 1.25rem }
+.weighing { display: flex; flex-wrap: wrap; align-items: start; gap: 0.75rem 1.25rem }
 .ingredients { flex: 1 1 0; min-width: min(18rem, 60%); container-type: inline-size }
 .scales { display: contents }
 figure { flex: 1 1 0; min-width: 0 }
@@ -19,8 +19,8 @@ figure { position: sticky; top: 0 }
 .counter { position: sticky; bottom: 0; padding-bottom: 0.5rem; background: var(--paper) }
 
 /* A slider that takes the focus is scrolled clear of the counter. */
-.bench { --counter-room: 12rem }
-.bench:has(.bench-warning) { --counter-room: min(15rem, 75dvh) }
+.weighing { --counter-room: 12rem }
+.weighing:has(.bench-warning) { --counter-room: min(15rem, 75dvh) }
 .ingredient input { scroll-margin-bottom: var(--counter-room) }
 
 @media (max-width: 44rem), (max-height: 36rem) {
@@ -40,7 +40,7 @@ figure { position: sticky; top: 0 }
 
 /* In an upright or narrow window there's no room beside the sliders, so the chart goes under them. */
 @media (max-width: 44rem) and (orientation: portrait), (max-width: 34rem) {
-  .bench { display: block }
+  .weighing { display: block }
   figure { position: static }
   figure :global(.chart) { max-height: max(30svh, 9rem) }
 

@@ -136,7 +136,7 @@ pub view Blending(job: Job) {
       "After this last order, the apothecary will buy what's left in your jars."
     </p>
   }
-  <div class="bench">
+  <div class="weighing">
     <div class="ingredients">
       <Hint terms={@terms} jars={@jars}/>
       <ul>
@@ -159,7 +159,7 @@ pub view Blending(job: Job) {
       </figure>
       <footer class="counter">
         // It's beside the button, since the top of the room may have scrolled away.
-        if @is_last_order and game.now.batch is some(work) and work.has_blue_left() {
+        if @is_last_order and game.now.batch is some(batch) and batch.has_blue_left() {
           <p class="bench-warning">
             "What's on your bench will be thrown out, and will fetch nothing."
           </p>

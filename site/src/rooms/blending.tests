@@ -217,7 +217,7 @@ test "a new game's jars aren't drawn on by the last game's blends" {
   tab.click("Blending")
   pour(tab, 1, 20)
   for step in ["Chapel", "New game", "Start again"] { tab.click(step) }
-  tab.click(css(".offer:first-child button"))
+  tab.click(css(".stone:first-child button"))
   for step in ["Turn the pestle", "Stop and knead", "Wash the dough"] { tab.click(step) }
   expect open_blend(tab, :shepherd_sky) == ["0"]
 }

@@ -18,7 +18,7 @@ table reputation(fortune: Size) -> Str {
   else        => "the seller of the best blue in Italy"
 }
 
-fn prior_offers(books: Shop) -> Text {
+fn prior_terms(books: Shop) -> Text {
   rate = words.soldi(fine_per_day)
   if books.days_late() > 0 {
     return "It's too late for the prior's reward, but the painters still need their blue. When the chapel is finished, he'll fine you {rate} for each day after day {feast_day}. So far that's {words.soldi(books.fine())}."
@@ -124,7 +124,7 @@ pub view Chapel() {
   if game.now.is_finished() {
     <Ending/>
   } else {
-    <header><h2>"The chapel"</h2><p>{prior_offers(game.now)}</p></header>
+    <header><h2>"The chapel"</h2><p>{prior_terms(game.now)}</p></header>
   }
   <Zoomable label="The chapel wall"><Wall sales={game.now.sales}/></Zoomable>
   <ul>

@@ -28,8 +28,8 @@ fn advice(powder: Powder) -> Text {
   "The blue has paled by {lost}. Robes want it deep, but a day sky wants it pale."
 }
 
-pub view Grinding(work: Batch) {
-  powder = work.powder
+pub view Grinding(batch: Batch) {
+  powder = batch.powder
   (outside, heart) = (powder.stone.outside, powder.stone.heart)
 
   <header class="with-emblem">
@@ -59,10 +59,10 @@ pub view Grinding(work: Batch) {
     </figure>
   </div>
   <footer class="row">
-    <button class="primary" autofocus disabled={not work.can_grind()} on.click={game.grind()}>
+    <button class="primary" autofocus disabled={not batch.can_grind()} on.click={game.grind()}>
       "Turn the pestle"
     </button>
-    <button disabled={not work.can_knead()} on.click={game.knead()}>"Stop and knead"</button>
+    <button disabled={not batch.can_knead()} on.click={game.knead()}>"Stop and knead"</button>
     <p role="status" class="advice">{advice(powder)}</p>
   </footer>
 }

@@ -6,7 +6,7 @@ import ../rules/shelf { Jar, most_jars }
 import ../rules/shop { apothecary_price }
 import ../words
 
-action offer_to_apothecary(jar: Jar) {
+action ask_to_sell_off(jar: Jar) {
   skip if running
 
   is_agreed = await dialog.confirm(
@@ -25,7 +25,7 @@ view ShelvedJar(jar: Jar) {
     <button
       class="plain"
       aria-label="Jar {jar.number}: {words.grains(held.grains)}, depth {held.depth}, purity {held.purity}"
-      on.click={offer_to_apothecary(jar)}
+      on.click={ask_to_sell_off(jar)}
     >
       <Flask jar={jar}/>
       <b>{words.grains(held.grains)}</b>

@@ -12,8 +12,8 @@ test "the ledger follows each grain to where it is now" {
   books.sell_off(books.jars[4])
   books.buy_tool(:horsehair)
   work_stone(edit books, free_stone, turns: 1)
-  work = books.batch else panic("a stone was just bought")
-  (second, sifted) = (work.powder.stone.outside.grains, work.powder.siftings())
+  batch = books.batch else panic("a stone was just bought")
+  (second, sifted) = (batch.powder.stone.outside.grains, batch.powder.siftings())
 
   tab = open_game(books)
   tab.click("Ledger")

@@ -31,7 +31,7 @@ view Listing(tool: Tool) {
     <div class="deal">
       if game.now.tools.has(tool) {
         <b>"Yours"</b>
-      } else if not game.now.is_offered(tool) and tools.needed_for(tool) is some(earlier) {
+      } else if not game.now.is_for_sale(tool) and tools.needed_for(tool) is some(earlier) {
         <i class="muted">"{words.soldi(tool.price)}, after the {earlier.title}"</i>
       } else {
         <button

@@ -35,7 +35,7 @@ test "a letter to Venice brings its stone to the stall" {
   tab.click("Outfitter")
   tab.click("Buy for 110 soldi, Letter to Venice")
   tab.click("Workshop")
-  expect tab.texts(css(".offer h3"))
+  expect tab.texts(css(".stone h3"))
     == ["Venetian stone", "Venetian stone", "Pedlar's stone", "Mason's offcut"]
 }
 

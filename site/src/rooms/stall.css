@@ -1,9 +1,9 @@
 .welcome { margin-bottom: 0.75rem; padding-bottom: 0.75rem; border-bottom: 1px solid var(--border); font-size: 1.12rem; font-style: italic; color: #1c36ad }
-.offers { display: grid; grid-template-columns: repeat(4, 1fr); gap: 1rem; margin-bottom: 1.25rem }
-.offer { display: flex; flex-direction: column; text-align: center; animation: arrive 0.4s }
-.offer p { font-size: 0.92rem }
-.offer p:last-of-type { margin-bottom: 0.6rem }
-.offer button { margin-top: auto; width: 100% }
+.stones { display: grid; grid-template-columns: repeat(4, 1fr); gap: 1rem; margin-bottom: 1.25rem }
+.stone { display: flex; flex-direction: column; text-align: center; animation: arrive 0.4s }
+.stone p { font-size: 0.92rem }
+.stone p:last-of-type { margin-bottom: 0.6rem }
+.stone button { margin-top: auto; width: 100% }
 
 .cloth {
   margin-bottom: 0.6rem;
@@ -15,9 +15,9 @@
 .cloth :global(.rock) { scale: var(--size) }
 
 @media (max-width: 44rem) {
-  .offers { grid-template-columns: 1fr 1fr }
+  .stones { grid-template-columns: 1fr 1fr }
 }
 
 @media (width < 22rem) {
-  .offers { grid-template-columns: 1fr }
+  .stones { grid-template-columns: 1fr }
 }

@@ -7,11 +7,11 @@ import ../words
 
 fn nearest_five(number: Int) -> Int { (number + 2) / 5 * 5 }
 
-view Offer(stone: Outside, position: Int) {
+view StoneForSale(stone: Outside, position: Int) {
   price = stone.price()
-  offer = if price == 0 { "Take it free" } else { "Buy for {words.soldi(price)}" }
+  label = if price == 0 { "Take it free" } else { "Buy for {words.soldi(price)}" }
 
-  <li class="offer">
+  <li class="stone">
     <div class="cloth" style.--size={(F64(stone.grains) / 460.0).cbrt()}>
       <Rock shape={stone.shape} richness={stone.richness} depth={stone.depth}/>
     </div>
@@ -21,11 +21,11 @@ view Offer(stone: Outside, position: Int) {
     <p class="muted">"Depth near {nearest_five(stone.depth)}"</p>
     <button
       class.primary={price > 0}
-      aria-label="{offer}, stone {position + 1}"
+      aria-label="{label}, stone {position + 1}"
       disabled={game.now.purse < price}
       on.click={game.buy_stone(stone)}
     >
-      {offer}
+      {label}
     </button>
   </li>
 }
@@ -42,9 +42,9 @@ pub view Stall() {
       "Fewer white veins promise more pigment, but you won't know a stone's heart until you've paid."
     </p>
   </header>
-  <ul class="offers">
+  <ul class="stones">
     for position, stone in game.now.stall() key (position, stone.shape) {
-      <Offer stone={stone} position={position}/>
+      <StoneForSale stone={stone} position={position}/>
     }
   </ul>
   <footer class="row">

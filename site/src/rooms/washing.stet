@@ -5,18 +5,18 @@ import ../rules/batch { Batch }
 import ../words
 import ./grinding { Prospects }
 
-fn advice(work: Batch, is_shelf_full: Bool) -> Text {
-  washing = work.next_washing() else return "The dough has no blue left to give."
+fn advice(batch: Batch, is_shelf_full: Bool) -> Text {
+  washing = batch.next_washing() else return "The dough has no blue left to give."
   if is_shelf_full {
     return "The shelf is full. Fill an order, or sell a jar to the apothecary."
   }
 
-  next = work.powder.yield_of(washing)
+  next = batch.powder.yield_of(washing)
   "The {words.ordinal(washing)} washing will give {words.grains(next.grains)} of depth {next.depth} and purity {next.purity}."
 }
 
-pub view WashingOut(work: Batch) {
-  can_wash = work.next_washing() is not none and not game.now.is_shelf_full()
+pub view WashingOut(batch: Batch) {
+  can_wash = batch.has_blue_left() and not game.now.is_shelf_full()
 
   <header>
     <h2>"Wash out the blue"</h2>
@@ -26,16 +26,16 @@ pub view WashingOut(work: Batch) {
   </header>
   <div class="halves">
     <div>
-      <Basin work={work} class="scene" on.click={if can_wash { game.wash() }}/>
+      <Basin batch={batch} class="scene" on.click={if can_wash { game.wash() }}/>
       <dl class="readings">
-        <div><dt>"The stone"</dt><dd>{words.grains(work.powder.stone.outside.grains)}</dd></div>
-        <div><dt>"In the dough"</dt><dd>"{work.left}"</dd></div>
-        <div><dt>"Pigment"</dt><dd>"{work.pigment}"</dd></div>
-        <div><dt>"Sifted out"</dt><dd>"{work.waste}"</dd></div>
+        <div><dt>"The stone"</dt><dd>{words.grains(batch.powder.stone.outside.grains)}</dd></div>
+        <div><dt>"In the dough"</dt><dd>"{batch.left}"</dd></div>
+        <div><dt>"Pigment"</dt><dd>"{batch.pigment}"</dd></div>
+        <div><dt>"Sifted out"</dt><dd>"{batch.waste}"</dd></div>
       </dl>
     </div>
     <figure>
-      <Prospects powder={work.powder} washings_done={work.washings}/>
+      <Prospects powder={batch.powder} washings_done={batch.washings}/>
       <figcaption>
         "A gray jar can still be worth its day, since it stretches a fine one in a blend."
       </figcaption>
@@ -45,10 +45,10 @@ pub view WashingOut(work: Batch) {
     <button class="primary" autofocus disabled={not can_wash} on.click={game.wash()}>
       "Wash the dough"
     </button>
-    <p role="status" class="advice">{advice(work, game.now.is_shelf_full())}</p>
+    <p role="status" class="advice">{advice(batch, game.now.is_shelf_full())}</p>
     <button
-      autofocus={work.next_washing() is none}
-      disabled={work.washings == 0 and work.next_washing() is not none}
+      autofocus={not batch.has_blue_left()}
+      disabled={batch.washings == 0 and batch.has_blue_left()}
       on.click={game.clear_bench()}
     >
       "Throw out the rest"

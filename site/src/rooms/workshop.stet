@@ -5,8 +5,8 @@ import ./stall { Stall }
 import ./washing { WashingOut }
 
 pub view Workshop() {
-  if game.now.batch is some(work) {
-    if work.is_kneaded { <WashingOut work={work}/> } else { <Grinding work={work}/> }
+  if game.now.batch is some(batch) {
+    if batch.is_kneaded { <WashingOut batch={batch}/> } else { <Grinding batch={batch}/> }
   } else {
     <Stall/>
   }

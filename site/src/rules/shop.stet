@@ -24,7 +24,7 @@ pub const opening_purse = 60
 pub table Refusal | reason: Str {
   too_poor        | "There isn't enough in your purse."
   bench_in_use    | "Finish the stone on your bench first."
-  not_on_offer    | "That isn't on offer now."
+  unavailable     | "That isn't on offer now."
   nothing_to_wash | "There's no dough to wash."
   shelf_full      | "The shelf is full."
   falls_short     | "That jar doesn't meet the order."

@@ -39,6 +39,6 @@ pub fn Shop.sell_off(edit self, chosen: Jar) {
   })
 
   if @is_finished() { fail Refusal.shop_closed }
-  position = @jars.find(chosen) else fail Refusal.not_on_offer
+  position = @jars.find(chosen) else fail Refusal.unavailable
   hand_to_apothecary(edit self, position)
 }

@@ -5,7 +5,7 @@ test "a full shelf stops the washing until a jar is sold off" {
   expect wash_out(edit shop, free_stone) fails Refusal.shelf_full
   fifth = shop.jars[4]
   shop.sell_off(fifth)
-  expect shop.sell_off(fifth) fails Refusal.not_on_offer
+  expect shop.sell_off(fifth) fails Refusal.unavailable
   shop.wash()
   expect shop.jars.map(jar => jar.number) == [1, 2, 3, 4, 6, 7, 8, 9, 10, 11]
 }

@@ -9,7 +9,7 @@ test "the apothecary buys each jar that's left, once and in no time" {
   (day, fortune) = each((80, 3063), (70, 3163))
   var books = overstocked(day: day)
   sell_madonnas_robe(edit books)
-  expect sell_madonnas_robe(edit books) fails Refusal.not_on_offer
+  expect sell_madonnas_robe(edit books) fails Refusal.unavailable
   expect books.sell_off(overstocked().jars[1]) fails Refusal.shop_closed
   expect books.clearance == Clearance { jars: 3, grains: 95, paid: 63 }
   expect (books.day, books.purse) == (day, fortune)
@@ -76,9 +76,9 @@ test "whatever is on the bench is thrown out, and fetches nothing" {
 test "the bench is left alone until the last order" {
   var books = staged(:annunciation_robe, overstocked().jars)
   books.buy_stone(books.stall()[free_stone])
-  work = copy books.batch
+  on_bench = copy books.batch
   sell_madonnas_robe(edit books)
-  expect books.batch == work
+  expect books.batch == on_bench
 }
 
 data Spare { grains: u8, depth: Percent, purity: Percent, is_sold_by_hand: Bool }
@@ -125,7 +125,7 @@ test "the prior fines each day after the feast, as far as the purse and the last
   var shop = nearly_finished(day)
   sell_madonnas_robe(edit shop)
   expect (shop.fine_taken, shop.purse) == (taken, fortune)
-  expect sell_madonnas_robe(edit shop) fails Refusal.not_on_offer
+  expect sell_madonnas_robe(edit shop) fails Refusal.unavailable
   expect (shop.fine_taken, shop.purse) == (taken, fortune)
 }
 
@@ -151,7 +151,7 @@ test "after the feast, holding back the last order to wash for the apothecary ne
   var shop = Shop { ..nearly_finished(feast_day), seed, tools: Tool.all }
   work_stone(edit shop, position % 4, turns: 7)
   for _ in 0..=washings % 5 {
-    if shop.batch?.next_washing() is none { break }
+    if shop.batch?.has_blue_left() != true { break }
     shop.wash()
     shop.sell_off(shop.jars[1])
   }
@@ -178,7 +178,7 @@ test "finishing the chapel breaks a promise that isn't yet due" {
 test "an unanswered offer is gone when the chapel is finished" {
   var books = with_deals(nearly_finished(20), unanswered: [taddeos_sky()])
   sell_madonnas_robe(edit books)
-  expect books.accept(taddeos_sky()) fails Refusal.not_on_offer
+  expect books.accept(taddeos_sky()) fails Refusal.unavailable
   expect books.purse == 3600
 }
 

@@ -53,7 +53,7 @@ pub fn Shop.buy_stone(edit self, chosen: Outside) {
 
   if @is_finished() { fail Refusal.shop_closed }
   if @batch is not none { fail Refusal.bench_in_use }
-  stone = @stones().first_where(stone => stone.outside == chosen) else fail Refusal.not_on_offer
+  stone = @stones().first_where(stone => stone.outside == chosen) else fail Refusal.unavailable
   if @purse < chosen.price() { fail Refusal.too_poor }
   @purse -= chosen.price()
   @grains_bought += chosen.grains
@@ -61,7 +61,7 @@ pub fn Shop.buy_stone(edit self, chosen: Outside) {
   @wait_for_stones()
 }
 
-pub fn Shop.is_offered(self, tool: Tool) -> Bool {
+pub fn Shop.is_for_sale(self, tool: Tool) -> Bool {
   claim result == (not @tools.has(tool) and tools.comes_in_turn(tool, @tools))
 
   if tools.needed_for(tool) is some(earlier) and not @tools.has(earlier) { return false }
@@ -69,12 +69,12 @@ pub fn Shop.is_offered(self, tool: Tool) -> Bool {
 }
 
 pub fn Shop.can_buy(self, tool: Tool) -> Bool {
-  not @is_finished() and @is_offered(tool) and @purse >= tool.price
+  not @is_finished() and @is_for_sale(tool) and @purse >= tool.price
 }
 
 pub fn Shop.buy_tool(edit self, tool: Tool) {
   claim succeeds == old @can_buy(tool)
-  claim succeeds == (not old @is_finished() and old @is_offered(tool) and old @purse >= tool.price)
+  claim succeeds == (not old @is_finished() and old @is_for_sale(tool) and old @purse >= tool.price)
   claim if succeeds { @purse == old @purse - tool.price }
   claim if succeeds { @tools == old @tools + [tool] }
 
@@ -86,7 +86,7 @@ pub fn Shop.buy_tool(edit self, tool: Tool) {
   }
 
   if @is_finished() { fail Refusal.shop_closed }
-  if not @is_offered(tool) { fail Refusal.not_on_offer }
+  if not @is_for_sale(tool) { fail Refusal.unavailable }
   if @purse < tool.price { fail Refusal.too_poor }
   @purse -= tool.price
   @tools.push(tool)

@@ -36,9 +36,9 @@ pub fn Shop.is_finished(self) -> Bool {
 }
 
 pub fn Shop.sell(edit self, order: Order, scoops: [Scoop]) {
-  spec offered = shelf.mix(old @jars, scoops)
+  spec mixed = shelf.mix(old @jars, scoops)
   spec left = shelf.remains(old @jars, scoops)
-  claim succeeds == (old @open_orders().has(order) and meets(offered, order.terms()))
+  claim succeeds == (old @open_orders().has(order) and meets(mixed, order.terms()))
   claim identical(self, Shop {
     ..old self,
     jars: @jars,
@@ -54,31 +54,31 @@ pub fn Shop.sell(edit self, order: Order, scoops: [Scoop]) {
   })
 
   claim if succeeds {
-    @sales == old @sales + [Sale { order, jar: offered, paid: order.payment(offered) }]
+    @sales == old @sales + [Sale { order, jar: mixed, paid: order.payment(mixed) }]
   }
 
   // The painter gets the very blue that left the shelf, so blending can't make up any quality.
-  claim if succeeds { shelf.is_divided_into(old @jars, left, offered) }
+  claim if succeeds { shelf.is_divided_into(old @jars, left, mixed) }
   claim if succeeds { has_offers_in_turn(self, old self, order.picture) }
 
   // Any sale but the last takes just its blend, and pays just its price.
   claim if succeeds and not @is_finished() {
     @jars == left
       and shelf.are_left_of(@jars, old @jars, scoops)
-      and @purse == old @purse + order.payment(offered)
+      and @purse == old @purse + order.payment(mixed)
       and @batch == old @batch
       and @accounts == old @accounts
   }
 
   // The last one closes the shop too. These three rules are in closing.stet.
   claim if succeeds and @is_finished() {
-    in_hand = old @purse + order.payment(offered) + left.sum(apothecary_price)
+    in_hand = old @purse + order.payment(mixed) + left.sum(apothecary_price)
     is_cleared_out(self, old self, left)
       and is_settled(self, in_hand)
       and wrongs_nobody(self, in_hand)
   }
 
-  if not @open_orders().has(order) { fail Refusal.not_on_offer }
+  if not @open_orders().has(order) { fail Refusal.unavailable }
   jar = shelf.mix(@jars, scoops)
   if not order.terms().accepts(jar) { fail Refusal.falls_short }
   paid = order.payment(jar)

@@ -82,7 +82,7 @@ pub fn Shop.accept(edit self, chosen: Commission) {
   claim if succeeds { has_moved_to(@deals, old @deals, chosen, :accepted) }
   claim if succeeds { @commissions(:promised).has(chosen) }
 
-  at = @find_deal(chosen, :on_offer) else fail Refusal.not_on_offer
+  at = @find_deal(chosen, :on_offer) else fail Refusal.unavailable
   @deals[at].stage = :accepted
   @purse += chosen.advance()
 }
@@ -92,22 +92,20 @@ pub fn Shop.decline(edit self, chosen: Commission) {
   claim identical(self, Shop { ..old self, deals: @deals })
   claim if succeeds { has_moved_to(@deals, old @deals, chosen, :declined) }
 
-  at = @find_deal(chosen, :on_offer) else fail Refusal.not_on_offer
+  at = @find_deal(chosen, :on_offer) else fail Refusal.unavailable
   @deals[at].stage = :declined
 }
 
 pub fn Shop.deliver(edit self, chosen: Commission, scoops: [Scoop]) -> Blend {
-  spec offered = shelf.mix(old @jars, scoops)
-  claim succeeds == (old @commissions(:promised).has(chosen) and meets(offered, chosen.terms))
+  spec mixed = shelf.mix(old @jars, scoops)
+  claim succeeds == (old @commissions(:promised).has(chosen) and meets(mixed, chosen.terms))
   claim identical(self, Shop { ..old self, jars: @jars, deals: @deals, purse: @purse })
   claim if succeeds { @day <= chosen.due_day() and not @is_finished() }
   claim if succeeds { shelf.are_left_of(@jars, old @jars, scoops) }
-  claim if succeeds {
-    has_moved_to(@deals, old @deals, chosen, :delivered(offered))
-  }
+  claim if succeeds { has_moved_to(@deals, old @deals, chosen, :delivered(mixed)) }
 
   claim if succeeds {
-    result == offered and @purse == old @purse + chosen.payment(offered)
+    result == mixed and @purse == old @purse + chosen.payment(mixed)
   }
 
   at = @find_deal(chosen, :promised) else fail Refusal.not_promised

@@ -51,15 +51,15 @@ test "an offer is answered once, in no time, and a yes pays the advance" {
   var books = with_deals(midway(20), unanswered: [taddeos_sky()])
   is_accepted = each(true, false)
   if is_accepted { books.accept(taddeos_sky()) } else { books.decline(taddeos_sky()) }
-  expect books.accept(taddeos_sky()) fails Refusal.not_on_offer
-  expect books.decline(taddeos_sky()) fails Refusal.not_on_offer
+  expect books.accept(taddeos_sky()) fails Refusal.unavailable
+  expect books.decline(taddeos_sky()) fails Refusal.unavailable
   expect books.day == 20 and books.purse == if is_accepted { 347 } else { 300 }
 }
 
 test "an unanswered offer is gone when the day moves on" {
   var books = with_deals(midway(20), unanswered: [taddeos_sky()])
   books.wash()
-  expect books.accept(taddeos_sky()) fails Refusal.not_on_offer
+  expect books.accept(taddeos_sky()) fails Refusal.unavailable
   expect (books.day, books.purse, books.owed()) == (21, 300, 0)
 }
 
