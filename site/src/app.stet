@@ -107,8 +107,8 @@ view Page() {
         </aside>
       }
     </div>
-    if game.unveiled is some((job, jar)) {
-      <Unveiling job={job} jar={jar} on.close={game.end_unveiling()}/>
+    if game.unveiled is some((job, blend)) {
+      <Unveiling job={job} blend={blend} on.close={game.end_unveiling()}/>
     } else if game.announced is some(offer) {
       <Announcement key={offer.work} offer={offer}/>
     }

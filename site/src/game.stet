@@ -23,7 +23,7 @@ live saved = storage.slot("shop", unsaved_game(@first_seed))
 pub live now = @saved.value
 pub live was_save_unreadable = @saved.is_unreadable
 
-// The jar that was just sold, for as long as its picture is being shown.
+// The blend that was just sold, for as long as its picture is being shown.
 pub var unveiled: (Job, Blend)? = none
 
 // The offers that this tab has yet to put to the player: those that its own sales bring, and any
@@ -73,8 +73,8 @@ pub fn wait_for_stones() { attempt(:wait_for_stones) }
 pub fn wash() { attempt(:wash) }
 
 fn deliver(promise: Commission, scoops: [Scoop]) {
-  jar = @saved.change(it => it.deliver(promise, scoops)) catch refusal { return explain(refusal) }
-  @unveiled = (Job.town(promise), jar)
+  blend = @saved.change(it => it.deliver(promise, scoops)) catch refusal { return explain(refusal) }
+  @unveiled = (Job.town(promise), blend)
 }
 
 pub fn sell(job: Job, scoops: [Scoop]) {

@@ -70,8 +70,8 @@ test "a save is refused if a sale falls short or is repeated, or a commission co
 
 // Whether a save loads if its jars have become these deliveries of one sky, so its grains add up.
 fn loads_with_deliveries(delivered: [Blend]) -> Bool {
-  books = midway(20, held: delivered.map(jar => (jar.grains, 50, 45)))
-  deals = delivered.map(jar => Deal { commission: taddeos_sky(), stage: :delivered(jar) })
+  books = midway(20, held: delivered.map(blend => (blend.grains, 50, 45)))
+  deals = delivered.map(blend => Deal { commission: taddeos_sky(), stage: :delivered(blend) })
   forged(books, json.fill(`{"jars":[],"deals":?}`, deals)) is not none
 }
 
@@ -132,4 +132,9 @@ test "a game that was finished before the shop was cleared out keeps its fortune
 
   var books = json.decode<Shop>(before_clearing_out.utf8_lossy())
   expect books.sell_off(books.jars[0]) fails Refusal.shop_closed
+}
+
+test "a save is still written with the names that earlier versions gave it" {
+  written = before_clearing_out.utf8_lossy()
+  expect json.encode(json.decode<Shop>(written)) == written.trim()
 }

@@ -1,18 +1,18 @@
-// The picture or the work that a job is for, with this jar's blue in it.
+// The picture or the work that a job is for, with this blend's blue in it.
 import ../rules/jobs { Job }
 import ../rules/pigment { Blend }
 import ../rules/shop { Sale }
 import ./wall { Fresco }
 import ./works { TownWork }
 
-pub view Artwork(job: Job, jar: Blend, sales: [Sale], ...div) {
+pub view Artwork(job: Job, blend: Blend, sales: [Sale], ...div) {
   <div class="artwork" ...>
     match job {
       :chapel(order) => <Fresco
         picture={order.picture}
-        sales={sales + [Sale { order, jar, paid: 0 }]}
+        sales={sales + [Sale { order, jar: blend, paid: 0 }]}
       />
-      :town(commission) => <TownWork commission={commission} shade={jar.shade()}/>
+      :town(commission) => <TownWork commission={commission} shade={blend.shade()}/>
     }
   </div>
 }

@@ -167,13 +167,13 @@ pub view Blending(job: Job) {
         <Artwork
           class="preview"
           job={job}
-          jar={@mixed}
+          blend={@mixed}
           sales={game.now.sales}
           role="img"
           aria-label="The picture in this blend"
         />
         <div class="judgment">
-          <Readings terms={@terms} jar={@mixed}/>
+          <Readings terms={@terms} blend={@mixed}/>
           <p role="status" class="advice">
             {verdict(@terms, @mixed)}
             if @is_unanswered and @terms.accepts(@mixed) { " Accept the offer first." }

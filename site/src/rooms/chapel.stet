@@ -84,8 +84,8 @@ view Sample(sale: Sale) {
 }
 
 view Delivered(deal: Deal) {
-  :delivered(jar) = deal.stage else return
-  shade = jar.shade() else return
+  :delivered(blend) = deal.stage else return
+  shade = blend.shade() else return
   kept = deal.commission
 
   <li class="work">
@@ -93,7 +93,7 @@ view Delivered(deal: Deal) {
     <Label
       title={words.title(:town(kept))}
       shade={shade}
-      paid={kept.advance() + kept.payment(jar)}
+      paid={kept.advance() + kept.payment(blend)}
     />
   </li>
 }

@@ -186,7 +186,7 @@ test "each sample is the color of its own sale" {
   put_offers_aside(tab)
   tab.click("Chapel")
   for i, sale in books.sales {
-    blue = color_of(sale.jar.shade() else panic("no jar is sold empty"))
+    blue = color_of(sale.jar.shade() else panic("no blend is sold empty"))
     style = tab.attribute(css(".sample:nth-child({i + 1}) .swatch"), "style")
     expect style == "background-color: rgb({blue.red()}, {blue.green()}, {blue.blue()});"
   }

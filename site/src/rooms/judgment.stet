@@ -7,23 +7,23 @@ import ../rules/pigment { Blend }
 import ../rules/shelf { Jar }
 import ../words
 
-fn complaint(terms: Terms, fault: Fault, jar: Blend) -> Text {
+fn complaint(terms: Terms, fault: Fault, blend: Blend) -> Text {
   match fault {
-    :wrong_weight => "It's {words.grains(terms.grains - jar.grains)} short."
+    :wrong_weight => "It's {words.grains(terms.grains - blend.grains)} short."
     :too_pale => "It's too pale."
     :too_deep => "It's too deep."
     :too_gray => "It's too gray."
   }
 }
 
-pub fn verdict(terms: Terms, jar: Blend) -> Text {
+pub fn verdict(terms: Terms, blend: Blend) -> Text {
   painter = terms.painter
-  if not terms.accepts(jar) {
-    faults = Fault.all.filter(fault => terms.finds(fault, jar))
-    return faults.map(fault => complaint(terms, fault, jar)).join(" ")
+  if not terms.accepts(blend) {
+    faults = Fault.all.filter(fault => terms.finds(fault, blend))
+    return faults.map(fault => complaint(terms, fault, blend)).join(" ")
   }
 
-  steps = terms.steps_seen(jar)
+  steps = terms.steps_seen(blend)
   if steps == 0 { return "{painter.title} will take it." }
   "{painter.title} can see that it's {steps.with_noun("step", "steps")} better."
 }
@@ -38,34 +38,34 @@ view Reading(name: Str, wanted: Str, value: Str, is_met: Bool) {
 }
 
 // Readings are rounded down, so a sky that's a hair too deep would otherwise seem to be in range.
-fn depth_reading(terms: Terms, jar: Blend) -> Text {
-  depth = jar.shade()?.depth
-  is_just_over = terms.finds(:too_deep, jar) and depth == terms.most_depth() * 10
+fn depth_reading(terms: Terms, blend: Blend) -> Text {
+  depth = blend.shade()?.depth
+  is_just_over = terms.finds(:too_deep, blend) and depth == terms.most_depth() * 10
   if is_just_over { "over {terms.most_depth()}" } else { words.tenths(depth) }
 }
 
-pub view Readings(terms: Terms, jar: Blend) {
-  shade = jar.shade()
-  is_off_depth = terms.finds(:too_pale, jar) or terms.finds(:too_deep, jar)
+pub view Readings(terms: Terms, blend: Blend) {
+  shade = blend.shade()
+  is_off_depth = terms.finds(:too_pale, blend) or terms.finds(:too_deep, blend)
 
   <dl class="readings">
     <Reading
       name="Grains"
       wanted="{terms.grains}"
-      value="{jar.grains}"
-      is_met={not terms.finds(:wrong_weight, jar)}
+      value="{blend.grains}"
+      is_met={not terms.finds(:wrong_weight, blend)}
     />
     <Reading
       name="Depth"
       wanted={words.depth_wanted(terms)}
-      value={depth_reading(terms, jar)}
+      value={depth_reading(terms, blend)}
       is_met={shade is not none and not is_off_depth}
     />
     <Reading
       name="Purity"
       wanted="{terms.purity}+"
       value={words.tenths(shade?.purity)}
-      is_met={shade is not none and not terms.finds(:too_gray, jar)}
+      is_met={shade is not none and not terms.finds(:too_gray, blend)}
     />
   </dl>
 }

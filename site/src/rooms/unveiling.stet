@@ -15,16 +15,16 @@ fn receipt(job: Job, tip: Int) -> Text {
   if tip == 0 { "{fee}." } else { "{fee}, and a tip of {tip}." }
 }
 
-pub view Unveiling(job: Job, jar: Blend, on.close) {
+pub view Unveiling(job: Job, blend: Blend, on.close) {
   painter = job.terms().painter
   title: Text = if job is :chapel(order) { order.picture.title } else { words.title(job) }
-  tip = job.advance() + job.payment(jar) - job.fee()
+  tip = job.advance() + job.payment(blend) - job.fee()
 
   // A click outside doesn't close this kind of dialog, so it outlasts a double click on Sell.
   <dialog.AlertDialog class="unveiling" aria-label={title} on.close={on.close()}>
     <div class="stack fresh-{job.terms().part.name}">
       <h2>{title}</h2>
-      <Artwork class="picture" job={job} jar={jar} sales={game.now.sales} aria-hidden="true"/>
+      <Artwork class="picture" job={job} blend={blend} sales={game.now.sales} aria-hidden="true"/>
       <div class="with-emblem">
         <Portrait painter={painter}/>
         <div>

@@ -65,14 +65,14 @@ pub fn Commission.forfeit(self) -> Size {
 }
 
 // What's paid on delivery, since the advance has been paid already.
-pub fn Commission.payment(self, jar: Blend) -> Size {
-  require @terms.accepts(jar)
-  claim @advance() + result == @fee() + min(@terms.steps_seen(jar), 4) * (@fee() / 20)
+pub fn Commission.payment(self, blend: Blend) -> Size {
+  require @terms.accepts(blend)
+  claim @advance() + result == @fee() + min(@terms.steps_seen(blend), 4) * (@fee() / 20)
 
-  // However fine the jar, the tips never come to more than a fifth of the fee.
+  // However fine the blend, the tips never come to more than a fifth of the fee.
   claim @fee() <= @advance() + result <= @fee() + @fee() / 5
 
-  steps = min(@terms.steps_seen(jar), most_steps_tipped)
+  steps = min(@terms.steps_seen(blend), most_steps_tipped)
   @fee() - @advance() + steps * judging.tip_per_step(@fee())
 }
 
@@ -83,7 +83,7 @@ pub Stage is Json
 pub data Deal is Json { commission: Commission, stage: Stage }
 
 pub fn Deal.grains_delivered(self) -> Size {
-  if @stage is :delivered(jar) { jar.grains } else { 0 }
+  if @stage is :delivered(blend) { blend.grains } else { 0 }
 }
 
 // This is worked out from the day, and isn't saved, so no move can forget to end a deal.

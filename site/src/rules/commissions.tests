@@ -9,13 +9,13 @@ test "a commission's fee, advance, forfeit and due day follow from its terms" {
 
 test "a delivery pays the rest of the fee, and tips on all of it for four steps at most" {
   (purity, steps, paid) = each((50, 0, 95), (51, 1, 102), (68, 3, 116), (69, 4, 123), (99, 9, 123))
-  jar = blend_of(150, 50, purity)
-  expect (taddeos_sky().terms.steps_seen(jar), taddeos_sky().payment(jar)) == (steps, paid)
+  blend = blend_of(150, 50, purity)
+  expect (taddeos_sky().terms.steps_seen(blend), taddeos_sky().payment(blend)) == (steps, paid)
 }
 
 test "a robe's steps of depth and of purity count toward the same four" {
-  jar = blend_of(100, 66, 54)
-  expect (caterinas_robe().terms.steps_seen(jar), caterinas_robe().payment(jar)) == (5, 94)
+  blend = blend_of(100, 66, 54)
+  expect (caterinas_robe().terms.steps_seen(blend), caterinas_robe().payment(blend)) == (5, 94)
 }
 
 test "every painter, part and number in range is drawn, and no others" {

@@ -32,12 +32,12 @@ pub fn Job.advance(self) -> Size {
   if self is :town(commission) { commission.advance() } else { 0 }
 }
 
-pub fn Job.payment(self, jar: Blend) -> Size {
-  require @terms().accepts(jar)
+pub fn Job.payment(self, blend: Blend) -> Size {
+  require @terms().accepts(blend)
 
   match self {
-    :chapel(order) => order.payment(jar)
-    :town(commission) => commission.payment(jar)
+    :chapel(order) => order.payment(blend)
+    :town(commission) => commission.payment(blend)
   }
 }
 

@@ -1,4 +1,4 @@
-// The painters, and how they judge a jar against the terms that they've stated.
+// The painters, and how they judge a blend against the terms that they've stated.
 import json { Json }
 import ./pigment { Blend, Percent }
 
@@ -42,47 +42,48 @@ pub fn Terms.most_depth(self) -> Int {
 
 pub type Fault = wrong_weight | too_pale | too_deep | too_gray
 
-pub fn Terms.finds(self, fault: Fault, jar: Blend) -> Bool {
+pub fn Terms.finds(self, fault: Fault, blend: Blend) -> Bool {
   match fault {
-    :wrong_weight => jar.grains != @grains
-    :too_pale => jar.total_depth < @least_depth() * jar.grains
-    :too_deep => jar.total_depth > @most_depth() * jar.grains
-    :too_gray => jar.total_purity < @purity * jar.grains
+    :wrong_weight => blend.grains != @grains
+    :too_pale => blend.total_depth < @least_depth() * blend.grains
+    :too_deep => blend.total_depth > @most_depth() * blend.grains
+    :too_gray => blend.total_purity < @purity * blend.grains
   }
 }
 
-// What the terms ask of the jar's exact averages.
-pub spec fn meets(jar: Blend, terms: Terms) -> Bool {
-  jar.grains == terms.grains
-    and terms.least_depth() * terms.grains <= jar.total_depth <= terms.most_depth() * terms.grains
-    and terms.purity * terms.grains <= jar.total_purity
+// What the terms ask of the blend's exact averages.
+pub spec fn meets(blend: Blend, terms: Terms) -> Bool {
+  blend.grains == terms.grains
+    and terms.least_depth() * terms.grains <= blend.total_depth <= terms.most_depth() * terms.grains
+    and terms.purity * terms.grains <= blend.total_purity
 }
 
-pub fn Terms.accepts(self, jar: Blend) -> Bool {
-  claim result == meets(jar, self)
+pub fn Terms.accepts(self, blend: Blend) -> Bool {
+  claim result == meets(blend, self)
 
   // This reads the fields directly, so a slip in the helpers above can't change it too.
-  spec off_by = jar.total_depth - @depth * @grains
+  spec off_by = blend.total_depth - @depth * @grains
   spec leeway = @painter.eye * @grains
   spec has_depth = if @part == :sky {
     -leeway <= off_by <= leeway
   } else {
-    off_by >= 0 and jar.total_depth <= 100 * @grains
+    off_by >= 0 and blend.total_depth <= 100 * @grains
   }
 
-  claim result == (jar.grains == @grains and has_depth and jar.total_purity >= @purity * @grains)
+  claim result
+    == (blend.grains == @grains and has_depth and blend.total_purity >= @purity * @grains)
 
-  not Fault.all.any(fault => @finds(fault, jar))
+  not Fault.all.any(fault => @finds(fault, blend))
 }
 
-// How many steps better than the terms the jar looks to its painter. Only a robe gains by depth.
-pub fn Terms.steps_seen(self, jar: Blend) -> Size {
-  require @accepts(jar)
+// How many steps better than the terms the blend looks to its painter. Only a robe gains by depth.
+pub fn Terms.steps_seen(self, blend: Blend) -> Size {
+  require @accepts(blend)
 
   step = @eye() * @grains
-  purer = (jar.total_purity - @purity * @grains) / step
+  purer = (blend.total_purity - @purity * @grains) / step
   if @part == :sky { return purer }
-  purer + (jar.total_depth - @depth * @grains) / step
+  purer + (blend.total_depth - @depth * @grains) / step
 }
 
 pub fn tip_per_step(fee: Size) -> Size { fee / 20 }

@@ -53,14 +53,14 @@ claim every one: Order {
   }
 }
 
-pub fn Order.payment(self, jar: Blend) -> Size {
-  require @terms().accepts(jar)
+pub fn Order.payment(self, blend: Blend) -> Size {
+  require @terms().accepts(blend)
   claim result >= @fee
 
   // A painter tips when the difference is one that they can see, and only then.
-  spec looks_purer = jar.total_purity >= (@purity + @picture.painter.eye) * @grains
-  spec looks_deeper = jar.total_depth >= (@depth + @picture.painter.eye) * @grains
+  spec looks_purer = blend.total_purity >= (@purity + @picture.painter.eye) * @grains
+  spec looks_deeper = blend.total_depth >= (@depth + @picture.painter.eye) * @grains
   claim (result > @fee) == (looks_purer or (@part == :robe and looks_deeper))
 
-  @fee + @terms().steps_seen(jar) * judging.tip_per_step(@fee)
+  @fee + @terms().steps_seen(blend) * judging.tip_per_step(@fee)
 }

@@ -14,11 +14,11 @@ test "a robe can be too pale, but never too deep" {
 }
 
 test "the dimmest eye still refuses a jar that's one grain too gray" {
-  jar = blend([
+  mixed = blend([
     Pigment { grains: 49, depth: 45, purity: 35 },
     Pigment { grains: 1, depth: 45, purity: 34 },
   ])
-  expect Fault.all.filter(fault => Order.shepherd_sky.terms().finds(fault, jar)) == [:too_gray]
+  expect Fault.all.filter(fault => Order.shepherd_sky.terms().finds(fault, mixed)) == [:too_gray]
 }
 
 test "a jar has to weigh what was ordered" {

@@ -16,10 +16,10 @@ pub type Move =
   | buy_tool(Tool)
 
 fn shortfall(terms: Terms, jars: [Jar], scoops: [Scoop]) -> Int {
-  jar = shelf.mix(jars, scoops)
-  too_gray = terms.purity * jar.grains - jar.total_purity
-  too_pale = terms.least_depth() * jar.grains - jar.total_depth
-  too_deep = jar.total_depth - terms.most_depth() * jar.grains
+  blend = shelf.mix(jars, scoops)
+  too_gray = terms.purity * blend.grains - blend.total_purity
+  too_pale = terms.least_depth() * blend.grains - blend.total_depth
+  too_deep = blend.total_depth - terms.most_depth() * blend.grains
   max(0, too_gray) + max(0, too_pale) + max(0, too_deep)
 }
 

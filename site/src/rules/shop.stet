@@ -64,7 +64,7 @@ pub type Shop {
       + @sales.sum(sale => sale.jar.grains)
       + @deals.sum(deal => deal.grains_delivered())
       + @grains_to_apothecary
-  // No painter has ever taken a jar that fell short, or paid for the same order twice.
+  // No painter has ever taken a blend that fell short, or paid for the same order twice.
   claim every sale in @sales { meets(sale.jar, sale.order.terms()) }
   // allow(slow-guard): there are only fourteen orders.
   claim every later in 0..@sales.size {
@@ -77,7 +77,7 @@ pub type Shop {
   claim shelf.are_numbered_apart(@jars)
   claim every jar in @jars { 1 <= jar.number <= @jars_filled }
   claim every deal in @deals {
-    if deal.stage is :delivered(jar) { meets(jar, deal.commission.terms) }
+    if deal.stage is :delivered(blend) { meets(blend, deal.commission.terms) }
   }
   // No work is offered twice, or before its picture is done.
   // allow(slow-guard): there are only fourteen orders.

@@ -3,6 +3,8 @@ part of shop
 
 const orders_at_once = 3
 
+// `jar` is the blend that was sold, and not a jar of the shelf. It keeps the name that saves give
+// it.
 pub data Sale is Json { key order: Order, jar: Blend, paid: Size }
 
 pub fn Shop.sale_of(self, order: Order) -> Sale? { @sales.first_where(sale => sale.order == order) }
@@ -79,13 +81,13 @@ pub fn Shop.sell(edit self, order: Order, scoops: [Scoop]) {
   }
 
   if not @open_orders().has(order) { fail Refusal.unavailable }
-  jar = shelf.mix(@jars, scoops)
-  if not order.terms().accepts(jar) { fail Refusal.falls_short }
-  paid = order.payment(jar)
+  blend = shelf.mix(@jars, scoops)
+  if not order.terms().accepts(blend) { fail Refusal.falls_short }
+  sale = Sale { order, jar: blend, paid: order.payment(blend) }
   @jars = shelf.remains(@jars, scoops)
-  @sales.push(Sale { order, jar, paid })
-  proof a_sale_paints_one_picture(old @sales, @sales, Sale { order, jar, paid })
-  @purse += paid
+  @sales.push(sale)
+  proof a_sale_paints_one_picture(old @sales, @sales, sale)
+  @purse += sale.paid
   if @is_finished() {
     close(edit self)
   } else if is_painted(order.picture, @sales) {

@@ -109,10 +109,10 @@ pub fn Shop.deliver(edit self, chosen: Commission, scoops: [Scoop]) -> Blend {
   }
 
   at = @find_deal(chosen, :promised) else fail Refusal.not_promised
-  jar = shelf.mix(@jars, scoops)
-  if not chosen.terms.accepts(jar) { fail Refusal.falls_short }
+  blend = shelf.mix(@jars, scoops)
+  if not chosen.terms.accepts(blend) { fail Refusal.falls_short }
   @jars = shelf.remains(@jars, scoops)
-  @deals[at].stage = :delivered(jar)
-  @purse += chosen.payment(jar)
-  jar
+  @deals[at].stage = :delivered(blend)
+  @purse += chosen.payment(blend)
+  blend
 }
