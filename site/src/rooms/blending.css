@@ -8,9 +8,8 @@ figcaption { margin-top: 0.4rem; padding-inline: 6% 4% }
 .ingredient input { width: 100%; min-width: 0 }
 .grade { display: grid; font-size: 0.85rem; line-height: 1.1; color: var(--muted-foreground) }
 .taken { font-size: 0.92rem; text-align: end; white-space: nowrap }
-.unanswered, .last-order { margin-bottom: 0.75rem }
+.unanswered { margin-bottom: 0.75rem }
 .counter { display: flex; flex-basis: 100%; flex-wrap: wrap; align-items: center; justify-content: center; gap: 0.5rem 1.5rem; padding-top: 0.75rem; border-top: 1px solid var(--border) }
-.bench-warning { flex-basis: 100%; padding: 0.25rem 0.5rem; border-radius: var(--radius); background: #f7e7bd; font-size: 0.88rem; line-height: 1.15 }
 .preview { width: 11rem; height: 8.25rem }
 .judgment { flex: 1 1 16rem }
 
@@ -20,7 +19,7 @@ figure { position: sticky; top: 0 }
 
 /* A slider that takes the focus is scrolled clear of the counter. */
 .weighing { --counter-room: 12rem }
-.weighing:has(.bench-warning) { --counter-room: min(15rem, 75dvh) }
+.weighing:has(:global(.bench-warning)) { --counter-room: min(15rem, 75dvh) }
 .ingredient input { scroll-margin-bottom: var(--counter-room) }
 
 @media (max-width: 44rem), (max-height: 36rem) {

@@ -13,6 +13,7 @@ import ../rules/shelf { Jar, Scoop }
 import ../voices
 import ../words
 import ./judgment { Hint, Readings, tipping, verdict }
+import ./last_order { ApothecaryNotice, BenchWarning }
 import ./offer { Bargain }
 
 // A browser moves a slider as soon as it's touched, and may go on doing so after the finger has
@@ -110,7 +111,6 @@ pub view Blending(job: Job) {
   live scoops = @weighing.scoops(@jars, @terms.grains)
   live mixed = shelf.mix(@jars, @scoops)
   live is_unanswered = job is :town(commission) and game.now.commissions(:on_offer).has(commission)
-  live is_last_order = job is :chapel(order) and game.now.open_orders() == [order]
   live price = if @terms.accepts(@mixed) { job.payment(@mixed) } else { job.fee() - job.advance() }
 
   fn asking(wish: Scoop) -> Recipe {
@@ -131,11 +131,7 @@ pub view Blending(job: Job) {
   if @is_unanswered and job is :town(offer) {
     <div class="unanswered"><Bargain offer={offer}/></div>
   }
-  if @is_last_order {
-    <p class="last-order">
-      "After this last order, the apothecary will buy what's left in your jars."
-    </p>
-  }
+  <ApothecaryNotice job={job}/>
   <div class="weighing">
     <div class="ingredients">
       <Hint terms={@terms} jars={@jars}/>
@@ -159,11 +155,7 @@ pub view Blending(job: Job) {
       </figure>
       <footer class="counter">
         // It's beside the button, since the top of the room may have scrolled away.
-        if @is_last_order and game.now.batch is some(batch) and batch.has_blue_left() {
-          <p class="bench-warning">
-            "What's on your bench will be thrown out, and will fetch nothing."
-          </p>
-        }
+        <BenchWarning job={job}/>
         <Artwork
           class="preview"
           job={job}

@@ -1,4 +1,3 @@
-// What the blending room says while one chapel order is left.
 import test_tabs { css }
 import ../helpers {
   free_stone, jars_of, nearly_finished, overstocked, staged, taddeos_sky, with_deals, work_stone,
