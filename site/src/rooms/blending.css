@@ -4,10 +4,6 @@
 figure { flex: 1 1 0; min-width: 0 }
 figcaption { margin-top: 0.4rem; padding-inline: 6% 4% }
 .tips { display: none; margin-block: 0.4rem; font-size: 0.88rem }
-.ingredient { display: grid; grid-template-columns: 1.8rem 4.1rem 1fr 4.6rem; align-items: center; gap: 0.5rem; height: 2.5rem }
-.ingredient input { width: 100%; min-width: 0 }
-.grade { display: grid; font-size: 0.85rem; line-height: 1.1; color: var(--muted-foreground) }
-.taken { font-size: 0.92rem; text-align: end; white-space: nowrap }
 .unanswered { margin-bottom: 0.75rem }
 .counter { display: flex; flex-basis: 100%; flex-wrap: wrap; align-items: center; justify-content: center; gap: 0.5rem 1.5rem; padding-top: 0.75rem; border-top: 1px solid var(--border) }
 .preview { width: 11rem; height: 8.25rem }
@@ -20,21 +16,12 @@ figure { position: sticky; top: 0 }
 /* A slider that takes the focus is scrolled clear of the counter. */
 .weighing { --counter-room: 12rem }
 .weighing:has(:global(.bench-warning)) { --counter-room: min(15rem, 75dvh) }
-.ingredient input { scroll-margin-bottom: var(--counter-room) }
+.ingredients :global(input) { scroll-margin-bottom: var(--counter-room) }
 
 @media (max-width: 44rem), (max-height: 36rem) {
   .preview, figcaption { display: none }
   .tips { display: block }
   figure :global(.chart) { max-height: calc(100dvh - 7rem) }
-}
-
-/* A finger needs a pixel for each grain, so in a narrow column the slider goes under its figures. */
-@container (max-width: 25rem) {
-  .ingredient { grid-template-columns: 1.8rem 1fr auto; gap: 0 0.5rem; height: auto; padding-block: 0.2rem }
-  .ingredient :global(.flask) { grid-row: 1 / 3 }
-  .ingredient input { grid-area: 2 / 2 / 3 / 4 }
-  .grade { display: flex; flex-wrap: wrap; column-gap: 0.5rem }
-  .taken { min-width: 4.25rem; line-height: 1.1 }
 }
 
 /* In an upright or narrow window there's no room beside the sliders, so the chart goes under them. */
@@ -54,12 +41,12 @@ figure { position: sticky; top: 0 }
   @media (min-height: 30rem) {
     .scales { display: block; position: sticky; bottom: 0; border-top: 1px solid var(--border); background: var(--paper) }
     .counter { position: static; border-top: none }
-    .ingredient input { scroll-margin-bottom: calc(30svh + var(--counter-room)) }
+    .ingredients :global(input) { scroll-margin-bottom: calc(30svh + var(--counter-room)) }
   }
 
   /* Here even the counter would crowd them out. */
   @media (height < 20rem) {
     .counter { position: static }
-    .ingredient input { scroll-margin-bottom: 0 }
+    .ingredients :global(input) { scroll-margin-bottom: 0 }
   }
 }

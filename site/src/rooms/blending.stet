@@ -2,7 +2,6 @@
 import storage
 import ../art/artwork { Artwork }
 import ../art/chart { Chart, Dot, Frame, Marker, Thread }
-import ../art/flask { Flask }
 import ../art/lens
 import ../art/portrait { Portrait }
 import ../game
@@ -15,61 +14,7 @@ import ../words
 import ./judgment { Hint, Readings, tipping, verdict }
 import ./last_order { ApothecaryNotice, BenchWarning }
 import ./offer { Bargain }
-
-// A browser moves a slider as soon as it's touched, and may go on doing so after the finger has
-// begun to scroll. So what a finger sets is only a preview, until it lifts without having scrolled.
-type Finger = away | down(grains: Size?) | scrolling
-
-view JarSlider(jar: Jar, taken: Size, most: Size, on.ask: Size, on.preview: Size?) {
-  var finger = Finger.away
-
-  fn slide_to(grains: Size) {
-    match @finger {
-      :away => on.ask(grains)
-      :down(_) => {
-        @finger = :down(grains)
-        on.preview(grains)
-      }
-      :scrolling => {}
-    }
-  }
-
-  fn lift() {
-    if @finger is :down(some(grains)) { on.ask(grains) }
-    @finger = :away
-  }
-
-  fn begin_scroll() {
-    @finger = :scrolling
-    on.preview(none)
-  }
-
-  fn end_scroll() {
-    if @finger == :scrolling { @finger = :away }
-  }
-
-  held = jar.pigment
-
-  <li class="ingredient">
-    <Flask jar={jar}/>
-    <span class="grade"><span>"depth {held.depth}"</span><span>"purity {held.purity}"</span></span>
-    <input
-      type="range"
-      aria-label="Grains from jar {jar.number}"
-      min="0"
-      max={min(most, held.grains)}
-      value={taken}
-      on.input={slide_to(value)}
-      on.pointerdown={@finger = if event.touch or event.pen { :down(none) } else { :away }}
-      on.pointerup={lift()}
-      on.pointercancel={begin_scroll()}
-      on.touchend={end_scroll()}
-      on.touchcancel={end_scroll()}
-      on.keydown={end_scroll()}
-    />
-    <span class="taken"><b>"{taken}"</b>" of {held.grains}"</span>
-  </li>
-}
+import ./slider { JarSlider, Previews }
 
 view BlendChart(job: Job, jars: [Jar], scoops: [Scoop]) {
   live through = lens.around(job.terms())
@@ -101,12 +46,13 @@ view BlendChart(job: Job, jars: [Jar], scoops: [Scoop]) {
 
 // Its slot's name is read once, so it has to be drawn with the job's name as its key.
 pub view Blending(job: Job) {
-  var previewed: Scoop? = none
+  var previews = Previews()
 
   live draft = storage.slot("blend/{job.name()}", Draft(game.now.id(), Recipe()))
   live kept = @draft.value.recipe_in(game.now.id())
   live terms = job.terms()
   live jars = game.now.jars
+  live previewed = @previews.latest()
   live weighing = if @previewed is some(wish) { asking(wish) } else { @kept }
   live scoops = @weighing.scoops(@jars, @terms.grains)
   live mixed = shelf.mix(@jars, @scoops)
@@ -120,7 +66,6 @@ pub view Blending(job: Job) {
   }
 
   fn ask(wish: Scoop) {
-    @previewed = none
     @draft.set(Draft(game.now.id(), asking(wish)))
   }
 
@@ -141,8 +86,8 @@ pub view Blending(job: Job) {
             jar={jar}
             taken={jar.taken_by(@scoops)}
             most={@terms.grains}
-            on.ask={ask(Scoop { jar: jar.number, grains: value })}
-            on.preview={@previewed = value.map(grains => Scoop { jar: jar.number, grains })}
+            previews={edit @previews}
+            on.ask={ask(value)}
           />
         }
       </ul>

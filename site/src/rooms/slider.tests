@@ -1,4 +1,3 @@
-// Setting a slider by finger, and swiping past one.
 import test_tabs { BrowserTab, css }
 import ../helpers { washed_thrice }
 import ../page_helpers { card_of, open_on_phone, page_top, poured, slider, tap_at }
@@ -99,4 +98,19 @@ test "the readings follow a finger as it drags" {
   tab.finger_down(slider(3), 8.0, 12.0)
   tab.finger_move(slider(3), width - 8.0, 12.0)
   expect poured(tab) == ["0", "0", "25"] and tab.is_visible("It's too gray.")
+}
+
+test "two fingers can hold two sliders, and each one's grains are kept when it lifts" {
+  set_time_limit(120s)
+
+  tab = open_on_phone(washed_thrice(), 390, 844)
+  tab.tap(card_of(:shepherd_robe))
+  width = tab.bounding_box(slider(1)).width
+  tab.finger_down(slider(1), width - 8.0, 12.0, finger: 1)
+  tab.finger_down(slider(2), 8.0 + (width - 16.0) * 0.4, 12.0, finger: 2)
+  expect poured(tab) == ["0", "10", "0"]
+  tab.finger_up(finger: 1)
+  expect poured(tab) == ["25", "0", "0"]
+  tab.finger_up(finger: 2)
+  expect poured(tab) == ["15", "10", "0"]
 }
