@@ -5,8 +5,10 @@ import ../art/chart { Chart, Dot, Frame, Marker, Thread }
 import ../art/lens
 import ../art/portrait { Portrait }
 import ../game
+import ../rules/commissions { Commission }
 import ../rules/jobs { Job }
 import ../rules/judging { Fault }
+import ../rules/pigment { Blend }
 import ../rules/recipe { Draft, Recipe }
 import ../rules/shelf { Jar, Scoop }
 import ../voices
@@ -16,16 +18,26 @@ import ./last_order { ApothecaryNotice, BenchWarning }
 import ./offer { Bargain }
 import ./slider { JarSlider, Previews }
 
-view BlendChart(job: Job, jars: [Jar], scoops: [Scoop]) {
+// The town's offer, if that's what this job is and the player hasn't yet answered it.
+fn unanswered_offer(job: Job) -> Commission? {
+  game.now.commissions(:on_offer).first_where(offer => job == :town(offer))
+}
+
+// The recipe as it would be after this wish.
+fn asking(recipe: Recipe, wish: Scoop, job: Job) -> Recipe {
+  var changed = copy recipe
+  changed.ask(wish, game.now.jars, job.terms().grains)
+  changed
+}
+
+view BlendChart(job: Job, jars: [Jar], scoops: [Scoop], blend: Blend) {
   live through = lens.around(job.terms())
 
-  blended = shelf.mix(jars, scoops)
-  mixed = blended.shade()
-  is_inside =
-    Fault.all.all(fault => fault == :wrong_weight or not job.terms().finds(fault, blended))
+  shade = blend.shade()
+  is_inside = Fault.all.all(fault => fault == :wrong_weight or not job.terms().finds(fault, blend))
 
   <Chart label="Your jars, your blend and the order" through={@through}>
-    if mixed is some(middle) {
+    if shade is some(middle) {
       for jar in jars {
         if jar.taken_by(scoops) > 0 {
           <Thread from={jar.pigment.shade()} to={middle} through={@through}/>
@@ -38,45 +50,57 @@ view BlendChart(job: Job, jars: [Jar], scoops: [Scoop]) {
 
     // It's drawn over the dots, and as the only frame here it needs no letter.
     <Frame job={job} through={@through} is_lettered={false}/>
-    if mixed is some(middle) {
+    if shade is some(middle) {
       <Marker shade={middle} through={@through} is_inside={is_inside}/>
     }
   </Chart>
 }
 
-// Its slot's name is read once, so it has to be drawn with the job's name as its key.
-pub view Blending(job: Job) {
+view Counter(job: Job, blend: Blend, on.sell) {
+  live needs_answer = unanswered_offer(job) is not none
+
+  terms = job.terms()
+  is_good = terms.accepts(blend)
+  price = if is_good { job.payment(blend) } else { job.fee() - job.advance() }
+
+  <footer class="counter">
+    // It's beside the button, since the top of the room may have scrolled away.
+    <BenchWarning job={job}/>
+    <Artwork
+      class="preview"
+      job={job}
+      blend={blend}
+      sales={game.now.sales}
+      role="img"
+      aria-label="The picture in this blend"
+    />
+    <div class="judgment">
+      <Readings terms={terms} blend={blend}/>
+      <p role="status" class="advice">
+        {verdict(terms, blend)}
+        if @needs_answer and is_good { " Accept the offer first." }
+      </p>
+    </div>
+    <button class="primary" disabled={@needs_answer or not is_good} on.click={on.sell()}>
+      "{if job is :town(_) { "Deliver" } else { "Sell" }} for {words.soldi(price)}"
+    </button>
+  </footer>
+}
+
+// The sliders, and the blend that they make. It's the recipe's, unless a finger is trying another.
+view Weighing(job: Job, recipe: Recipe, on.ask: Scoop) {
   var previews = Previews()
 
-  live draft = storage.slot("blend/{job.name()}", Draft(game.now.id(), Recipe()))
-  live kept = @draft.value.recipe_in(game.now.id())
   live terms = job.terms()
   live jars = game.now.jars
   live previewed = @previews.latest()
-  live weighing = if @previewed is some(wish) { asking(wish) } else { @kept }
-  live scoops = @weighing.scoops(@jars, @terms.grains)
-  live mixed = shelf.mix(@jars, @scoops)
-  live is_unanswered = job is :town(commission) and game.now.commissions(:on_offer).has(commission)
-  live price = if @terms.accepts(@mixed) { job.payment(@mixed) } else { job.fee() - job.advance() }
+  live shown = if @previewed is some(wish) { asking(recipe, wish, job) } else { recipe }
+  live scoops = @shown.scoops(@jars, @terms.grains)
+  live blend = shelf.mix(@jars, @scoops)
 
-  fn asking(wish: Scoop) -> Recipe {
-    var changed = copy @kept
-    changed.ask(wish, @jars, @terms.grains)
-    changed
-  }
+  // This is drawn twice, under the sliders and under the chart, and blending.css hides one of them.
+  live tips = tipping(job)
 
-  fn ask(wish: Scoop) {
-    @draft.set(Draft(game.now.id(), asking(wish)))
-  }
-
-  <header class="with-emblem">
-    <Portrait painter={@terms.painter}/>
-    <div><h2>{words.title(job)}</h2><p>"“{voices.request(job)}”"</p></div>
-  </header>
-  if @is_unanswered and job is :town(offer) {
-    <div class="unanswered"><Bargain offer={offer}/></div>
-  }
-  <ApothecaryNotice job={job}/>
   <div class="weighing">
     <div class="ingredients">
       <Hint terms={@terms} jars={@jars}/>
@@ -87,43 +111,37 @@ pub view Blending(job: Job) {
             taken={jar.taken_by(@scoops)}
             most={@terms.grains}
             previews={edit @previews}
-            on.ask={ask(value)}
+            on.ask={on.ask(value)}
           />
         }
       </ul>
-      <p class="tips muted">{tipping(job)}</p>
+      <p class="tips muted">{@tips}</p>
     </div>
     <div class="scales">
       <figure>
-        <BlendChart job={job} jars={@jars} scoops={@scoops}/>
-        <figcaption>{tipping(job)}</figcaption>
+        <BlendChart job={job} jars={@jars} scoops={@scoops} blend={@blend}/>
+        <figcaption>{@tips}</figcaption>
       </figure>
-      <footer class="counter">
-        // It's beside the button, since the top of the room may have scrolled away.
-        <BenchWarning job={job}/>
-        <Artwork
-          class="preview"
-          job={job}
-          blend={@mixed}
-          sales={game.now.sales}
-          role="img"
-          aria-label="The picture in this blend"
-        />
-        <div class="judgment">
-          <Readings terms={@terms} blend={@mixed}/>
-          <p role="status" class="advice">
-            {verdict(@terms, @mixed)}
-            if @is_unanswered and @terms.accepts(@mixed) { " Accept the offer first." }
-          </p>
-        </div>
-        <button
-          class="primary"
-          disabled={@is_unanswered or not @terms.accepts(@mixed)}
-          on.click={game.sell(job, @scoops)}
-        >
-          "{if job is :town(_) { "Deliver" } else { "Sell" }} for {words.soldi(@price)}"
-        </button>
-      </footer>
+      <Counter job={job} blend={@blend} on.sell={game.sell(job, @scoops)}/>
     </div>
   </div>
+}
+
+// The room for one job, which saves that job's recipe. Its slot's name is read once, so it has to
+// be drawn with the job's name as its key.
+pub view Blending(job: Job) {
+  live draft = storage.slot("blend/{job.name()}", Draft(game.now.id(), Recipe()))
+  live recipe = @draft.value.recipe_in(game.now.id())
+
+  fn keep(wish: Scoop) { @draft.set(Draft(game.now.id(), asking(@recipe, wish, job))) }
+
+  <header class="with-emblem">
+    <Portrait painter={job.terms().painter}/>
+    <div><h2>{words.title(job)}</h2><p>"“{voices.request(job)}”"</p></div>
+  </header>
+  if unanswered_offer(job) is some(offer) {
+    <div class="unanswered"><Bargain offer={offer}/></div>
+  }
+  <ApothecaryNotice job={job}/>
+  <Weighing job={job} recipe={@recipe} on.ask={keep(value)}/>
 }
