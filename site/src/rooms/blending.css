@@ -24,8 +24,8 @@ figcaption { margin-top: 0.4rem; padding-inline: 6% 4% }
 
 /* ROOMY OR SMALL. The tips are in the markup twice, and each of these hides one copy.
 
-   44rem is where the whole page turns to its phone layout, as the stall and the shelf do. 36rem is
-   about the height of the chart, its caption and a counter that has the picture on it. */
+   44rem is where the whole page turns to its phone layout, as the stall and the shelf do. The chart,
+   its caption and a counter with the picture take up to 31rem, and 36rem holds them easily. */
 
 @media (width > 44rem) and (height > 36rem) {
   .tips { display: none }
@@ -67,7 +67,7 @@ figcaption { margin-top: 0.4rem; padding-inline: 6% 4% }
     .scales { position: sticky; bottom: 0; border-top: 1px solid var(--border); background: var(--paper) }
   }
 
-  /* The counter alone takes about 7rem, so from 20rem it leaves about as much. */
+  /* The counter alone takes about 7rem, so from 20rem it leaves the same room. */
   @media (20rem <= height < 30rem) {
     .weighing { --pinned-room: var(--counter-room) }
     .scales { display: contents }
