@@ -30,11 +30,24 @@ fn asking(recipe: Recipe, wish: Scoop, job: Job) -> Recipe {
   changed
 }
 
+// What the painter asks for, and anything else that the player should know before blending it.
+view Request(job: Job) {
+  <header class="with-emblem">
+    <Portrait painter={job.terms().painter}/>
+    <div><h2>{words.title(job)}</h2><p>"“{voices.request(job)}”"</p></div>
+  </header>
+  if unanswered_offer(job) is some(offer) {
+    <div class="unanswered"><Bargain offer={offer}/></div>
+  }
+  <ApothecaryNotice job={job}/>
+}
+
 view BlendChart(job: Job, jars: [Jar], scoops: [Scoop], blend: Blend) {
-  live through = lens.around(job.terms())
+  live terms = job.terms()
+  live through = lens.around(@terms)
 
   shade = blend.shade()
-  is_inside = Fault.all.all(fault => fault == :wrong_weight or not job.terms().finds(fault, blend))
+  is_inside = Fault.all.all(fault => fault == :wrong_weight or not @terms.finds(fault, blend))
 
   <Chart label="Your jars, your blend and the order" through={@through}>
     if shade is some(middle) {
@@ -57,10 +70,10 @@ view BlendChart(job: Job, jars: [Jar], scoops: [Scoop], blend: Blend) {
 }
 
 view Counter(job: Job, blend: Blend, on.sell) {
+  live terms = job.terms()
   live needs_answer = unanswered_offer(job) is not none
 
-  terms = job.terms()
-  is_good = terms.accepts(blend)
+  is_good = @terms.accepts(blend)
   price = if is_good { job.payment(blend) } else { job.fee() - job.advance() }
 
   <footer class="counter">
@@ -75,9 +88,9 @@ view Counter(job: Job, blend: Blend, on.sell) {
       aria-label="The picture in this blend"
     />
     <div class="judgment">
-      <Readings terms={terms} blend={blend}/>
+      <Readings terms={@terms} blend={blend}/>
       <p role="status" class="advice">
-        {verdict(terms, blend)}
+        {verdict(@terms, blend)}
         if @needs_answer and is_good { " Accept the offer first." }
       </p>
     </div>
@@ -101,6 +114,11 @@ view Weighing(job: Job, recipe: Recipe, on.ask: Scoop) {
   // This is drawn twice, under the sliders and under the chart, and blending.css hides one of them.
   live tips = tipping(job)
 
+  fn ask(wish: Scoop) {
+    @previews.set(wish.jar, none)
+    on.ask(wish)
+  }
+
   <div class="weighing">
     <div class="ingredients">
       <Hint terms={@terms} jars={@jars}/>
@@ -110,8 +128,9 @@ view Weighing(job: Job, recipe: Recipe, on.ask: Scoop) {
             jar={jar}
             taken={jar.taken_by(@scoops)}
             most={@terms.grains}
-            previews={edit @previews}
-            on.ask={on.ask(value)}
+            preview={@previews.of(jar.number)}
+            on.ask={ask(Scoop { jar: jar.number, grains: value })}
+            on.preview={@previews.set(jar.number, value)}
           />
         }
       </ul>
@@ -135,13 +154,6 @@ pub view Blending(job: Job) {
 
   fn keep(wish: Scoop) { @draft.set(Draft(game.now.id(), asking(@recipe, wish, job))) }
 
-  <header class="with-emblem">
-    <Portrait painter={job.terms().painter}/>
-    <div><h2>{words.title(job)}</h2><p>"“{voices.request(job)}”"</p></div>
-  </header>
-  if unanswered_offer(job) is some(offer) {
-    <div class="unanswered"><Bargain offer={offer}/></div>
-  }
-  <ApothecaryNotice job={job}/>
+  <Request job={job}/>
   <Weighing job={job} recipe={@recipe} on.ask={keep(value)}/>
 }

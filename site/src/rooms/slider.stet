@@ -10,47 +10,53 @@ pub type Previews { grains_by_jar: Map<Int, Size> = Map(), latest_jar: Int? = no
 
 pub fn Previews.new() -> Previews { Previews {} }
 
+pub fn Previews.of(self, jar: Int) -> Size? { @grains_by_jar.get(jar) }
+
 pub fn Previews.latest(self) -> Scoop? {
   jar = try @latest_jar
-  Scoop { jar, grains: try @grains_by_jar.get(jar) }
+  Scoop { jar, grains: try @of(jar) }
 }
 
-fn Previews.show(edit self, jar: Int, grains: Size) {
-  @grains_by_jar[jar] = grains
+// `grains` is none once this jar's preview has been kept or dropped.
+pub fn Previews.set(edit self, jar: Int, grains: Size?) {
+  if grains is some(amount) {
+    @grains_by_jar[jar] = amount
+  } else {
+    _ = @grains_by_jar.swap_remove(jar)
+  }
+
   @latest_jar = jar
-}
-
-fn Previews.end(edit self, jar: Int) {
-  _ = @grains_by_jar.swap_remove(jar)
-  @latest_jar = none
 }
 
 type Finger = away | down | scrolling
 
-pub view JarSlider(jar: Jar, taken: Size, most: Size, edit previews: Previews, on.ask: Scoop) {
+// `preview` is what a finger on this slider has set, and `on.preview` is sent none if it scrolls.
+pub view JarSlider(
+  jar: Jar,
+  taken: Size,
+  most: Size,
+  preview: Size?,
+  on.ask: Size,
+  on.preview: Size?,
+) {
   var finger = Finger.away
-
-  fn ask(grains: Size) {
-    @previews.end(jar.number)
-    on.ask(Scoop { jar: jar.number, grains })
-  }
 
   fn slide_to(grains: Size) {
     match @finger {
-      :away => ask(grains)
-      :down => @previews.show(jar.number, grains)
+      :away => on.ask(grains)
+      :down => on.preview(grains)
       :scrolling => {}
     }
   }
 
   fn lift() {
-    if @previews.grains_by_jar.get(jar.number) is some(grains) { ask(grains) }
+    if preview is some(grains) { on.ask(grains) }
     @finger = :away
   }
 
   fn begin_scroll() {
     @finger = :scrolling
-    @previews.end(jar.number)
+    on.preview(none)
   }
 
   fn end_scroll() {

@@ -114,3 +114,17 @@ test "two fingers can hold two sliders, and each one's grains are kept when it l
   tab.finger_up(finger: 2)
   expect poured(tab) == ["15", "10", "0"]
 }
+
+test "what a finger has set is kept, though a second finger lands on the same slider" {
+  set_time_limit(120s)
+
+  tab = weighed_robe()
+  width = tab.bounding_box(slider(3)).width
+  tab.finger_down(slider(3), width - 8.0, 12.0, finger: 1)
+  tab.finger_down(slider(3), width - 48.0, 12.0, finger: 2)
+  for finger in [2, 1] { tab.finger_up(finger: finger) }
+  expect poured(tab) == ["0", "0", "25"]
+  tab.reload()
+  tab.tap(card_of(:shepherd_robe))
+  expect poured(tab) == ["0", "0", "25"]
+}
