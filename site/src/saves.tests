@@ -84,6 +84,13 @@ test "a save is refused if a delivery in it falls short or is repeated" {
   expect not loads_with_deliveries([Blend { ..barely, total_purity: 150 * 45 - 1 }])
 }
 
+test "a save is refused if a commission in it is out of range" {
+  grains = each(99, 100, 200, 201)
+  deals = json.encode([Deal { commission: taddeos_sky(), stage: :accepted }].list())
+    .replace("150", "{grains}")
+  expect (forged(midway(20), `{"deals":` + deals + `}`) is not none) == (100 <= grains <= 200)
+}
+
 test "a damaged save is owned up to, and a new game can be played" with test_tabs {
   twin_jars = json.encode(stocked()).replace(`"number":2`, `"number":1`)
   tab = open_save(if each(true, false) { "lapis" } else { twin_jars })
