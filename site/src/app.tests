@@ -2,12 +2,30 @@ import json
 import test_tabs { BrowserTab, css, open_tab }
 import ./helpers { kneaded, stocked }
 import ./page_helpers {
-  card_of, fill_of, open_game, pour_scoops, purse_and_day, put_offers_aside, sell_blend,
+  card_of, fill_of, open_game, open_save, pour_scoops, poured, purse_and_day, put_offers_aside,
+  sell_blend, slider,
 }
 import ./rules/player { Move, played }
 import ./rules/shop { Shop }
 
 with test_tabs
+
+test "README.md's first sale goes as it says" {
+  tab = open_save(`{"seed":1}`)
+  expect purse_and_day(tab) == ["60 soldi", "Day 1"]
+  tab.click("Buy for 22 soldi, stone 2")
+  for _ in 0..5 { tab.click("Turn the pestle") }
+  for step in ["Stop and knead", "Wash the dough"] { tab.click(step) }
+  expect tab.is_visible("Jar 1: 43 grains, depth 67, purity 72")
+
+  tab.click(card_of(:shepherd_robe))
+  tab.press_in(slider(1), "end")
+  expect poured(tab) == ["25"] and tab.count(css(".marker.inside")) == 1
+  tab.click("Sell for 44 soldi")
+  expect tab.is_visible("Fra Bartolo pays 40 soldi, and a tip of 4.")
+  tab.click("Take the money")
+  expect purse_and_day(tab) == ["82 soldi", "Day 4"]
+}
 
 test "the wall has each blue that was sold, in its own place, and no other" {
   saved = played(1, sales: each(0, 5, 14))
