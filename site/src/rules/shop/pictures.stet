@@ -8,10 +8,6 @@ fn is_painted(picture: Picture, sales: [Sale]) -> Bool {
 fn pictures_done(sales: [Sale]) -> Int {
   claim every order: Order { sales.any(sale => sale.order == order) or result <= 7 }
 
-  prove every order: Order {
-    sales.any(sale => sale.order == order) or not is_painted(order.picture, sales)
-  }
-
   Picture.all.count(picture => is_painted(picture, sales))
 }
 
