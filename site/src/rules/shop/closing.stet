@@ -61,6 +61,7 @@ fn clear_out(edit books: Shop) {
   while not books.jars.is_empty() {
     invariant books.purse + books.jars.sum(apothecary_price)
       == old books.purse + (old books.jars).sum(apothecary_price)
+    decreases books.jars.size
 
     hand_to_apothecary(edit books, 0)
   }
