@@ -115,7 +115,8 @@ view Weighing(job: Job, recipe: Recipe, on.ask: Scoop) {
   live tips = tipping(job)
 
   fn ask(wish: Scoop) {
-    @previews.set(wish.jar, none)
+    // Even a write that changes nothing would slow each move of the mouse or the keys.
+    if not @previews.is_empty() { @previews.set(wish.jar, none) }
     on.ask(wish)
   }
 

@@ -10,6 +10,8 @@ pub type Previews { grains_by_jar: Map<Int, Size> = Map(), latest_jar: Int? = no
 
 pub fn Previews.new() -> Previews { Previews {} }
 
+pub fn Previews.is_empty(self) -> Bool { @grains_by_jar.is_empty() }
+
 pub fn Previews.of(self, jar: Int) -> Size? { @grains_by_jar.get(jar) }
 
 pub fn Previews.latest(self) -> Scoop? {
